@@ -1,0 +1,75 @@
+#!/usr/bin/env python3
+"""Tests the Python notebook module by itself. It runs in an empty folder."""
+
+import os
+import sys
+import unittest
+from pathlib import Path
+
+sys.dont_write_bytecode = True
+sys.path.insert(0, str(Path(__file__).resolve().parent.parent / "legacy"))
+
+from notebook import Door, Length, Notebook, NotesError, Room, SquareRoom, load, loads, read_square, save
+
+HALL = "room hall A B C D\n"
+
+
+class Saving(unittest.TestCase):
+    def test_saved_notes_load_back(self):
+        lengths = [Length("A", "B", 4210), Length("B", "A", 4213), Length("A", "C", 1_000_000)]
+        notebook = Notebook([Room("küche", list("ABCD"), lengths, [Door("back", "C", "B", 0, 820, 300)])], 3)
+        save(notebook, "saved")
+        self.assertEqual(load("saved"), notebook)
+
+    def test_notes_that_would_change_are_not_saved(self):
+        for room in Room("back hall", list("ABC")), Room("hall", list("ABC"), [Length("A", "B", 12.5)]):
+            self.assertRaises(ValueError, save, Notebook([room]), "refused")
+            self.assertFalse(os.path.exists("refused"))
+
+
+class Loading(unittest.TestCase):
+    def test_comments_and_line_endings(self):
+        notebook = loads("\ufeff# Monday\r\nroom hall A B C # odd\r\n\r  wall\tC A 900")
+        self.assertEqual(notebook, Notebook([Room("hall", list("ABC"), [Length("C", "A", 900)])], 5))
+        self.assertEqual(notebook.rooms[0].lengths[0].line, 4)
+
+    def test_each_mistake_is_reported_with_its_line(self):
+        door = "door d A B 0 700 0\n"
+        for text, message in [
+            ("window A B", "line 1: expected one of tolerance, room, wall, diagonal, door"),
+            ("room hall A B", "line 1: expected room NAME CORNER CORNER CORNER..."),
+            ("room hall A B A", "line 1: two corners have the same name"),
+            ("room h\x1b A B C", "line 1: there's a character that can't be printed"),
+            ("wall A B 5", "line 1: a measurement has to follow its room"),
+            ("tolerance 0", "line 1: expected whole millimeters from 1 to 1000000, but found 0"),
+            ("tolerance 2\ntolerance 2", "line 2: the tolerance is given twice"),
+            (HALL + HALL, "line 2: there's already a room named hall"),
+            (HALL + "wall A E 5", "line 2: hall has no corner named E"),
+            (HALL + "wall A C 5", "line 2: A to C is a diagonal"),
+            (HALL + "diagonal D A 5", "line 2: D to A is a wall"),
+            (HALL + "diagonal A A 5", "line 2: expected two different corners"),
+            (HALL + "wall A B 4.2", "line 2: expected whole millimeters from 1 to 1000000, but found 4.2"),
+            (HALL + "wall A B 1000001", "line 2: expected whole millimeters from 1 to 1000000, but found 1000001"),
+            (HALL + "door d A C 0 700 0", "line 2: A to C is a diagonal"),
+            (HALL + door + door, "line 3: hall already has a door named d"),
+            ("".join(f"room {name} A B C\n{door}" for name in "xyz"), "line 6: the door d already joins two rooms"),
+        ]:
+            with self.assertRaises(NotesError) as raised:
+                loads(text)
+            self.assertEqual(str(raised.exception), message)
+
+
+class OldReader(unittest.TestCase):
+    def read(self, text):
+        return read_square(loads(text).rooms[0])
+
+    def test_opposite_walls_are_averaged_and_diagonals_ignored(self):
+        room = self.read(HALL + "wall A B 4000\nwall C D 4101\nwall A D 3000\ndiagonal A C 4500")
+        self.assertEqual(room, SquareRoom([(0, 0), (4051, 0), (4051, 3000), (0, 3000)], 12_153_000))
+
+    def test_it_needs_four_corners_and_both_sides(self):
+        self.assertIsNone(self.read(HALL + "wall A B 4000\nwall C D 4000"))
+        self.assertIsNone(self.read("room attic A B C\nwall A B 3000\nwall B C 4000\nwall C A 5000"))
+
+
+unittest.main()
