@@ -1,0 +1,128 @@
+// Builds a room one corner at a time, each from its distances to two corners that are in place.
+import ./fit { Rule }
+import ./geometry { Point, distance, point }
+import ./notes { Corner }
+import ./readings { Readings }
+
+// The order in which to place the corners. A corner is loose if it's measured to fewer than two of
+// those before it, so that no triangle holds it.
+pub data Order { corners: List<Corner>, loose: Size }
+
+fn order_from(readings: Readings, first: Corner, second: Corner) -> Order {
+  var order = Order { corners: [], loose: 0 }
+  var waiting = List.filled_by(readings.corners, corner => Size(corner))
+  var ties = List.filled(readings.corners, 0)
+  while waiting.max_by(corner => ties[corner]) is some(best) {
+    next = match order.corners.size {
+      0 => first
+      1 => second
+      else => best
+    }
+
+    if ties[next] < min(order.corners.size, 2) { order.loose += 1 }
+    order.corners.push(next)
+    waiting.retain(corner => corner != next)
+    for other, _ in readings.links[next] { ties[other] += 1 }
+  }
+
+  order
+}
+
+pub fn best_order(readings: Readings) -> Order {
+  var best = order_from(readings, 0, 1)
+  for tape in readings.tapes {
+    if best.loose == 0 { break }
+    order = order_from(readings, tape.start, tape.end)
+    if order.loose < best.loose { best = order }
+  }
+
+  best
+}
+
+// A corner that's in place, and how far it is from the one that's being placed.
+data Anchor { corner: Corner, mm: F64 }
+
+// Returns the two anchors whose tapes meet most squarely, since they fix the corner best.
+fn best_base(partial: [Point], anchors: [Anchor]) -> (Anchor, Anchor) {
+  var base = (anchors[0], anchors[1]), least = F64.infinity()
+  for j, b in anchors {
+    for a in anchors[..j] {
+      span = distance(partial[a.corner], partial[b.corner])
+      cosine = ((a.mm * a.mm + b.mm * b.mm - span * span) / (2.0 * a.mm * b.mm)).abs()
+      if cosine < least {
+        base = (a, b)
+        least = cosine
+      }
+    }
+  }
+
+  base
+}
+
+// Returns the places where a corner might be. A triangle of three tapes lies inside the room, so it
+// turns the same way as the room does. Two tapes alone could meet on either side.
+fn places(readings: Readings, partial: [Point], corner: Corner, anchors: [Anchor]) -> List<Point> {
+  (a, b) = best_base(partial, anchors)
+  left = geometry.apex(partial[a.corner], partial[b.corner], a.mm, b.mm)
+  right = geometry.apex(partial[b.corner], partial[a.corner], b.mm, a.mm)
+  if not readings.is_measured(a.corner, b.corner) { return [left, right] }
+
+  steps_to_b = (b.corner - a.corner).floor_mod(readings.corners)
+  steps_to_corner = (corner - a.corner).floor_mod(readings.corners)
+  if steps_to_b < steps_to_corner { [left] } else { [right] }
+}
+
+// Returns each way to add the last of the `placed` corners to an outline that has the others.
+fn extensions(
+  readings: Readings,
+  partial: [Point],
+  placed: [Corner],
+  rules: [Rule],
+) -> List<List<Point>> {
+  corner = placed[placed.size - 1]
+  anchors = placed.filter_map(other => {
+    readings.links[corner].get(other).map(mm => Anchor { corner: other, mm })
+  })
+
+  var found = List<List<Point>>()
+  for place in places(readings, partial, corner, anchors) {
+    var rough = copy partial
+    rough[corner] = place
+    outline = geometry.aligned(fit.center(rough, rules) else continue, placed[0], placed[1])
+    is_repeat = found.any(other => {
+      placed.all(each => distance(other[each], outline[each]) < readings.tolerance)
+    })
+
+    if not is_repeat { found.push(outline) }
+  }
+
+  found
+}
+
+// The search follows at most this many unfinished outlines at once.
+const max_partials = 256
+
+// If the search was complete, there are no other outlines, apart from those near to these.
+pub data Built { outlines: List<List<Point>>, is_complete: Bool }
+
+pub fn build(readings: Readings, order: Order) -> Built {
+  require order.loose == 0
+
+  var base = List.filled(readings.corners, point(0.0, 0.0))
+  base[order.corners[1]].x = readings.links[order.corners[0]][order.corners[1]]
+
+  var partials: List<List<Point>> = [base], is_complete = true
+  all_rules = readings.rules()
+  for count in 3..=readings.corners {
+    placed = order.corners[..count]
+    is_placed = Set.of(placed)
+    rules = all_rules.filter(rule => is_placed.has(rule.start) and is_placed.has(rule.end))
+    partials = partials.flat_map(partial => extensions(readings, partial, placed, rules))
+    if partials.size > max_partials {
+      is_complete = false
+      partials.truncate(max_partials)
+    }
+  }
+
+  Built { outlines: partials.filter_map(outline => readings.settle(outline)), is_complete }
+}

@@ -1,0 +1,40 @@
+import ./samples { gap, l_shape, measure, outline_of }
+
+fn outlines(readings: Readings) -> List<List<Point>> {
+  built = build(readings, best_order(readings))
+  expect built.is_complete
+  built.outlines
+}
+
+test "an L-shaped room is built from its triangles" {
+  diagonals = each("AC AD AE", "DA DB DF", "AC AD DF", "AC AD AE BD DF")
+  found = outlines(measure(l_shape(), "AB BC CD DE EF FA {diagonals}"))
+  expect found.size == 1 and gap(found[0], l_shape()) < 3.0
+}
+
+test "a corner that's measured from two unconnected corners has two places" {
+  // There's no reading from C to E, so D could stand out or be pushed in.
+  out = outline_of([(0, 0), (4000, 0), (4000, 3000), (2000, 3500), (0, 3000)])
+  pushed_in = outline_of([(0, 0), (4000, 0), (4000, 3000), (2000, 2500), (0, 3000)])
+  found = outlines(measure(out, "AB BC CD DE EA AC BE"))
+  expect found.size == 2
+  expect [out, pushed_in].all(room => found.any(outline => gap(outline, room) < 3.0))
+
+  expect outlines(measure(out, "AB BC CD DE EA AC BE {each("CE", "AD")}")).size == 1
+}
+
+test "corners that no triangle holds are counted" {
+  expect best_order(measure(l_shape(), "AB BC CD DE EF FA AC AD AE")).loose == 0
+  expect best_order(measure(l_shape(), "AB BC CD DE EF FA DB DF")).loose == 1
+  expect best_order(measure(l_shape(), "")).loose == 5
+}
+
+test "lengths that can't make a triangle give no outline" {
+  tapes = [(0, 1, 1000.0), (1, 2, 1000.0), (2, 0, 2016.0)]
+  impossible = Readings(3, 5.0, tapes.map(((start, end, mm)) => readings.Tape { start, end, mm }))
+  expect outlines(impossible).is_empty()
+}
+
+test "a diagonal that would pass through a wall gives no outline" {
+  expect outlines(measure(l_shape(), "AB BC CD DE EF FA AC AD AE BF")).is_empty()
+}
