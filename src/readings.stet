@@ -3,6 +3,8 @@ import ./fit { Rule }
 import ./geometry { Point }
 import ./notes { Corner, Millimeters, Room }
 
+const max_clearings = 3
+
 pub data Tape { start: Corner, end: Corner, mm: F64 }
 
 pub type Readings {
@@ -30,6 +32,14 @@ pub fn Readings.of(room: Room, tolerance: Millimeters) -> Readings {
 
 pub fn Readings.is_measured(self, a: Corner, b: Corner) -> Bool { @links[a].has(b) }
 
+// A length to start from, for a wall that wasn't measured.
+pub fn Readings.typical_mm(self) -> F64 {
+  if @tapes.is_empty() { return 3000.0 }
+  var total = 0.0
+  for tape in @tapes { total += tape.mm }
+  total / F64(@tapes.size)
+}
+
 pub fn Readings.rules(self) -> List<Rule> {
   @tapes.map(tape => Rule {
     start: tape.start,
@@ -49,11 +59,36 @@ pub fn Readings.could_be_taken_in(self, outline: [Point]) -> Bool {
     and @tapes.all(tape => geometry.can_pull_tape(outline, tape.start, tape.end, @blur()))
 }
 
+// Returns rules that push back the corners that jut a little way across a tape. Walking along a
+// tape, the corners that come between its ends belong on the right, and the others on the left.
+fn Readings.clearing_rules(self, outline: [Point]) -> List<Rule> {
+  var rules = List<Rule>()
+  for tape in @tapes {
+    (start, end) = (min(tape.start, tape.end), max(tape.start, tape.end))
+    if geometry.can_pull_tape(outline, start, end, geometry.hair) { continue }
+    for corner, local in geometry.aligned(outline, start, end) {
+      is_near = 0.0 < local.x < tape.mm and local.y.abs() < tape.mm / 5.0
+      if corner == start or corner == end or not is_near { continue }
+      (low, high) = if start < corner < end { (-tape.mm, 0.0) } else { (0.0, tape.mm) }
+      rules.push(Rule { start, end: corner, axis: :across(start, end), low, high })
+    }
+  }
+
+  rules
+}
+
 // Adjusts a rough outline until it matches every reading. Returns none if that fails, or if what it
 // ends with isn't a room.
 pub fn Readings.settle(self, rough: [Point]) -> List<Point>? {
-  rules = @rules()
-  matching = try fit.satisfy(rough, rules)
-  if fit.center(matching, rules) is some(best) and @could_be_taken_in(best) { return best }
-  if @could_be_taken_in(matching) { matching } else { none }
+  var rules = @rules(), outline = try fit.satisfy(rough, rules)
+  if fit.center(outline, rules) is some(best) and @could_be_taken_in(best) { return best }
+
+  // Clearing one tape can put a corner across another.
+  for _ in 0..max_clearings {
+    if @could_be_taken_in(outline) { break }
+    rules.append(@clearing_rules(outline))
+    outline = try fit.satisfy(outline, rules)
+  }
+
+  if @could_be_taken_in(outline) { outline } else { none }
 }

@@ -1,4 +1,5 @@
 // Builds a room one corner at a time, each from its distances to two corners that are in place.
+import math { tau }
 import ./fit { Rule }
 import ./geometry { Point, distance, point }
 import ./notes { Corner }
@@ -29,8 +30,9 @@ fn order_from(readings: Readings, first: Corner, second: Corner) -> Order {
 }
 
 pub fn best_order(readings: Readings) -> Order {
-  var best = order_from(readings, 0, 1)
-  for tape in readings.tapes {
+  first = readings.tapes.first() else return order_from(readings, 0, 1)
+  var best = order_from(readings, first.start, first.end)
+  for tape in readings.tapes[1..] {
     if best.loose == 0 { break }
     order = order_from(readings, tape.start, tape.end)
     if order.loose < best.loose { best = order }
@@ -59,6 +61,14 @@ fn best_base(partial: [Point], anchors: [Anchor]) -> (Anchor, Anchor) {
   base
 }
 
+// Returns some places to try for a loose corner, in a ring around its anchor.
+fn guesses(partial: [Point], anchor: Anchor) -> List<Point> {
+  List.filled_by(8, eighth => {
+    angle = tau * F64(eighth) / 8.0
+    partial[anchor.corner] + point(angle.cos(), angle.sin()).scale(anchor.mm)
+  })
+}
+
 // Returns the places where a corner might be. A triangle of three tapes lies inside the room, so it
 // turns the same way as the room does. Two tapes alone could meet on either side.
 fn places(readings: Readings, partial: [Point], corner: Corner, anchors: [Anchor]) -> List<Point> {
@@ -84,8 +94,14 @@ fn extensions(
     readings.links[corner].get(other).map(mm => Anchor { corner: other, mm })
   })
 
+  candidates = match anchors {
+    [] => guesses(partial, Anchor { corner: placed[placed.size - 2], mm: readings.typical_mm() })
+    [only] => guesses(partial, only)
+    else => places(readings, partial, corner, anchors)
+  }
+
   var found = List<List<Point>>()
-  for place in places(readings, partial, corner, anchors) {
+  for place in candidates {
     var rough = copy partial
     rough[corner] = place
     outline = geometry.aligned(fit.center(rough, rules) else continue, placed[0], placed[1])
@@ -99,6 +115,25 @@ fn extensions(
   found
 }
 
+// Ranks an unfinished outline. It's better if fewer tapes run into its walls, and then if it's
+// larger.
+fn promise(readings: Readings, partial: [Point], placed: Set<Corner>, rules: [Rule]) -> (Int, F64) {
+  var collisions = 0, so_far = List<Point>()
+  for start, corner in partial {
+    if not placed.has(start) { continue }
+    so_far.push(corner)
+    end = (start + 1) % readings.corners
+    if not placed.has(end) { continue }
+    collisions += rules.count(rule => {
+      tape = geometry.Segment { a: partial[rule.start], b: partial[rule.end] }
+      not [start, end].any(each => each == rule.start or each == rule.end)
+        and tape.touches(geometry.wall(partial, start))
+    })
+  }
+
+  (collisions, -geometry.area(so_far))
+}
+
 // The search follows at most this many unfinished outlines at once.
 const max_partials = 256
 
@@ -106,12 +141,11 @@ const max_partials = 256
 pub data Built { outlines: List<List<Point>>, is_complete: Bool }
 
 pub fn build(readings: Readings, order: Order) -> Built {
-  require order.loose == 0
-
   var base = List.filled(readings.corners, point(0.0, 0.0))
-  base[order.corners[1]].x = readings.links[order.corners[0]][order.corners[1]]
+  base_mm = readings.links[order.corners[0]].get(order.corners[1]) else readings.typical_mm()
+  base[order.corners[1]].x = base_mm
 
-  var partials: List<List<Point>> = [base], is_complete = true
+  var partials: List<List<Point>> = [base], is_complete = order.loose == 0
   all_rules = readings.rules()
   for count in 3..=readings.corners {
     placed = order.corners[..count]
@@ -120,7 +154,9 @@ pub fn build(readings: Readings, order: Order) -> Built {
     partials = partials.flat_map(partial => extensions(readings, partial, placed, rules))
     if partials.size > max_partials {
       is_complete = false
-      partials.truncate(max_partials)
+      var ranked = partials.map(each => (promise(readings, each, is_placed, rules), each))
+      ranked.sort_by(((rank, _)) => rank)
+      partials = ranked[..max_partials].map(((_, each)) => each)
     }
   }
 

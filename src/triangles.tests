@@ -1,3 +1,5 @@
+import random
+import ./sketch
 import ./samples { gap, l_shape, measure, outline_of }
 
 fn outlines(readings: Readings) -> List<List<Point>> {
@@ -38,3 +40,20 @@ test "lengths that can't make a triangle give no outline" {
 test "a diagonal that would pass through a wall gives no outline" {
   expect outlines(measure(l_shape(), "AB BC CD DE EF FA AC AD AE BF")).is_empty()
 }
+
+test "a room with loose corners gets some outlines, but not all" {
+  partly = measure(l_shape(), each("AB BC CD DE EF FA DB", "AB DE", ""))
+  built = build(partly, best_order(partly))
+  expect not built.is_complete and not built.outlines.is_empty()
+}
+
+fn has_outline(seed: Int) -> Bool {
+  var rng = random.new(seed)
+  taken = samples.random_readings(edit rng, samples.random_outline(edit rng))
+  sketch.guess(taken) is not none or not build(taken, best_order(taken)).outlines.is_empty()
+}
+
+test "honest readings of any room give an outline" (seed: u32) { expect has_outline(seed) }
+
+// In the first three, a tape grazes a corner. The last has no reading of its first wall.
+expect has_outline(each(4815, 12161, 15962, 24442))
