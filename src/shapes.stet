@@ -1,0 +1,90 @@
+// Decides whether a room's readings allow no shape, one, or several.
+import ./fit { Rule }
+import ./geometry { Point }
+import ./readings { Readings }
+import ./sketch
+import ./triangles
+
+// Why a room may have another shape than the one that was found.
+pub type Doubt =
+  | too_few_triangles
+  | too_many_to_try
+  | folds(rival: List<Point>)    // Some corners could be on the other side of their triangles.
+  | wobbles(rival: List<Point>)  // The tape's slack lets a corner move too far.
+
+pub data Shape { outline: List<Point>, doubt: Doubt? }
+
+// Shapes are compared by laying one on the other along the line between two corners. They're
+// different if a corner is then `limit` or more out of place, along that line or across it.
+type Comparison { start: Size, end: Size, corners: List<Point>, limit: F64 }
+
+fn Comparison.new(readings: Readings, outline: [Point]) -> Comparison {
+  (start, end) = geometry.longest_span(outline)
+  corners = geometry.aligned(outline, start, end)
+  Comparison { start, end, corners, limit: max(readings.blur(), corners[end].x / 100.0) }
+}
+
+pub fn is_same(readings: Readings, outline: [Point], other: [Point]) -> Bool {
+  comparison = Comparison(readings, outline)
+  for i, corner in geometry.aligned(other, comparison.start, comparison.end) {
+    shift = corner - comparison.corners[i]
+    if max(shift.x.abs(), shift.y.abs()) >= comparison.limit { return false }
+  }
+
+  true
+}
+
+// Returns a rule for each way that a corner could be out of place.
+fn Comparison.pushes(self) -> List<Rule> {
+  var rules = List<Rule>()
+  for end, corner in @corners {
+    if end == @start { continue }
+    along = fit.Axis.along(@start, @end)
+    across = fit.Axis.across(@start, @end)
+    for (axis, place) in [(along, corner.x), (across, corner.y)] {
+      rules.push(Rule { start: @start, end, axis, low: place + @limit, high: F64.infinity() })
+      rules.push(Rule { start: @start, end, axis, low: -F64.infinity(), high: place - @limit })
+    }
+  }
+
+  rules
+}
+
+// Pushes each corner in turn, and returns a different outline if the readings give way. It isn't
+// tested for being a room, since one nearby might be, and it's safer to have a doubt.
+fn wobble(readings: Readings, outline: [Point]) -> List<Point>? {
+  var rules = readings.rules()
+  for push in Comparison(readings, outline).pushes() {
+    rules.push(push)
+    if fit.satisfy(outline, rules) is some(rival) { return rival }
+    rules.truncate(readings.tapes.size)
+  }
+
+  none
+}
+
+fn find_doubt(readings: Readings, outline: [Point], built: triangles.Built) -> Doubt? {
+  if built.outlines.first_where(other => not is_same(readings, outline, other)) is some(rival) {
+    return :folds(rival)
+  }
+
+  if not built.is_complete { return :too_many_to_try }
+  :wobbles(try wobble(readings, outline))
+}
+
+// Returns none if it finds no room that matches all of the readings.
+pub fn find(readings: Readings) -> Shape? {
+  order = triangles.best_order(readings)
+  if order.loose > 0 {
+    outline = sketch.rectangle(readings)
+      else sketch.guess(readings)
+      else try triangles.build(readings, order).outlines.first()
+    return Shape { outline, doubt: :too_few_triangles }
+  }
+
+  built = triangles.build(readings, order)
+  outline = sketch.rectangle(readings)
+    else built.outlines.max_by(each => geometry.area(each))
+    else try sketch.guess(readings)
+  Shape { outline, doubt: find_doubt(readings, outline, built) }
+}
