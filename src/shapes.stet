@@ -9,6 +9,7 @@ import ./triangles
 pub type Doubt =
   | too_few_triangles
   | too_many_to_try
+  | conflict                     // The readings conflict, and the shape depends on which are wrong.
   | folds(rival: List<Point>)    // Some corners could be on the other side of their triangles.
   | wobbles(rival: List<Point>)  // The tape's slack lets a corner move too far.
 
