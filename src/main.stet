@@ -1,8 +1,12 @@
 // crooked [NOTES]
+//
+// Exits with 1 if a room is unresolved or a length conflicts, and with 2 if there's no plan.
 import cli
 import io
 import system
 import ./notes { Notebook, Notes }
+import ./plan { Plan }
+import ./report
 
 // Works out the true shapes of rooms from their measuring notes.
 data Options {
@@ -20,12 +24,14 @@ fn read_notes(file: cli.File?) -> Notes {
 }
 
 fn run(options: Options) -> u8 {
-  output = read_notes(options.notes).rooms.map(room => "{room.name}\n").join("")
+  notes = read_notes(options.notes)
+  plan = Plan.of(notes) catch _ { fail Failure { message: "the plan is over 100 km across" } }
+  output = report.text(plan)
   io.with_stdout(add => add(output)) catch e {
     fail Failure { message: "the output is incomplete: {e}" }
   }
 
-  0
+  if plan.is_settled() { 0 } else { 1 }
 }
 
 fn main() -> u8 {

@@ -19,8 +19,8 @@ expect_text() {
 }
 
 echo 'room attic A B C' > notes
-expect_exit 0 "$PROGRAM" notes
-expect_text out attic
+expect_exit 1 "$PROGRAM" notes
+expect_text out "attic: UNRESOLVED"
 
 expect_exit 2 "$PROGRAM" missing
 expect_text err 'no such file or folder'
