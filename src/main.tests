@@ -45,6 +45,9 @@ test "a crooked room has less floor than its walls suggest" with scenarios {
           D-A         3000        3000
           B-D         3256        3256
 
+        Measure next:
+          hall  A-C  optional; as yet, no length here is checked by another
+
         Resolved: 1 of 1 room, with 9.60 m² of floor.
         Conflicting: 0 lengths, at a tolerance of 5 mm.
 
@@ -75,5 +78,13 @@ test "the notes can set the tolerance" with scenarios {
     notes = "{hall}diagonal A C 5000\ndiagonal B D 5040"
     expect run_command("", input: notes).exit_code == 1
     expect run_command("", input: "tolerance 10\n{notes}").exit_code == 0
+  })
+}
+
+test "a room that no length could settle says so" with scenarios {
+  with_tool(() => {
+    ran = run_command("", input: "room slot A B C\nwall A B 4000\nwall B C 2001\nwall C A 2001")
+    expect ran.stdout.starts_with("slot: UNRESOLVED, as the tape's tolerance leaves a corner loose")
+    expect ran.stdout.contains("slot  -  no other length would help")
   })
 }

@@ -1,4 +1,5 @@
 // The answer: each room's corners and area, and every recorded length beside its calculated one.
+import ./advice
 import ./exact { Checked, Position, is_truthful }
 import ./geometry { Point }
 import ./notes { Length, Millimeters, Notes, Room }
@@ -10,6 +11,8 @@ pub data CornerPlan { name: Text, at: Position }
 
 pub data LengthPlan { line: Int, start: Text, end: Text, length: Checked }
 
+pub data NextMeasurement { start: Text, end: Text, why: Text }
+
 pub type Status = resolved | unresolved
 
 // An unresolved room's corners and area are those of one shape that it might have.
@@ -20,6 +23,7 @@ pub data RoomPlan {
   area_mm2: Int,
   corners: List<CornerPlan>,
   lengths: List<LengthPlan>,
+  measure_next: List<NextMeasurement>,
 }
 
 pub data Plan { tolerance_mm: Millimeters, resolved_area_mm2: Int, rooms: List<RoomPlan> }
@@ -93,6 +97,11 @@ fn room_plan(room: Room, found: Survey, outline: [Point], tolerance: Millimeters
     area_mm2: geometry.area(outline).round().to_int() else fail exact.TooFar {},
     lengths: room.lengths.map(length => length_plan(length, corners, tolerance)),
     corners,
+    measure_next: advice.suggestions(found).map(each => NextMeasurement {
+      start: room.corners[each.start],
+      end: room.corners[each.end],
+      why: each.purpose.text,
+    }),
   }
 }
 

@@ -30,6 +30,10 @@ pub fn Readings.of(room: Room, tolerance: Millimeters) -> Readings {
   Readings(room.corners.size, F64(tolerance), tapes)
 }
 
+pub fn Readings.and_also(take self, tape: Tape) -> Readings {
+  Readings(@corners, @tolerance, (take @tapes) + [tape])
+}
+
 pub fn Readings.is_measured(self, a: Corner, b: Corner) -> Bool { @links[a].has(b) }
 
 // A length to start from, for a wall that wasn't measured.

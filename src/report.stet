@@ -8,9 +8,10 @@ fn square_meters(mm2: Int) -> Text {
   "{hundredths / 100}.{(hundredths % 100).zero_pad(2)} m²"
 }
 
-// The first column is a name, and the next two are numbers.
-fn indented_table(rows: [List<Text>]) -> Text {
-  unicode.format_table(rows, [:left, :right, :right]).lines().map(line => "  {line}\n").join("")
+const name_and_numbers: List<unicode.Align> = [:left, :right, :right]
+
+fn indented_table(rows: [List<Text>], alignments: [unicode.Align]) -> Text {
+  unicode.format_table(rows, alignments).lines().map(line => "  {line}\n").join("")
 }
 
 fn length_row(take name: Text, length: Checked, line: Int) -> List<Text> {
@@ -32,15 +33,28 @@ fn room_text(room: RoomPlan) -> Text {
     corners.push([corner.name, "{corner.at.x}", "{corner.at.y}"])
   }
 
-  text.add(indented_table(corners))
+  text.add(indented_table(corners, name_and_numbers))
 
   var lengths: List<List<Text>> = [["length", "recorded", "calculated"]]
   for each in room.lengths {
     lengths.push(length_row("{each.start}-{each.end}", each.length, each.line))
   }
 
-  if lengths.size > 1 { text.add(indented_table(lengths)) }
+  if lengths.size > 1 { text.add(indented_table(lengths, name_and_numbers)) }
   text
+}
+
+fn next_rows(room: RoomPlan) -> List<List<Text>> {
+  if room.status == :unresolved and room.measure_next.is_empty() {
+    return [[room.name, "-", "no other length would help, unless the tolerance is smaller"]]
+  }
+
+  room.measure_next.map(each => [room.name, "{each.start}-{each.end}", each.why])
+}
+
+fn next_text(plan: Plan) -> Text {
+  rows = plan.rooms.flat_map(room => next_rows(room))
+  if rows.is_empty() { "" } else { "Measure next:\n{indented_table(rows, [])}\n" }
 }
 
 pub fn text(plan: Plan) -> Text {
@@ -51,5 +65,5 @@ pub fn text(plan: Plan) -> Text {
     Conflicting: {conflicts.with_noun("length", "lengths")}, at a tolerance of {plan.tolerance_mm} mm.
     """
 
-  plan.rooms.map(room => "{room_text(room)}\n").join("") + summary + "\n"
+  plan.rooms.map(room => "{room_text(room)}\n").join("") + next_text(plan) + summary + "\n"
 }

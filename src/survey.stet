@@ -53,7 +53,7 @@ fn salvage(readings: Readings) -> Survey {
   var trusted = with_only(readings, []), rejected = List<Tape>()
   var outline = (shapes.find(trusted) else panic("a room with no readings has a sketch")).outline
   for tape in readings.tapes {
-    more = with_only(readings, (copy trusted.tapes) + [tape])
+    more = trusted.and_also(tape)
     if (more.settle(outline) else shapes.find(more)?.outline) is some(found) {
       trusted = more
       outline = found

@@ -1,0 +1,142 @@
+// Chooses the next measurements that are worth taking in a room.
+import ./geometry { Point, can_pull_tape, distance, hair }
+import ./notes { Corner }
+import ./readings { Readings, Tape }
+import ./shapes { Shape }
+import ./survey { Survey }
+
+pub table Purpose | text: Str {
+  suspect         | "measure it again, as it may be the cause of a conflict"
+  missing_wall    | "this wall has no length yet"
+  triangle        | "it makes a triangle; if a wall is in the way, take another diagonal"
+  tells_apart     | "it differs between the possible shapes"
+  cross_check     | "optional; as yet, no length here is checked by another"
+}
+
+// The start is the lesser corner.
+pub data Suggestion { start: Corner, end: Corner, purpose: Purpose }
+
+fn all_pairs(corners: Size) -> List<(Corner, Corner)> {
+  var pairs = List<(Corner, Corner)>()
+  for start in 0..corners {
+    for end in start + 1..corners { pairs.push((start, end)) }
+  }
+
+  pairs
+}
+
+// Returns the pairs of corners that haven't been measured, and that can see each other.
+fn open_pairs(readings: Readings, outline: [Point]) -> List<(Corner, Corner)> {
+  all_pairs(readings.corners).filter(((start, end)) => {
+    not readings.is_measured(start, end) and can_pull_tape(outline, start, end, hair)
+  })
+}
+
+// A triangle's longest side over its height. It's none for one that's flat or turns the wrong way.
+fn thinness(a: Point, b: Point, c: Point) -> F64? {
+  longest = max(distance(a, b), max(distance(b, c), distance(c, a)))
+  doubled_area = (b - a).cross(c - a)
+  if doubled_area > 0.0 { longest * longest / doubled_area } else { none }
+}
+
+// One more measurement is as much trouble as a triangle that's this thin.
+const cost_of_measuring = 20.0
+
+// The best way to divide the part of a room that lies between two corners.
+data Division { cost: F64, apex: Corner }
+
+// Returns the lengths that are missing from the best division of an outline into triangles.
+fn missing_sides(readings: Readings, outline: [Point]) -> List<(Corner, Corner)> {
+  count = readings.corners
+  var best = List.filled(count, List.filled(count, Division { cost: F64.infinity(), apex: 0 }))
+  for start in 0..count - 1 { best[start][start + 1].cost = 0.0 }
+  for span in 2..count {
+    for start in 0..count - span {
+      end = start + span
+      is_measured = readings.is_measured(start, end)
+      if not is_measured and not can_pull_tape(outline, start, end, hair) { continue }
+      for apex in start + 1..end {
+        own = thinness(outline[start], outline[apex], outline[end]) else continue
+        parts = best[start][apex].cost + best[apex][end].cost
+        cost = own + parts + if is_measured { 0.0 } else { cost_of_measuring }
+        if cost < best[start][end].cost { best[start][end] = Division { cost, apex } }
+      }
+    }
+  }
+
+  var missing = List<(Corner, Corner)>(), waiting: List<(Corner, Corner)> = [(0, count - 1)]
+  while waiting.pop() is some((start, end)) {
+    if not readings.is_measured(start, end) { missing.push((start, end)) }
+    Division { cost, apex } = best[start][end]
+    if end - start > 1 and cost.is_finite() { waiting.extend([(start, apex), (apex, end)]) }
+  }
+
+  missing.sorted()
+}
+
+// Returns the unmeasured length that differs most between two shapes, if a tape could tell. It
+// prefers one that can be measured whichever is the true shape.
+fn telling_pair(readings: Readings, outline: [Point], rival: [Point]) -> (Corner, Corner)? {
+  var ranked = List<((Bool, F64), (Corner, Corner))>()
+  in_rival = Set.of(open_pairs(readings, rival))
+  in_outline = Set.of(open_pairs(readings, outline))
+  for (start, end) in in_outline.union(in_rival) {
+    change = (distance(outline[start], outline[end]) - distance(rival[start], rival[end])).abs()
+    is_in_both = in_outline.has((start, end)) and in_rival.has((start, end))
+    if change > readings.tolerance { ranked.push(((is_in_both, change), (start, end))) }
+  }
+
+  (try ranked.max_by(((rank, _)) => rank)).1
+}
+
+// Supposes each new length to be as in the shape that's shown, until that shape has no rival.
+fn telling_pairs(take readings: Readings, take shape: Shape) -> List<(Corner, Corner)> {
+  var pairs = List<(Corner, Corner)>(), supposed = readings, latest = shape
+  while latest.doubt is some(:folds(rival) | :wobbles(rival)) {
+    (start, end) = telling_pair(supposed, latest.outline, rival) else break
+    pairs.push((start, end))
+    mm = distance(latest.outline[start], latest.outline[end])
+    supposed = supposed.and_also(Tape { start, end, mm })
+    latest = shapes.find(supposed) else break
+  }
+
+  pairs
+}
+
+// With just enough lengths to fix a shape, a misread one would go unnoticed.
+fn cross_check(readings: Readings, outline: [Point]) -> (Corner, Corner)? {
+  if readings.tapes.size > 2 * readings.corners - 3 { return none }
+  open_pairs(readings, outline).max_by(((start, end)) => distance(outline[start], outline[end]))
+}
+
+pub fn suggestions(found: Survey) -> List<Suggestion> {
+  var advice = List<Suggestion>()
+  for tape in found.suspects {
+    (start, end) = (min(tape.start, tape.end), max(tape.start, tape.end))
+    advice.push_unique(Suggestion { start, end, purpose: :suspect })
+  }
+
+  var fresh = List<Suggestion>()
+  match found.shape.doubt {
+    none => if cross_check(found.trusted, found.shape.outline) is some((start, end)) {
+      if advice.is_empty() { fresh.push(Suggestion { start, end, purpose: :cross_check }) }
+    }
+    some(:conflict) => {}
+    some(:too_few_triangles | :too_many_to_try) => {
+      for (start, end) in missing_sides(found.trusted, found.shape.outline) {
+        is_wall = end - start == 1 or end - start == found.trusted.corners - 1
+        fresh.push(Suggestion {
+          start,
+          end,
+          purpose: if is_wall { :missing_wall } else { :triangle },
+        })
+      }
+    }
+    some(:folds(_) | :wobbles(_)) => for (start, end) in telling_pairs(found.trusted, found.shape) {
+      fresh.push(Suggestion { start, end, purpose: :tells_apart })
+    }
+  }
+
+  fresh.retain(new => not advice.any(each => each.start == new.start and each.end == new.end))
+  advice + fresh.sorted_by(each => Int(each.purpose))
+}

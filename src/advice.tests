@@ -1,0 +1,72 @@
+import random
+import ./samples { l_shape, measure, outline_of }
+
+fn advise(readings: Readings) -> Text {
+  suggestions(survey.survey(readings))
+    .map(each => {
+      "{Char(u8(each.start) + 'A')}{Char(u8(each.end) + 'A')} {each.purpose.name}"
+    })
+    .join(", ")
+}
+
+fn kitchen() -> List<Point> { outline_of([(0, 0), (4200, 0), (4350, 3100), (-80, 2950)]) }
+
+test "a room of four corners needs its walls and a diagonal, and the other is a check" {
+  expect advise(measure(kitchen(), "AB BC DA BD")) == "CD missing_wall"
+  expect advise(measure(kitchen(), "AB BC CD DA")) is "AC triangle" | "BD triangle"
+  expect advise(measure(kitchen(), "AB BC CD DA AC")) == "BD cross_check"
+  expect advise(measure(kitchen(), "AB BC CD DA AC BD")) == ""
+}
+
+test "the diagonals for an L-shaped room stay inside it" {
+  advice = suggestions(survey.survey(measure(l_shape(), "AB BC CD DE EF FA")))
+  expect advice.size == 3
+  expect advice.all(each => can_pull_tape(l_shape(), each.start, each.end, hair))
+}
+
+test "a loose or folding corner gets the diagonal that moves most" {
+  kinked = outline_of([(0, 0), (1500, -30), (4000, 0), (4000, 3000), (0, 3000)])
+  expect advise(measure(kinked, "AB BC CD DE EA AC AD")) == "BD tells_apart"
+
+  bay = outline_of([(0, 0), (4000, 0), (4000, 3000), (1500, 3500), (0, 3000)])
+  expect advise(measure(bay, "AB BC CD DE EA AC BE")) == "AD tells_apart"
+}
+
+test "each suspect is listed once" {
+  taken = measure(kitchen(), "AB BC CD DA AC").and_also(Tape { start: 1, end: 0, mm: 4020.0 })
+  expect advise(taken) == "AB suspect"
+}
+
+type Ending = resolved | nothing_helps | blocked
+
+// Takes the advice in the true room, round after round.
+fn follow_advice(seed: Int) -> Ending {
+  var rng = random.new(seed)
+  truth = samples.random_outline(edit rng)
+  var taken = samples.random_readings(edit rng, truth)
+  loop {
+    found = survey.survey(taken)
+    if found.shape.doubt is none { return :resolved }
+    advice = suggestions(found)
+    expect advice.all(each => not taken.is_measured(each.start, each.end))
+    if advice.is_empty() {
+      expect found.shape.doubt is some(:wobbles(_))
+      return :nothing_helps
+    }
+
+    possible = advice.filter(each => can_pull_tape(truth, each.start, each.end, hair))
+    if possible.is_empty() { return :blocked }
+    for Suggestion { start, end, .. } in possible {
+      taken = taken.and_also(Tape { start, end, mm: distance(truth[start], truth[end]).round() })
+    }
+  }
+}
+
+test "advice is always new, and only runs out if the tape is too coarse" (seed: u32) {
+  _ = follow_advice(seed)
+}
+
+test "following the advice resolves nearly every room" {
+  expect List.filled_by(200, seed => follow_advice(seed)).count(ending => ending == :resolved)
+    >= 185
+}
