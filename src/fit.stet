@@ -143,11 +143,12 @@ pub fn satisfy(start: [Point], rules: [Rule]) -> List<Point>? {
   if all_hold(rules, points) { points } else { none }
 }
 
-// Like `satisfy`, but it also keeps each distance as near to the middle of its range as it can.
+// Like `satisfy`, but it also keeps each distance as near to the middle of its range as it can,
+// if that range has two ends.
 pub fn center(start: [Point], rules: [Rule]) -> List<Point>? {
   exact = rules.map(rule => {
     middle = (rule.low + rule.high) / 2.0
-    Rule { ..rule, low: middle, high: middle }
+    if middle.is_finite() { Rule { ..rule, low: middle, high: middle } } else { rule }
   })
 
   satisfy(descend(start, exact), rules)

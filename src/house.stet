@@ -1,0 +1,228 @@
+// Joins rooms at the doors that they share. Rooms that are joined, directly or not, make a group.
+import ./doors { Jambs, Range, Side }
+import ./fit { Rule }
+import ./geometry { Frame, Point, point }
+import ./notes { Notes }
+import ./survey { Survey }
+
+pub type Problem =
+  | past_end_of_wall
+  | sides_disagree
+  | open_loop(other_doors: List<Text>)  // The rooms are already joined by these, in another way.
+
+// `near` is the jamb that the door's offset was measured to, and `beyond` faces it through the
+// wall.
+pub data Doorway { near: Point, far: Point, beyond: Point }
+
+pub type DoorPlace = placed(Doorway) | conflicting(Problem)
+
+// Groups are numbered from 1, and each has its own origin. A room's position is firm if it doesn't
+// depend on an unresolved room, or on a loop of doors that doesn't close.
+pub data PlacedRoom { group: Size, is_firm: Bool, outline: List<Point>, doors: List<DoorPlace> }
+
+data Group { rooms: List<Size>, points: List<Size>, rules: List<Rule>, was_bent: Bool = false }
+
+// A door that's in place. `jambs` has a pair for each face of the wall, even if it has one side.
+data Hung { sides: List<Side>, jambs: [Jambs; 2] }
+
+type House {
+  tolerance: F64,
+  surveys: List<Survey>,
+  points: List<Point> = [],
+  first_point_by_room: List<Size> = [],
+  group_by_room: List<Size> = [],
+  groups: List<Group> = [],
+  hung: Map<Text, Hung> = Map(),
+  problems: Map<Text, Problem> = Map(),
+}
+
+// Starts with each room in a group of its own.
+fn House.new(tolerance: F64, surveys: [Survey]) -> House {
+  var house = House { tolerance, surveys }
+  for room, found in surveys {
+    first = house.points.size
+    house.points.extend(found.shape.outline)
+    house.first_point_by_room.push(first)
+    house.group_by_room.push(room)
+    house.groups.push(Group {
+      rooms: [room],
+      points: List.filled_by(found.shape.outline.size, corner => first + corner),
+      rules: found.trusted.rules().map(rule => {
+        Rule { ..rule, start: first + rule.start, end: first + rule.end }
+      }),
+    })
+  }
+
+  house
+}
+
+fn House.outline(self, points: [Point], room: Size) -> List<Point> {
+  first = @first_point_by_room[room]
+  points[first..first + @surveys[room].trusted.corners]
+}
+
+fn House.is_resolved(self, room: Size) -> Bool { @surveys[room].shape.doubt is none }
+
+fn House.are_still_rooms(self, points: [Point], rooms: [Size]) -> Bool {
+  rooms.all(room => @surveys[room].trusted.could_be_taken_in(@outline(points, room)))
+}
+
+// Returns the doors on a shortest way between two rooms of a group.
+fn House.doors_between(self, from: Size, to: Size) -> List<Text> {
+  var way_by_room = Map<Size, List<Text>>(), waiting = Deque<Size>()
+  way_by_room[from] = []
+  waiting.push_back(from)
+  while waiting.pop_front() is some(room) and room != to {
+    for name, door in @hung {
+      if not door.sides.any(side => side.room == room) { continue }
+      for side in door.sides {
+        if way_by_room.has(side.room) { continue }
+        way_by_room[side.room] = (copy way_by_room[room]) + [name]
+        waiting.push_back(side.room)
+      }
+    }
+  }
+
+  way_by_room[to]
+}
+
+// Puts a door in its one or two walls. It moves the second room's group to meet the first, and if
+// that isn't enough, it bends the rooms within their tolerance. If it fails, nothing has changed.
+fn House.hang(edit self, sides: [Side]) fails Problem {
+  widths = sides.map(side => Int(side.door.width))
+  depths = sides.map(side => Int(side.door.depth))
+  width = Range.common(widths, @tolerance) else fail Problem.sides_disagree
+  depth = Range.common(depths, @tolerance) else fail Problem.sides_disagree
+  width_mm = F64(widths.sum()) / F64(sides.size)
+  depth_mm = F64(depths.sum()) / F64(sides.size)
+
+  near = sides[0]
+  far = sides[sides.size - 1]
+  here = Jambs { first: @points.size, second: @points.size + 1 }
+  beyond = Jambs { first: @points.size + 2, second: @points.size + 3 }
+  frame = near.frame(@points, width_mm)
+  var points = copy @points
+  for (x, y) in [(0.0, 0.0), (width_mm, 0.0), (width_mm, -depth_mm), (0.0, -depth_mm)] {
+    points.push(frame.to_world(point(x, y)))
+  }
+
+  var rules = near.wall_rules(here, width, @tolerance) + near.depth_rules(here, beyond, depth)
+  if sides.size == 2 { rules.append(far.wall_rules(beyond, width, @tolerance)) }
+
+  (id, far_id) = (@group_by_room[near.room], @group_by_room[far.room])
+  var group = copy @groups[id]
+  if far_id != id {
+    from = far.frame(@points, width_mm)
+    to = Frame { origin: points[beyond.first], axis: -frame.axis }
+    for each in @groups[far_id].points { points[each] = to.to_world(from.to_local(points[each])) }
+    group.absorb(@groups[far_id])
+  }
+
+  group.points.extend([here.first, here.second, beyond.first, beyond.second])
+  group.rules.extend(rules)
+  if not fit.all_hold(rules, points) {
+    if fit.satisfy(points, group.rules) is some(bent) and @are_still_rooms(bent, group.rooms) {
+      points = bent
+      group.was_bent = true
+    } else if far_id == id
+        and sides.all(side => side.fits(@points, @tolerance))
+        and sides.size == 2 {
+      fail Problem.open_loop(@doors_between(near.room, far.room))
+    } else {
+      fail Problem.past_end_of_wall
+    }
+  }
+
+  for room in group.rooms { @group_by_room[room] = id }
+  @groups[far_id] = Group { rooms: [], points: [], rules: [] }
+  @groups[id] = group
+  @points = points
+  @hung[near.door.name] = Hung { sides, jambs: [here, beyond] }
+}
+
+fn Group.absorb(edit self, other: Group) {
+  @rooms.extend(other.rooms)
+  @points.extend(other.points)
+  @rules.extend(other.rules)
+  @was_bent = @was_bent or other.was_bent
+}
+
+fn House.hang_or_reject(edit self, sides: [Side]) {
+  @hang(sides) catch problem { @problems[sides[0].door.name] = problem }
+}
+
+// Bending leaves some lengths at the very edge of their tolerance, so this shares the error out.
+fn House.relax(edit self) {
+  for group in @groups {
+    if not group.was_bent { continue }
+    relaxed = fit.center(@points, group.rules) else continue
+    if @are_still_rooms(relaxed, group.rooms) { @points = relaxed }
+  }
+}
+
+// The room that gives its group an origin: the first that's resolved, or else the first.
+fn House.anchor(self, room: Size) -> Size {
+  rooms = @groups[@group_by_room[room]].rooms
+  rooms.min_by(each => (not @is_resolved(each), each)) else panic("a room is in its own group")
+}
+
+fn House.door_place(self, room: Size, name: Str, frame: Frame) -> DoorPlace {
+  if @problems.get(name) is some(problem) { return :conflicting(problem) }
+  door = @hung[name]
+  face = if door.sides[0].room == room { 0 } else { 1 }
+  (own, other) = (door.jambs[face], door.jambs[1 - face])
+  (near, far, beyond) = if door.sides[face].is_from_start {
+    (own.first, own.second, other.second)
+  } else {
+    (own.second, own.first, other.first)
+  }
+
+  :placed(Doorway {
+    near: frame.to_local(@points[near]),
+    far: frame.to_local(@points[far]),
+    beyond: frame.to_local(@points[beyond]),
+  })
+}
+
+pub fn lay_out(notes: Notes, surveys: [Survey]) -> List<PlacedRoom> {
+  var house = House(F64(notes.tolerance), surveys), sides_by_door = Map<Text, List<Side>>()
+  for i, room in notes.rooms {
+    for door in room.doors {
+      side = Side(i, door, house.first_point_by_room[i], room.corners.size)
+      sides_by_door.get_or_insert(door.name, []).push(side)
+    }
+  }
+
+  // Resolved rooms are joined first, so that a guess at another room can't put them out of place.
+  var later = List<List<Side>>(), in_open_loops = List<Size>()
+  for name, sides in sides_by_door {
+    if sides.all(side => house.is_resolved(side.room)) {
+      house.hang_or_reject(sides)
+      if house.problems.get(name) is some(:open_loop(_)) { in_open_loops.push(sides[0].room) }
+    } else {
+      later.push(sides)
+    }
+  }
+
+  firm_group = copy house.group_by_room
+  for sides in later { house.hang_or_reject(sides) }
+  house.relax()
+
+  var placed = List<PlacedRoom>(), number_by_anchor = Map<Size, Size>()
+  for i, room in notes.rooms {
+    anchor = house.anchor(i)
+    origin = house.first_point_by_room[anchor]
+    frame = Frame(house.points[origin], house.points[origin + 1])
+    next_number = number_by_anchor.size + 1
+    placed.push(PlacedRoom {
+      group: number_by_anchor.get_or_insert(anchor, next_number),
+      is_firm: house.is_resolved(i)
+        and firm_group[i] == firm_group[anchor]
+        and not in_open_loops.any(other => firm_group[other] == firm_group[i]),
+      outline: house.outline(house.points, i).map(corner => frame.to_local(corner)),
+      doors: room.doors.map(door => house.door_place(i, door.name, frame)),
+    })
+  }
+
+  placed
+}

@@ -1,0 +1,88 @@
+import ./notes { Notebook }
+import ./readings { Readings }
+import ./samples { outline_of }
+
+fn laid_out(text: Str) -> List<PlacedRoom> {
+  notes = Notebook.load(text)
+  lay_out(notes, notes.rooms.map(room => survey.survey(Readings.of(room, notes.tolerance))))
+}
+
+// The notes for a room of 4 m by 3 m, whose shape is only known if it has its diagonal.
+fn unbraced(name: Str, doors: Str) -> Text {
+  "room {name} A B C D\nwall A B 4000\nwall B C 3000\nwall C D 4000\nwall D A 3000\n{doors}\n"
+}
+
+fn braced(name: Str, doors: Str) -> Text { unbraced(name, "diagonal A C 5000\n{doors}") }
+
+fn is_at(room: PlacedRoom, corners: [(Int, Int)], within: F64 = 0.001) -> Bool {
+  expected = outline_of(corners)
+  List
+    .filled_by(corners.size, i => geometry.distance(room.outline[i], expected[i]))
+    .all(gap => gap <= within)
+}
+
+test "two rooms meet at their door, from whichever corners it was measured" {
+  rooms = laid_out(
+    braced("hall", each("door d B C 500 800 300", "door d C B 1700 800 300"))
+      + braced("snug", each("door d A B 1000 800 300", "door d B A 2200 800 300"))
+  )
+
+  expect is_at(rooms[0], [(0, 0), (4000, 0), (4000, 3000), (0, 3000)])
+  expect is_at(rooms[1], [(4300, 2300), (4300, -1700), (7300, -1700), (7300, 2300)])
+  expect rooms.all(room => room.group == 1 and room.is_firm)
+}
+
+test "rooms with no door in common are in different groups" {
+  rooms = laid_out(braced("hall", "door front A B 0 900 400") + braced("barn", ""))
+  expect rooms.map(room => room.group) == [1, 2] and rooms[0].outline == rooms[1].outline
+  expect rooms[0].doors[0] == :placed(Doorway {
+    near: point(0.0, 0.0),
+    far: point(900.0, 0.0),
+    beyond: point(0.0, -400.0),
+  })
+}
+
+test "a door has to fit in its wall, with the slack of all three lengths" {
+  expect laid_out(braced("hall", "door d A B 3215 800 0"))[0].doors[0] is :placed(_)
+  expect laid_out(braced("hall", "door d A B 3216 800 0"))[0].doors[0]
+    == :conflicting(:past_end_of_wall)
+}
+
+test "a door's two sides have to agree" {
+  hall = braced("hall", "door d B C 500 800 300")
+  expect laid_out(hall + braced("snug", "door d A B 0 810 290"))[1].group == 1
+
+  rooms = laid_out(hall + braced("snug", each("door d A B 0 811 300", "door d A B 0 800 289")))
+  expect rooms[1].group == 2 and rooms.all(room => room.doors[0] == :conflicting(:sides_disagree))
+}
+
+test "a room that's reached through an unresolved one has no firm position" {
+  rooms = laid_out(
+    unbraced("hall", "door east B C 0 800 100\ndoor west A D 0 800 100")
+      + braced("snug", "door east A D 0 800 100")
+      + braced("dairy", "door west B C 0 800 100")
+  )
+
+  expect rooms.map(room => room.is_firm) == [false, true, false]
+  expect is_at(rooms[2], [(-8200, 0), (-4200, 0), (-4200, 3000), (-8200, 3000)])
+}
+
+// Four rooms, two by two, with a door from each to the next. The last door is `error` out of line.
+fn ring(error: Int) -> Text {
+  braced("sw", "door south B C 1000 800 200\ndoor west D C 1000 800 200")
+    + braced("se", "door south A D 1000 800 200\ndoor east D C 1000 800 200")
+    + braced("ne", "door east A B 1000 800 200\ndoor north A D 1000 800 200")
+    + braced("nw", "door west A B 1000 800 200\ndoor north B C {1000 + error} 800 200")
+}
+
+test "a loop of doors is closed if the tolerance allows" {
+  rooms = laid_out(ring(each(0, 30, -30)))
+  expect rooms.all(room => room.is_firm and room.doors.all(door => door is :placed(_)))
+  expect is_at(rooms[2], [(4200, 3200), (8200, 3200), (8200, 6200), (4200, 6200)], within: 40.0)
+}
+
+test "a loop that can't close names all of its doors" {
+  rooms = laid_out(ring(400))
+  expect rooms[3].doors[1] == :conflicting(:open_loop(["east", "south", "west"]))
+  expect rooms.all(room => room.group == 1 and not room.is_firm)
+}
