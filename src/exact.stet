@@ -68,6 +68,10 @@ pub fn check(
   Checked { recorded_mm, calculated_mm, verdict: if is_near { :matched } else { :conflicting } }
 }
 
+pub fn unplaced(recorded_mm: Millimeters) -> Checked {
+  Checked { recorded_mm, calculated_mm: none, verdict: :conflicting }
+}
+
 test "a length is judged to the nearest millimeter, on both sides" {
   origin = Position.near(geometry.point(0.0, 0.0))
   for (mm, verdict) in [

@@ -32,7 +32,7 @@ test "a crooked room has less floor than its walls suggest" with scenarios {
   with_tool(() => {
     expect run_command("", input: "{hall}diagonal B D 3256") == CommandResult {
       stdout: """
-        hall: 9.60 m²
+        hall: 9.60 m², in group 1
           corner       x       y
           A          0.0     0.0
           B       4000.0     0.0
@@ -86,5 +86,43 @@ test "a room that no length could settle says so" with scenarios {
     ran = run_command("", input: "room slot A B C\nwall A B 4000\nwall B C 2001\nwall C A 2001")
     expect ran.stdout.starts_with("slot: UNRESOLVED, as the tape's tolerance leaves a corner loose")
     expect ran.stdout.contains("slot  -  no other length would help")
+  })
+}
+
+const snug = "room snug P Q R\nwall P Q 3000\nwall Q R 4000\nwall R P 5000\n"
+
+test "a room is placed beyond the door that it shares" with scenarios {
+  with_tool(() => {
+    ran = run_command(
+      "",
+      input: "{hall}diagonal A C 5000\ndoor d B C 500 800 300\n{snug}door d Q P 500 804 300",
+    )
+    expect ran.exit_code == 0
+    expect ran.stdout.contains("""
+      snug: 6.00 m², in group 1
+        corner       x       y
+        P       4300.0  3000.0
+        Q       4300.0     0.0
+        R       8300.0     0.0
+        length    recorded  calculated
+        P-Q           3000        3000
+        Q-R           4000        4000
+        R-P           5000        5000
+        d from Q       500         500
+        d width        804         802
+        d depth        300         300
+        Door d, to hall: from (4300.0, 500.0) to (4300.0, 1302.0)
+      """)
+  })
+}
+
+test "a door that can't be placed has its lengths listed as conflicting" with scenarios {
+  with_tool(() => {
+    ran = run_command("", input: "{snug}door d P Q 2500 800 300")
+    expect ran.exit_code == 1 and ran.stdout.contains("Conflicting: 3 lengths")
+    expect ran.stdout.contains("d from P      2500           -  CONFLICTING (line 5)\n")
+    expect ran.stdout.contains(
+      "snug  door d  measure it again, as it runs past the end of a wall\n"
+    )
   })
 }

@@ -1,8 +1,9 @@
 // The answer: each room's corners and area, and every recorded length beside its calculated one.
 import ./advice
 import ./exact { Checked, Position, is_truthful }
-import ./geometry { Point }
-import ./notes { Length, Millimeters, Notes, Room }
+import ./geometry
+import ./house { DoorPlace, PlacedRoom, Problem }
+import ./notes { Door, Length, Millimeters, Notes, Room }
 import ./readings { Readings }
 import ./shapes { Doubt }
 import ./survey { Survey }
@@ -11,18 +12,39 @@ pub data CornerPlan { name: Text, at: Position }
 
 pub data LengthPlan { line: Int, start: Text, end: Text, length: Checked }
 
+// `near` is the jamb that the offset was measured to, and `beyond` faces it through the wall.
+pub data Opening { near: Position, far: Position, beyond: Position }
+
+// A door has either an opening, or a conflict that says why it has none.
+pub data DoorPlan {
+  line: Int,
+  name: Text,
+  start: Text,
+  end: Text,
+  leads_to: Text?,
+  opening: Opening?,
+  conflict: Text?,
+  offset: Checked,
+  width: Checked,
+  depth: Checked,
+}
+
 pub data NextMeasurement { start: Text, end: Text, why: Text }
 
 pub type Status = resolved | unresolved
 
-// An unresolved room's corners and area are those of one shape that it might have.
+// An unresolved room's corners and area are those of one shape that it might have. Corners
+// are measured from the origin of the room's group.
 pub data RoomPlan {
   name: Text,
   status: Status,
   reason: Text?,
   area_mm2: Int,
+  group: Size,
+  is_position_firm: Bool,
   corners: List<CornerPlan>,
   lengths: List<LengthPlan>,
+  doors: List<DoorPlan>,
   measure_next: List<NextMeasurement>,
 }
 
@@ -48,12 +70,39 @@ spec fn shows_length(
     )
 }
 
+spec fn shows_door(shown: DoorPlan, door: Door, corners: [CornerPlan], tolerance: Int) -> Bool {
+  shown.name == door.name
+    and shown.line == door.line
+    and door.start < corners.size
+    and shown.start == corners[door.start].name
+    and match shown.opening {
+      some(opening) => is_truthful(
+        shown.offset,
+        door.offset,
+        corners[door.start].at,
+        opening.near,
+        tolerance,
+      )
+        and is_truthful(shown.width, door.width, opening.near, opening.far, tolerance)
+        and is_truthful(shown.depth, door.depth, opening.near, opening.beyond, tolerance)
+      none => is_rejected(shown.offset, door.offset)
+        and is_rejected(shown.width, door.width)
+        and is_rejected(shown.depth, door.depth)
+    }
+}
+
+spec fn is_rejected(checked: Checked, recorded: Int) -> Bool {
+  checked.recorded_mm == recorded and checked.verdict == :conflicting
+}
+
 // Whether the plan has each of the room's lengths, unchanged, and judges it by the plan's own
 // corners.
 spec fn shows_room(shown: RoomPlan, room: Room, tolerance: Int) -> Bool {
   shown.name == room.name
     and shown.corners.size == room.corners.size
     and (every i, corner in shown.corners { corner.name == room.corners[i] })
+    and shown.doors.size == room.doors.size
+    and (every i, door in room.doors { shows_door(shown.doors[i], door, shown.corners, tolerance) })
     and shown.lengths.size == room.lengths.size
     and every i, length in room.lengths {
       shows_length(shown.lengths[i], length, shown.corners, tolerance)
@@ -81,22 +130,82 @@ table explain(doubt: Doubt) -> Str {
   :wobbles(_)        => "the tape's tolerance leaves a corner loose"
 }
 
-fn room_plan(room: Room, found: Survey, outline: [Point], tolerance: Millimeters) -> RoomPlan {
-  claim if succeeds { shows_room(result, room, tolerance) }
+fn describe(problem: Problem) -> Text {
+  match problem {
+    :past_end_of_wall => "it runs past the end of a wall"
+    :sides_disagree => "its two sides differ in width or depth"
+    :open_loop(others) => "it doesn't line up with {others.join(", ")}, or with the rooms between"
+  }
+}
+
+fn door_plan(
+  door: Door,
+  place: DoorPlace,
+  take leads_to: Text?,
+  corners: [CornerPlan],
+  tolerance: Millimeters,
+) -> DoorPlan {
+  claim if succeeds { shows_door(result, door, corners, tolerance) }
+
+  var plan = DoorPlan {
+    line: door.line,
+    name: door.name,
+    start: corners[door.start].name,
+    end: corners[door.end].name,
+    leads_to,
+    opening: none,
+    conflict: none,
+    offset: exact.unplaced(door.offset),
+    width: exact.unplaced(door.width),
+    depth: exact.unplaced(door.depth),
+  }
+
+  match place {
+    :conflicting(problem) => plan.conflict = describe(problem)
+    :placed(doorway) => {
+      near = Position.near(doorway.near)
+      far = Position.near(doorway.far)
+      beyond = Position.near(doorway.beyond)
+      plan.opening = Opening { near, far, beyond }
+      plan.offset = exact.check(door.offset, corners[door.start].at, near, tolerance)
+      plan.width = exact.check(door.width, near, far, tolerance)
+      plan.depth = exact.check(door.depth, near, beyond, tolerance)
+    }
+  }
+
+  plan
+}
+
+fn room_beyond(notes: Notes, room: Room, door: Door) -> Text? {
+  notes.rooms.first_where(other => {
+    other.name != room.name and other.doors.any(each => each.name == door.name)
+  })?.name
+}
+
+fn room_plan(notes: Notes, room: Room, found: Survey, placed: PlacedRoom) -> RoomPlan {
+  claim if succeeds { shows_room(result, room, notes.tolerance) }
   claim if succeeds { (result.status == :resolved) == (found.shape.doubt is none) }
 
-  var corners = List<CornerPlan>()
+  var corners = List<CornerPlan>(), doors = List<DoorPlan>()
   for i, name in room.corners {
-    corners.push(CornerPlan { name, at: Position.near(outline[i]) })
+    corners.push(CornerPlan { name, at: Position.near(placed.outline[i]) })
+  }
+
+  for i, door in room.doors {
+    leads_to = room_beyond(notes, room, door)
+    doors.push(door_plan(door, placed.doors[i], leads_to, corners, notes.tolerance))
   }
 
   RoomPlan {
     name: room.name,
     status: if found.shape.doubt is none { :resolved } else { :unresolved },
     reason: found.shape.doubt.map(doubt => copy explain(doubt)),
-    area_mm2: geometry.area(outline).round().to_int() else fail exact.TooFar {},
-    lengths: room.lengths.map(length => length_plan(length, corners, tolerance)),
+    area_mm2: geometry.area(placed.outline).round().to_int() else fail exact.TooFar {},
+    group: placed.group,
+    is_position_firm: placed.is_firm,
+    lengths: room.lengths.map(length => length_plan(length, corners, notes.tolerance)),
     corners,
+    doors,
     measure_next: advice.suggestions(found).map(each => NextMeasurement {
       start: room.corners[each.start],
       end: room.corners[each.end],
@@ -113,18 +222,20 @@ pub fn Plan.of(notes: Notes) -> Plan {
   }
 
   surveys = notes.rooms.map(room => survey.survey(Readings.of(room, notes.tolerance)))
+  placed = house.lay_out(notes, surveys)
   var rooms = List<RoomPlan>()
-  for i, room in notes.rooms {
-    outline = geometry.aligned(surveys[i].shape.outline, 0, 1)
-    rooms.push(room_plan(room, surveys[i], outline, notes.tolerance))
-  }
+  for i, room in notes.rooms { rooms.push(room_plan(notes, room, surveys[i], placed[i])) }
 
   resolved_area_mm2 = rooms.sum(room => if room.status == :resolved { room.area_mm2 } else { 0 })
   Plan { tolerance_mm: notes.tolerance, resolved_area_mm2, rooms }
 }
 
-pub fn RoomPlan.conflicts(self) -> Size {
-  @lengths.count(each => each.length.verdict == :conflicting)
+pub fn DoorPlan.conflicts(self) -> Size {
+  [@offset, @width, @depth].count(each => each.verdict == :conflicting)
+}
+
+pub fn RoomPlan.conflicts(self) -> Int {
+  @lengths.count(each => each.length.verdict == :conflicting) + @doors.sum(door => door.conflicts())
 }
 
 pub fn Plan.is_settled(self) -> Bool {

@@ -1,7 +1,7 @@
 // Writes a plan for people to read.
 import unicode
 import ./exact { Checked }
-import ./plan { Plan, RoomPlan }
+import ./plan { DoorPlan, Plan, RoomPlan }
 
 fn square_meters(mm2: Int) -> Text {
   hundredths = (mm2 + 5000) / 10_000
@@ -21,11 +21,23 @@ fn length_row(take name: Text, length: Checked, line: Int) -> List<Text> {
   row
 }
 
+fn door_text(door: DoorPlan) -> Text {
+  leads_to = door.leads_to.map(room => "to {room}") else "with no other side"
+  place = match door.opening {
+    some(at) => "from ({at.near.x}, {at.near.y}) to ({at.far.x}, {at.far.y})"
+    none => "not placed"
+  }
+
+  "  Door {door.name}, {leads_to}: {place}\n"
+}
+
 fn room_text(room: RoomPlan) -> Text {
   area = square_meters(room.area_mm2)
+  group = "group {room.group}{if room.is_position_firm { "" } else { " (position provisional)" }}"
   var text = match room.reason {
-    none => "{room.name}: {area}\n"
-    some(reason) => "{room.name}: UNRESOLVED, as {reason}\n  One possible shape, of {area}:\n"
+    none => "{room.name}: {area}, in {group}\n"
+    some(reason) =>
+      "{room.name}: UNRESOLVED, as {reason}\n  One possible shape: {area}, in {group}\n"
   }
 
   var corners: List<List<Text>> = [["corner", "x", "y"]]
@@ -40,16 +52,31 @@ fn room_text(room: RoomPlan) -> Text {
     lengths.push(length_row("{each.start}-{each.end}", each.length, each.line))
   }
 
+  for door in room.doors {
+    lengths.push(length_row("{door.name} from {door.start}", door.offset, door.line))
+    lengths.push(length_row("{door.name} width", door.width, door.line))
+    lengths.push(length_row("{door.name} depth", door.depth, door.line))
+  }
+
   if lengths.size > 1 { text.add(indented_table(lengths, name_and_numbers)) }
+  for door in room.doors { text.add(door_text(door)) }
   text
 }
 
 fn next_rows(room: RoomPlan) -> List<List<Text>> {
-  if room.status == :unresolved and room.measure_next.is_empty() {
-    return [[room.name, "-", "no other length would help, unless the tolerance is smaller"]]
+  var rows: List<List<Text>> =
+    room.measure_next.map(each => [room.name, "{each.start}-{each.end}", each.why])
+  if room.status == :unresolved and rows.is_empty() {
+    rows.push([room.name, "-", "no other length would help, unless the tolerance is smaller"])
   }
 
-  room.measure_next.map(each => [room.name, "{each.start}-{each.end}", each.why])
+  for door in room.doors {
+    if door.conflict is some(why) {
+      rows.push([room.name, "door {door.name}", "measure it again, as {why}"])
+    }
+  }
+
+  rows
 }
 
 fn next_text(plan: Plan) -> Text {
