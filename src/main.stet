@@ -1,4 +1,4 @@
-// crooked [NOTES]
+// crooked [--json] [NOTES]
 //
 // Exits with 1 if a room is unresolved or a length conflicts, and with 2 if there's no plan.
 import cli
@@ -11,6 +11,7 @@ import ./report
 // Works out the true shapes of rooms from their measuring notes.
 data Options {
   notes: cli.File?,  // the notes, which are otherwise read from standard input
+  json: Bool,        // print the plan as JSON
 }
 
 Options is cli.Cli { notes as "NOTES" }
@@ -26,7 +27,7 @@ fn read_notes(file: cli.File?) -> Notes {
 fn run(options: Options) -> u8 {
   notes = read_notes(options.notes)
   plan = Plan.of(notes) catch _ { fail Failure { message: "the plan is over 100 km across" } }
-  output = report.text(plan)
+  output = if options.json { "{report.as_json(plan)}\n" } else { report.as_text(plan) }
   io.with_stdout(add => add(output)) catch e {
     fail Failure { message: "the output is incomplete: {e}" }
   }

@@ -1,4 +1,5 @@
 // The answer: each room's corners and area, and every recorded length beside its calculated one.
+import json { Json }
 import ./advice
 import ./exact { Checked, Position, is_truthful }
 import ./geometry
@@ -49,6 +50,8 @@ pub data RoomPlan {
 }
 
 pub data Plan { tolerance_mm: Millimeters, resolved_area_mm2: Int, rooms: List<RoomPlan> }
+
+pub Plan is Json
 
 spec fn shows_length(
   shown: LengthPlan,

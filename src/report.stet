@@ -1,4 +1,5 @@
-// Writes a plan for people to read.
+// Writes a plan for people to read, or as JSON.
+import json
 import unicode
 import ./exact { Checked }
 import ./plan { DoorPlan, Plan, RoomPlan }
@@ -84,7 +85,7 @@ fn next_text(plan: Plan) -> Text {
   if rows.is_empty() { "" } else { "Measure next:\n{indented_table(rows, [])}\n" }
 }
 
-pub fn text(plan: Plan) -> Text {
+pub fn as_text(plan: Plan) -> Text {
   resolved = plan.rooms.count(room => room.status == :resolved)
   conflicts = plan.rooms.sum(room => room.conflicts())
   summary = """
@@ -93,4 +94,10 @@ pub fn text(plan: Plan) -> Text {
     """
 
   plan.rooms.map(room => "{room_text(room)}\n").join("") + next_text(plan) + summary + "\n"
+}
+
+pub fn as_json(plan: Plan) -> Text {
+  claim json.try_decode<Plan>(result) == plan
+
+  json.encode(plan)
 }

@@ -1,0 +1,155 @@
+#!/usr/bin/env python3
+"""Measures made-up farmhouses, saves the notes with the Python notebook, and checks the built program's plans.
+
+The checks only use the printed plan and the true house, and none of the program's own geometry.
+"""
+
+import itertools
+import json
+import math
+import os
+import random
+import subprocess
+import sys
+from pathlib import Path
+
+sys.dont_write_bytecode = True
+sys.path.insert(0, str(Path(__file__).resolve().parent.parent / "legacy"))
+
+from notebook import Door, Length, Notebook, Room, save
+
+TOLERANCE = 5
+WALL_DEPTH = 240
+NAMES = "ABCD"
+
+
+def unit(vector):
+    return vector / abs(vector)
+
+
+def cross(a, b):
+    return (a.conjugate() * b).imag
+
+
+def inset(cell):
+    """Moves each side of a cell inward by half a wall. Points are complex numbers."""
+    corners = []
+    for i, corner in enumerate(cell):
+        before, after = unit(corner - cell[i - 1]), unit(cell[(i + 1) % 4] - corner)
+        corners.append(corner + (after - before) * WALL_DEPTH / 2 / cross(before, after))
+    return corners
+
+
+def reading(rng, mm):
+    return rng.randint(math.ceil(mm - TOLERANCE), math.floor(mm + TOLERANCE))
+
+
+def farmhouse(rng, columns, rows):
+    """Returns the notes and the true corners of a crooked grid of rooms, with a door in every inner wall."""
+    grid = {
+        (x, y): complex(4000 * x + rng.uniform(-400, 400), 3500 * y + rng.uniform(-400, 400))
+        for x in range(columns + 1)
+        for y in range(rows + 1)
+    }
+    rooms, truth = [], {}
+    for x, y in itertools.product(range(columns), range(rows)):
+        nodes = [(x, y), (x + 1, y), (x + 1, y + 1), (x, y + 1)]
+        corners = inset([grid[node] for node in nodes])
+        room = Room(f"room{x}.{y}", list(NAMES))
+        for i, j in itertools.combinations(range(4), 2):
+            room.lengths.append(Length(NAMES[i], NAMES[j], reading(rng, abs(corners[i] - corners[j]))))
+        for i in range(4):
+            start, end = rng.sample([i, (i + 1) % 4], 2)
+            middle = (grid[nodes[start]] + grid[nodes[end]]) / 2
+            offset = ((middle - corners[start]) / unit(corners[end] - corners[start])).real - 400
+            name = "door{0[0]}.{0[1]}-{1[0]}.{1[1]}".format(*sorted([nodes[start], nodes[end]]))
+            sizes = [reading(rng, mm) for mm in (offset, 800, WALL_DEPTH)]
+            room.doors.append(Door(name, NAMES[start], NAMES[end], *sizes))
+        rooms.append(room)
+        truth[room.name] = corners
+    return Notebook(rooms, TOLERANCE), truth
+
+
+def run(notebook):
+    save(notebook, "notes")
+    before = Path("notes").read_bytes()
+    ran = subprocess.run([os.environ["PROGRAM"], "--json", "notes"], capture_output=True, text=True)
+    assert ran.returncode in (0, 1) and not ran.stderr, ran
+    assert Path("notes").read_bytes() == before
+    plan = json.loads(ran.stdout)
+    conflicts = check(notebook, plan)
+    is_settled = conflicts == 0 and all(room["status"] == "resolved" for room in plan["rooms"])
+    assert ran.returncode == (0 if is_settled else 1)
+    return plan, is_settled
+
+
+def point(position):
+    return complex(position["x"], position["y"])
+
+
+def check(notebook, plan):
+    """Checks what has to hold for any notes, and returns the number of conflicting lengths."""
+    verdicts, openings = [], {}
+
+    def check_length(shown, recorded, distance):
+        assert shown["recorded_mm"] == recorded
+        if shown["verdict"] == "matched":
+            assert abs(distance - recorded) <= TOLERANCE + 0.5
+        verdicts.append(shown["verdict"])
+
+    for room, shown in zip(notebook.rooms, plan["rooms"], strict=True):
+        at = {corner["name"]: point(corner["at"]) for corner in shown["corners"]}
+        outline = [at[name] for name in room.corners]
+        area = sum(cross(outline[i - 1], corner) for i, corner in enumerate(outline)) / 2
+        assert math.isclose(shown["area_mm2"], area, rel_tol=1e-3)
+        for length, line in zip(room.lengths, shown["lengths"], strict=True):
+            check_length(line["length"], length.mm, abs(at[length.start] - at[length.end]))
+        for door, line in zip(room.doors, shown["doors"], strict=True):
+            near = far = beyond = math.nan
+            if "opening" in line:
+                near, far, beyond = (point(line["opening"][key]) for key in ("near", "far", "beyond"))
+                wall = at[door.end] - at[door.start]
+                assert all(abs(cross(unit(wall), jamb - at[door.start])) < 0.5 for jamb in (near, far))
+                assert abs(far - at[door.start]) < abs(wall) + 0.5
+                openings.setdefault(door.name, []).append((shown["group"], near, far, beyond))
+            check_length(line["offset"], door.offset, abs(near - at[door.start]))
+            check_length(line["width"], door.width, abs(far - near))
+            check_length(line["depth"], door.depth, abs(beyond - near))
+
+    for sides in openings.values():
+        for (group, _, _, beyond), (other_group, near, far, _) in itertools.permutations(sides, 2):
+            assert group == other_group and beyond in (near, far)
+    return verdicts.count("conflicting")
+
+
+def check_honest_house(seed, columns, rows):
+    notebook, truth = farmhouse(random.Random(seed), columns, rows)
+    plan, is_settled = run(notebook)
+    assert is_settled, f"seed {seed}"
+    origin, toward = truth["room0.0"][:2]
+    for room in plan["rooms"]:
+        assert room["group"] == 1 and room["is_position_firm"]
+        for corner, true in zip(room["corners"], truth[room["name"]]):
+            # The first wall's direction is only known to about 1%, and the whole house turns with it.
+            expected = (true - origin) / unit(toward - origin)
+            assert abs(point(corner["at"]) - expected) < 30 + abs(expected) / 100, f"seed {seed}"
+
+
+def check_careless_house(seed):
+    rng = random.Random(seed)
+    notebook, _ = farmhouse(rng, 3, 2)
+    for room in notebook.rooms:
+        room.lengths = [length for length in room.lengths if rng.random() < 0.85]
+        for length in room.lengths:
+            length.mm += rng.choice([0] * 15 + [12, 90, -900])
+        for door in room.doors:
+            door.offset += rng.choice([0] * 15 + [90, 3000])
+            door.width += rng.choice([0] * 30 + [20])
+    run(notebook)
+
+
+if __name__ == "__main__":
+    for seed in range(20):
+        check_honest_house(seed, 1 + seed % 4, 1 + seed % 3)
+        check_careless_house(seed)
+    check_honest_house(0, 8, 6)
