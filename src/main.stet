@@ -1,4 +1,4 @@
-// crooked [--json] [NOTES]
+// crooked [--json] [--compare] [NOTES]
 //
 // Exits with 1 if a room is unresolved or a length conflicts, and with 2 if there's no plan.
 import cli
@@ -12,6 +12,7 @@ import ./report
 data Options {
   notes: cli.File?,  // the notes, which are otherwise read from standard input
   json: Bool,        // print the plan as JSON
+  compare: Bool,     // also show the old reader's areas, which assume right angles
 }
 
 Options is cli.Cli { notes as "NOTES" }
@@ -24,9 +25,22 @@ fn read_notes(file: cli.File?) -> Notes {
   Notebook.load(text) catch e { fail Failure { message: "line {e.line}: {e.problem}" } }
 }
 
+fn old_areas(notes: Notes) -> Map<Text, Int> {
+  var areas = Map<Text, Int>()
+  for room in notes.rooms {
+    if Notebook.read_square(room) is some(square) { areas[room.name] = square.area_mm2 }
+  }
+
+  areas
+}
+
 fn run(options: Options) -> u8 {
   notes = read_notes(options.notes)
-  plan = Plan.of(notes) catch _ { fail Failure { message: "the plan is over 100 km across" } }
+  compared = if options.compare { old_areas(notes) } else { Map<Text, Int>() }
+  plan = Plan.of(notes, compared) catch _ {
+    fail Failure { message: "the plan is over 100 km across" }
+  }
+
   output = if options.json { "{report.as_json(plan)}\n" } else { report.as_text(plan) }
   io.with_stdout(add => add(output)) catch e {
     fail Failure { message: "the output is incomplete: {e}" }

@@ -126,3 +126,13 @@ test "a door that can't be placed has its lengths listed as conflicting" with sc
     )
   })
 }
+
+test "--compare shows what the old reader made of each room that it can read" with scenarios {
+  with_tool(() => {
+    notes = "{hall}diagonal B D 3256\n{snug}"
+    compared = run_command("--compare", input: notes).stdout
+    expect compared.starts_with("hall: 9.60 m², in group 1\n  The old reader gave 12.00 m².\n")
+    expect compared.count("old reader") == 1
+    expect run_command("--compare --json", input: notes).stdout.contains(`"old_area_mm2":12000000`)
+  })
+}

@@ -41,6 +41,7 @@ pub data RoomPlan {
   status: Status,
   reason: Text?,
   area_mm2: Int,
+  old_area_mm2: Int?,  // The old reader's answer, if it was asked for and has one.
   group: Size,
   is_position_firm: Bool,
   corners: List<CornerPlan>,
@@ -185,7 +186,13 @@ fn room_beyond(notes: Notes, room: Room, door: Door) -> Text? {
   })?.name
 }
 
-fn room_plan(notes: Notes, room: Room, found: Survey, placed: PlacedRoom) -> RoomPlan {
+fn room_plan(
+  notes: Notes,
+  room: Room,
+  found: Survey,
+  placed: PlacedRoom,
+  old_area_mm2: Int?,
+) -> RoomPlan {
   claim if succeeds { shows_room(result, room, notes.tolerance) }
   claim if succeeds { (result.status == :resolved) == (found.shape.doubt is none) }
 
@@ -204,6 +211,7 @@ fn room_plan(notes: Notes, room: Room, found: Survey, placed: PlacedRoom) -> Roo
     status: if found.shape.doubt is none { :resolved } else { :unresolved },
     reason: found.shape.doubt.map(doubt => copy explain(doubt)),
     area_mm2: geometry.area(placed.outline).round().to_int() else fail exact.TooFar {},
+    old_area_mm2,
     group: placed.group,
     is_position_firm: placed.is_firm,
     lengths: room.lengths.map(length => length_plan(length, corners, notes.tolerance)),
@@ -217,7 +225,8 @@ fn room_plan(notes: Notes, room: Room, found: Survey, placed: PlacedRoom) -> Roo
   }
 }
 
-pub fn Plan.of(notes: Notes) -> Plan {
+// `old_areas` is by room name, and is only there to be shown.
+pub fn Plan.of(notes: Notes, old_areas: Map<Text, Int> = Map()) -> Plan {
   claim if succeeds {
     result.tolerance_mm == notes.tolerance
       and result.rooms.size == notes.rooms.size
@@ -227,7 +236,9 @@ pub fn Plan.of(notes: Notes) -> Plan {
   surveys = notes.rooms.map(room => survey.survey(Readings.of(room, notes.tolerance)))
   placed = house.lay_out(notes, surveys)
   var rooms = List<RoomPlan>()
-  for i, room in notes.rooms { rooms.push(room_plan(notes, room, surveys[i], placed[i])) }
+  for i, room in notes.rooms {
+    rooms.push(room_plan(notes, room, surveys[i], placed[i], old_areas.get(room.name)))
+  }
 
   resolved_area_mm2 = rooms.sum(room => if room.status == :resolved { room.area_mm2 } else { 0 })
   Plan { tolerance_mm: notes.tolerance, resolved_area_mm2, rooms }

@@ -41,6 +41,8 @@ fn room_text(room: RoomPlan) -> Text {
       "{room.name}: UNRESOLVED, as {reason}\n  One possible shape: {area}, in {group}\n"
   }
 
+  if room.old_area_mm2 is some(mm2) { text.add("  The old reader gave {square_meters(mm2)}.\n") }
+
   var corners: List<List<Text>> = [["corner", "x", "y"]]
   for corner in room.corners {
     corners.push([corner.name, "{corner.at.x}", "{corner.at.y}"])

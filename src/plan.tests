@@ -1,0 +1,49 @@
+import ./notes { Notebook }
+
+type Side = Int where 500 <= it <= 30_000
+type Slip = Int where -2 <= it <= 2
+
+// Without a diagonal the room is unresolved, but the shape that's shown is still the old reader's.
+test "a rectangular room is just as the old reader has it" (
+  width: Side,
+  depth: Side,
+  slips: [Slip; 6],
+  diagonals: [Bool; 2],
+) {
+  diagonal = F64(width).hypot(F64(depth)).round().to_int() else panic("too long")
+  var text = "room hall A B C D\n"
+  for i, wall in ["A B", "C B", "C D", "A D"] {
+    text.add("wall {wall} {(if i % 2 == 0 { width } else { depth }) + slips[i]}\n")
+  }
+
+  for i, pair in ["A C", "D B"] {
+    if diagonals[i] { text.add("diagonal {pair} {diagonal + slips[4 + i] / 2}\n") }
+  }
+
+  notes = Notebook.load(text)
+  square = Notebook.read_square(notes.rooms[0]) else panic("the old reader has no answer")
+  room = Plan.of(notes).rooms[0]
+  expect room.area_mm2 == square.area_mm2 and room.conflicts() == 0
+  expect room.corners.map(corner => (Int(corner.at.x.units), Int(corner.at.y.units)))
+    == square.corners.map(((x, y)) => (10 * x, 10 * y))
+  expect (room.status == :resolved) == diagonals.has(true)
+}
+
+test "a rectangle keeps its area when it's turned to meet a crooked room" {
+  plan = Plan.of(Notebook.load("""
+    room attic A B C
+    wall A B 3100
+    wall B C 4177
+    wall C A 4900
+    door d B C 1000 803 200
+    room hall A B C D
+    wall A B 4001
+    wall B C 3003
+    wall C D 4001
+    wall D A 3003
+    diagonal A C 5005
+    door d A B 3203 797 206
+    """))
+
+  expect plan.is_settled() and plan.rooms[1].group == 1 and plan.rooms[1].area_mm2 == 4001 * 3003
+}
