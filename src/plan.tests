@@ -1,3 +1,4 @@
+import random
 import ./notes { Notebook }
 
 type Side = Int where 500 <= it <= 30_000
@@ -47,3 +48,47 @@ test "a rectangle keeps its area when it's turned to meet a crooked room" {
 
   expect plan.is_settled() and plan.rooms[1].group == 1 and plan.rooms[1].area_mm2 == 4001 * 3003
 }
+
+// Lengths that are tiny, huge, equal, or that make a triangle flat.
+const odd_lengths: List<Int> = [1, 2, 700, 1000, 1000, 1414, 2000, 2001, 3000, 1_000_000]
+
+fn wild_notes(edit rng: random.Rng) -> Text {
+  var text = "tolerance {[1, 5, 5, 500, 1_000_000][rng.below(5)]}\n"
+  for room in 0..1 + rng.below(3) {
+    corners = 3 + rng.below(3)
+    text.add("room r{room} {List.filled_by(corners, i => "{i}").join(" ")}\n")
+    for _ in 0..rng.below(9) {
+      (start, gap) = (rng.below(corners), 1 + rng.below(corners - 1))
+      kind = if gap == 1 or gap == corners - 1 { "wall" } else { "diagonal" }
+      text.add(
+        "{kind} {start} {(start + gap) % corners} {odd_lengths[rng.below(odd_lengths.size)]}\n"
+      )
+    }
+
+    for door in [room, (room + 1) % 3] {
+      start = rng.below(corners)
+      sizes = [[0, 100, 1000], [1, 700, 700], [0, 0, 300]].map(each => "{each[rng.below(3)]}")
+      text.add("door d{door} {start} {(start + 1) % corners} {sizes.join(" ")}\n")
+    }
+  }
+
+  text
+}
+
+fn check_wild_notes(seed: Int) {
+  var rng = random.new(seed)
+  for room in Plan.of(Notebook.load(wild_notes(edit rng))).rooms {
+    expect room.area_mm2 >= 0
+    expect room.doors.all(door => (door.conflicts() > 0) == (door.conflict is not none))
+    if room.status == :resolved { expect room.lengths.size >= 2 * room.corners.size - 3 }
+
+    // Each length that conflicts is one to measure again.
+    for each in room.lengths {
+      expect each.length.verdict == :matched or room.measure_next.any(next => {
+        Set.of([next.start, next.end]) == Set.of([each.start, each.end])
+      })
+    }
+  }
+}
+
+test "any notes that load have a plan" (seed: u32) { check_wild_notes(seed) }

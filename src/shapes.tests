@@ -63,3 +63,41 @@ test "doubting every room wouldn't pass" {
 
   expect certain > 100
 }
+
+// A plain model of a room whose diagonals all start at A. It lays out the triangles directly, with
+// each length at one end or the other of its slack. That gives the most extreme shapes.
+fn extreme_shapes(fan: Readings, slack: F64) -> List<List<Point>> {
+  List.filled_by(1 << fan.tapes.size, signs => {
+    var mm = Map<(Size, Size), F64>()
+    for i, tape in fan.tapes {
+      mm[(tape.start, tape.end)] = tape.mm + if ((signs >> i) & 1) == 1 { slack } else { -slack }
+    }
+
+    var outline: List<Point> = [geometry.point(0.0, 0.0), geometry.point(mm[(0, 1)], 0.0)]
+    var angle = 0.0
+    for corner in 2..fan.corners {
+      (a, b, c) = (mm[(0, corner - 1)], mm[(0, corner)], mm[(corner - 1, corner)])
+      angle += min((a * a + b * b - c * c) / (2.0 * a * b), 1.0).acos()
+      outline.push(geometry.point(b * angle.cos(), b * angle.sin()))
+    }
+
+    outline
+  })
+}
+
+test "as a kink flattens, the doubt begins just where the model finds a second shape" {
+  var answers = Set<Bool>()
+  for kink in 20..700 by 5 {
+    room = outline_of([(0, 0), (2500, -kink), (6000, 0), (6100, 3000), (0, 3200)])
+    fan = measure(room, "AB BC CD DE AE AC AD")
+    shape = find(fan) else panic("no shape")
+
+    // Between these two, a length is over the tolerance but still rounds to within it.
+    slack = if shape.doubt is none { 5.0 } else { 5.0 + fit.overshoot }
+    has_one = extreme_shapes(fan, slack).all(other => is_same(fan, shape.outline, other))
+    expect (shape.doubt is none) == has_one
+    answers.add(has_one)
+  }
+
+  expect answers.size == 2
+}
