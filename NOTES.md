@@ -5,8 +5,10 @@
   pass through a wall. Otherwise almost any triangle could also be folded over into the room, and
   few crooked rooms would be resolved by triangles alone.
 - **When are two shapes different?** Every tape has some slack, so there's always a range of shapes.
-  We count two as different if a corner moves by more than ten tolerances, or by 1% of the room's
-  longest span if that's more.
+  We lay one on the other along the room's longest span, and count them as different if a corner
+  moves along or across it by ten tolerances, or by 1% of that span if that's more.
+- **Can a room with a conflict be resolved?** Yes, if every way of setting aside the fewest lengths
+  leaves the same single shape. The conflict is still listed.
 - **What is the tape tolerance?** The spec gives no number. It's 5 mm unless the notes say otherwise.
 
 ## Rules that must always hold
@@ -15,6 +17,28 @@
 2. If my measurements allow a room more than one shape, it's marked unresolved.
 3. My measurements come back exactly as I wrote them, in whole millimeters, and my notes are never
    changed.
-4. A rectangular room has the corners and the area that the old reader gave it.
+4. If the old reader's rectangle matches all of a room's lengths, the room keeps that shape and
+   area, unless doors only fit by bending its group within the tolerance.
 5. Rooms that share a door meet at that door, or the door is listed as conflicting.
 6. An unresolved room always tells me what to measure next, or says that nothing would help.
+
+## Other rules
+- Four walls without a diagonal are unresolved, even if opposite walls are equal.
+- Only triangles resolve a room. One that's rigid in some other way, or that only its doors would
+  hold in shape, is unresolved.
+- When several lengths could be the wrong one, the one that would be least wrong is marked as
+  conflicting, and all of them are listed to be measured again.
+- If a room has more than two wrong lengths, or more than one among over 40, lengths are kept in the
+  order of the notes for as long as they fit. The room is unresolved, and all are to be measured again.
+- A diagonal that could only be taken through a wall is set aside, and listed to be measured again.
+- A door that runs past its wall, whose sides disagree, or that can't close a loop, joins nothing,
+  and all of its lengths conflict. In a loop, that's the door that's first mentioned last, with doors
+  to unresolved rooms after all others. The message names the loop's other doors.
+- Doors are fitted to the shape that's shown for an unresolved room, which may be bent for them. So a
+  door's conflict may go away once the room is resolved.
+- A resolved room with no length to spare gets one optional diagonal as a check.
+- A suggested diagonal is clear of the walls in a shape that the room might have, which may not be
+  the true one.
+- Rooms aren't tested for overlapping each other. Corners that are listed clockwise give a mirror
+  image, which no length can reveal.
+- A plan that reaches over 100 km from its origin is refused.

@@ -136,3 +136,15 @@ test "--compare shows what the old reader made of each room that it can read" wi
     expect run_command("--compare --json", input: notes).stdout.contains(`"old_area_mm2":12000000`)
   })
 }
+
+test "a plan that's too large to judge exactly is refused" with scenarios {
+  var notes = ""
+  for i in 0..102 {
+    notes.add("room r{i} A B C D\nwall A B 1000000\nwall B C 1000\n")
+    notes.add("door d{i} A D 0 800 0\ndoor d{i + 1} B C 0 800 0\n")
+  }
+
+  with_tool(() => {
+    expect run_command("", input: notes) == refusal("the plan is over 100 km across")
+  })
+}

@@ -152,4 +152,4 @@ if __name__ == "__main__":
     for seed in range(20):
         check_honest_house(seed, 1 + seed % 4, 1 + seed % 3)
         check_careless_house(seed)
-    check_honest_house(0, 8, 6)
+    check_honest_house(0, 10, 10)
