@@ -32,8 +32,8 @@
   order of the notes for as long as they fit. The room is unresolved, and all are to be measured again.
 - A diagonal that could only be taken through a wall is set aside, and listed to be measured again.
 - A door that runs past its wall, whose sides disagree, or that can't close a loop, joins nothing,
-  and all of its lengths conflict. In a loop, that's the door that's first mentioned last, with doors
-  to unresolved rooms after all others. The message names the loop's other doors.
+  and all of its lengths conflict. Doors are placed in the order of the notes, with those of
+  unresolved rooms last, so a loop's last door takes the blame. Its message names the others.
 - Doors are fitted to the shape that's shown for an unresolved room, which may be bent for them. So a
   door's conflict may go away once the room is resolved.
 - A resolved room with no length to spare gets one optional diagonal as a check.

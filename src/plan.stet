@@ -233,6 +233,13 @@ pub fn Plan.of(notes: Notes, old_areas: Map<Text, Int> = Map()) -> Plan {
       and every i, room in notes.rooms { shows_room(result.rooms[i], room, notes.tolerance) }
   }
 
+  claim if succeeds {
+    every i, room in notes.rooms {
+      (result.rooms[i].status == :resolved)
+        == (survey.survey(Readings.of(room, notes.tolerance)).shape.doubt is none)
+    }
+  }
+
   surveys = notes.rooms.map(room => survey.survey(Readings.of(room, notes.tolerance)))
   placed = house.lay_out(notes, surveys)
   var rooms = List<RoomPlan>()
