@@ -30,7 +30,8 @@
   conflicting, and all of them are listed to be measured again.
 - If a room has more than two wrong lengths, or more than one among over 40, lengths are kept in the
   order of the notes for as long as they fit. The room is unresolved, and all are to be measured again.
-- A diagonal that could only be taken through a wall is set aside, and listed to be measured again.
+- A diagonal that could only be taken through a wall is set aside and pointed out, even if its
+  length matches.
 - A door that runs past its wall, whose sides disagree, or that can't close a loop, joins nothing,
   and all of its lengths conflict. Doors are placed in the order of the notes, with those of
   unresolved rooms last, so a loop's last door takes the blame. Its message names the others.

@@ -7,6 +7,7 @@ import ./survey { Survey }
 
 pub table Purpose | text: Str {
   suspect         | "measure it again, as it may be the cause of a conflict"
+  through_wall    | "it would pass through a wall; remove it if it wasn't taken inside the room"
   missing_wall    | "this wall has no length yet"
   triangle        | "it makes a triangle; if a wall is in the way, take another diagonal"
   tells_apart     | "it differs between the possible shapes"
@@ -113,7 +114,12 @@ pub fn suggestions(found: Survey) -> List<Suggestion> {
   var advice = List<Suggestion>()
   for tape in found.suspects {
     (start, end) = (min(tape.start, tape.end), max(tape.start, tape.end))
-    advice.push_unique(Suggestion { start, end, purpose: :suspect })
+    is_inside = can_pull_tape(found.shape.outline, start, end, found.trusted.blur())
+    advice.push_unique(Suggestion {
+      start,
+      end,
+      purpose: if is_inside { :suspect } else { :through_wall },
+    })
   }
 
   var fresh = List<Suggestion>()

@@ -37,6 +37,10 @@ test "each suspect is listed once" {
   expect advise(taken) == "AB suspect"
 }
 
+test "a diagonal that has the right length but leaves the room is pointed out" {
+  expect advise(measure(l_shape(), "AB BC CD DE EF FA DA DB DF CE")).starts_with("CE through_wall")
+}
+
 type Ending = resolved | nothing_helps | blocked
 
 // Takes the advice in the true room, round after round.
