@@ -8,7 +8,7 @@
   We lay one on the other along the room's longest span, and count them as different if a corner
   moves along or across it by ten tolerances, or by 1% of that span if that's more.
 - **Can a room with a conflict be resolved?** Yes, if every way of setting aside the fewest lengths
-  leaves the same single shape. The conflict is still listed.
+  allows only the shape that's shown. The conflict is still listed.
 - **What is the tape tolerance?** The spec gives no number. It's 5 mm unless the notes say otherwise.
 
 ## Rules that must always hold

@@ -22,6 +22,17 @@ pub fn measure(outline: [Point], pairs: Str) -> Readings {
   Readings(outline.size, 5.0, tapes)
 }
 
+// Reads lengths from a text such as "AB 4000, BC 3000".
+pub fn recorded(corners: Size, lengths: Str) -> Readings {
+  tapes = lengths.split(',').map(length => {
+    (pair, some(digits)) = length.trim().cut(' ') else panic("no length")
+    mm = digits.to_float() else panic("not a number")
+    Tape { start: Size(pair[0] - 'A'), end: Size(pair[1] - 'A'), mm }
+  })
+
+  Readings(corners, 5.0, tapes)
+}
+
 // Returns how far apart two outlines' corners are at most, when their first walls are lined up.
 pub fn gap(a: [Point], b: [Point]) -> F64 {
   var most = 0.0

@@ -51,26 +51,41 @@ fn Comparison.pushes(self) -> List<Rule> {
   rules
 }
 
-// Pushes each corner in turn, and returns a different outline if the readings give way. It isn't
-// tested for being a room, since one nearby might be, and it's safer to have a doubt.
-fn wobble(readings: Readings, outline: [Point]) -> List<Point>? {
+// Pushes each corner of `start` in turn, and returns an outline that differs from `shown` if the
+// readings give way. It isn't tested for being a room, since one nearby might be, and it's safer to
+// have a doubt.
+fn wobble(readings: Readings, shown: [Point], start: [Point]) -> List<Point>? {
   var rules = readings.rules()
-  for push in Comparison(readings, outline).pushes() {
+  for push in Comparison(readings, shown).pushes() {
     rules.push(push)
-    if fit.satisfy(outline, rules) is some(rival) { return rival }
+    if fit.satisfy(start, rules) is some(rival) { return rival }
     rules.truncate(readings.tapes.size)
   }
 
   none
 }
 
-fn find_doubt(readings: Readings, outline: [Point], built: triangles.Built) -> Doubt? {
-  if built.outlines.first_where(other => not is_same(readings, outline, other)) is some(rival) {
+fn find_doubt(readings: Readings, shown: [Point], built: triangles.Built) -> Doubt? {
+  if built.outlines.first_where(other => not is_same(readings, shown, other)) is some(rival) {
     return :folds(rival)
   }
 
   if not built.is_complete { return :too_many_to_try }
-  :wobbles(try wobble(readings, outline))
+  if built.outlines.is_empty() { return :wobbles(try wobble(readings, shown, shown)) }
+
+  // Each outline has slack of its own, which may lead further from the one that's shown.
+  for start in built.outlines {
+    if wobble(readings, shown, start) is some(rival) { return :wobbles(rival) }
+  }
+
+  none
+}
+
+// Returns why the readings may allow a shape that differs from `shown`, which needn't match them.
+pub fn doubt_about(readings: Readings, shown: [Point]) -> Doubt? {
+  order = triangles.best_order(readings)
+  if order.loose > 0 { return :too_few_triangles }
+  find_doubt(readings, shown, triangles.build(readings, order))
 }
 
 // Returns none if it finds no room that matches all of the readings.

@@ -1,34 +1,34 @@
 import random
 import ./samples { l_shape, measure, outline_of }
 
-fn doubt_about(outline: [Point], pairs: Str) -> Doubt? {
+fn doubt_when_measured(outline: [Point], pairs: Str) -> Doubt? {
   (find(measure(outline, pairs)) else panic("no shape")).doubt
 }
 
 test "a room that's divided into good triangles has one shape" {
-  expect doubt_about(l_shape(), "AB BC CD DE EF FA DA DB DF") is none
-  expect doubt_about(outline_of([(0, 0), (3000, 0), (500, 2000)]), "AB BC CA") is none
+  expect doubt_when_measured(l_shape(), "AB BC CD DE EF FA DA DB DF") is none
+  expect doubt_when_measured(outline_of([(0, 0), (3000, 0), (500, 2000)]), "AB BC CA") is none
 }
 
 test "equal opposite walls don't make a room square" {
   corridor = outline_of([(0, 0), (12_000, 0), (12_000, 900), (0, 900)])
-  expect doubt_about(corridor, "AB BC CD DA") is some(:too_few_triangles)
-  expect doubt_about(corridor, "AB BC CD DA AC") is none
+  expect doubt_when_measured(corridor, "AB BC CD DA") is some(:too_few_triangles)
+  expect doubt_when_measured(corridor, "AB BC CD DA AC") is none
 }
 
 test "enough readings aren't enough if they're in the wrong place" {
-  expect doubt_about(l_shape(), "AB BC CD DE EF FA AC BD AD AD") is some(:too_few_triangles)
+  expect doubt_when_measured(l_shape(), "AB BC CD DE EF FA AC BD AD AD") is some(:too_few_triangles)
 }
 
 test "a corner that could stand out or be pushed in is a doubt" {
   bay = outline_of([(0, 0), (4000, 0), (4000, 3000), (2000, 3500), (0, 3000)])
-  expect doubt_about(bay, "AB BC CD DE EA AC BE") is some(:folds(_))
+  expect doubt_when_measured(bay, "AB BC CD DE EA AC BE") is some(:folds(_))
 }
 
 test "a triangle that's nearly flat doesn't fix its corner" {
   kinked = outline_of([(0, 0), (2000, -30), (4000, 0), (4000, 3000), (0, 3000)])
-  expect doubt_about(kinked, "AB BC CD DE EA AC AD") is some(:wobbles(_))
-  expect doubt_about(kinked, "AB BC CD DE EA BD BE") is none
+  expect doubt_when_measured(kinked, "AB BC CD DE EA AC AD") is some(:wobbles(_))
+  expect doubt_when_measured(kinked, "AB BC CD DE EA BD BE") is none
 }
 
 // The true room is one of the shapes that the readings allow, so if it differs from the one that's

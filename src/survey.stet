@@ -30,13 +30,12 @@ fn Survey.size_of_mistakes(self) -> F64 {
   total
 }
 
-// Chooses the explanation with the smallest mistakes. Its shape is only certain if each of the
-// others gives that shape too.
+// Chooses the explanation with the smallest mistakes. Its shape is only certain if none of the
+// others allows a different one.
 fn choose(explanations: [Survey]) -> Survey? {
   var chosen = try explanations.min_by(each => each.size_of_mistakes())
   is_unanimous = explanations.all(each => {
-    each.shape.doubt is none
-      and shapes.is_same(chosen.trusted, chosen.shape.outline, each.shape.outline)
+    each.shape.doubt is none and shapes.doubt_about(each.trusted, chosen.shape.outline) is none
   })
 
   if explanations.size > 1 and not is_unanimous { chosen.shape.doubt = :conflict }

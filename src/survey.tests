@@ -1,6 +1,6 @@
 import random
 import ./geometry { Point }
-import ./samples { gap, measure, outline_of }
+import ./samples { gap, measure, outline_of, recorded }
 
 fn kitchen() -> List<Point> { outline_of([(0, 0), (4200, 0), (4350, 3100), (-80, 2950)]) }
 
@@ -68,13 +68,72 @@ fn check_one_mistake(seed: Int) {
 
   expect found.suspects.has(taken.tapes[wrong])
   expect found.trusted.tapes.size == taken.tapes.size - 1
-
-  // Each explanation is the same as the one that's shown, and the truth is the same as one of them.
-  if found.shape.doubt is none {
-    expect shapes.is_same(Readings(truth.size, 20.0, []), found.shape.outline, truth)
-  }
+  if found.shape.doubt is none { expect shapes.is_same(taken, found.shape.outline, truth) }
 }
 
 test "a mistake that causes a conflict is among the suspects" (seed: u32) {
   check_one_mistake(seed)
+}
+
+// Without A-B, the best fit is near the shape that's shown, but the tape's slack reaches further.
+test "a conflict is a doubt if any explanation's slack leads away from the shape that's shown" {
+  taken = recorded(4, "AB 2744, BC 4091, CD 2612, DA 4154, AC 4863, BD 4939")
+  rival = outline_of([(0, 0), (2671, 0), (2617, 4094), (8, 4156)])
+  found = survey(taken)
+  expect not shapes.is_same(taken, found.shape.outline, rival)
+  expect found.shape.doubt is some(:conflict)
+}
+
+// A plain model of four corners whose six lengths have one set aside. The other five make two
+// triangles on one base, and the extreme shapes have each length at one end of its slack.
+fn extreme_shapes(taken: Readings, aside: Tape, slack: F64) -> List<List<Point>> {
+  [a, b] = List.filled_by(4, i => i).filter(i => i != aside.start and i != aside.end) else {
+    panic("two corners are left")
+  }
+
+  List.filled_by(1 << 6, signs => {
+    var mm = [[0.0; 4]; 4]
+    for i, tape in taken.tapes {
+      length = tape.mm + if ((signs >> i) & 1) == 1 { slack } else { -slack }
+      mm[tape.start][tape.end] = length
+      mm[tape.end][tape.start] = length
+    }
+
+    List.filled_by(4, corner => {
+      x = (mm[a][b].powi(2) + mm[a][corner].powi(2) - mm[b][corner].powi(2)) / (2.0 * mm[a][b])
+      y = max(mm[a][corner].powi(2) - x * x, 0.0).sqrt()
+      geometry.point(x, if a < corner < b { -y } else { y })
+    })
+  })
+}
+
+// Returns whether a room is resolved in spite of a conflict, if it has one.
+fn check_against_model(taken: Readings) -> Bool? {
+  found = survey(taken)
+  if found.suspects.is_empty() { return none }
+
+  // Between these two, a length is over the tolerance but still rounds to within it.
+  slack = if found.shape.doubt is none { 5.0 } else { 5.5 }
+  has_one = taken.tapes.all(aside => {
+    extreme_shapes(taken, aside, slack)
+      .all(other => { shapes.is_same(taken, found.shape.outline, other) })
+  })
+
+  expect (found.shape.doubt is none) == has_one
+  has_one
+}
+
+test "as a slip grows, the doubt begins just where the model finds a second shape" {
+  barn = outline_of([(0, 0), (6200, 0), (6350, 5100), (-80, 4950)])
+  var answers = Set<Bool?>()
+  for room in [kitchen(), barn] {
+    honest = measure(room, "AB BC CD DA AC BD")
+    for wrong in 0..6 {
+      for slip in -80..=80 by 2 {
+        answers.add(check_against_model(misread(honest, [(wrong, F64(slip))])))
+      }
+    }
+  }
+
+  expect answers.size == 3
 }
