@@ -27,7 +27,9 @@
 - Only triangles resolve a room. One that's rigid in some other way, or that only its doors would
   hold in shape, is unresolved.
 - When several lengths could be the wrong one, the one that would be least wrong is marked as
-  conflicting, and all of them are listed to be measured again.
+  conflicting, and all of them are listed to be measured again. A length is only cleared if the
+  others conflict without it, in a part of the room that triangles hold. So the list may have some
+  that can't really be the cause.
 - If a room has more than two wrong lengths, or more than one among over 40, lengths are kept in the
   order of the notes for as long as they fit. The room is unresolved, and all are to be measured again.
 - A diagonal that could only be taken through a wall is set aside and pointed out, even if its

@@ -88,19 +88,28 @@ pub fn doubt_about(readings: Readings, shown: [Point]) -> Doubt? {
   find_doubt(readings, shown, triangles.build(readings, order))
 }
 
-// Returns none if it finds no room that matches all of the readings.
-pub fn find(readings: Readings) -> Shape? {
+// A loose corner is only tried in a few places, so finding no room doesn't show that there's none.
+pub type Outcome = found(Shape) | ruled_out | undecided
+
+// Looks for a room that matches all of the readings.
+pub fn search(readings: Readings) -> Outcome {
   order = triangles.best_order(readings)
   if order.loose > 0 {
     outline = sketch.rectangle(readings)
       else sketch.guess(readings)
-      else try triangles.build(readings, order).outlines.first()
-    return Shape { outline, doubt: :too_few_triangles }
+      else triangles.build(readings, order).outlines.first()
+      else return if triangles.has_impossible_part(readings) { :ruled_out } else { :undecided }
+    return :found(Shape { outline, doubt: :too_few_triangles })
   }
 
   built = triangles.build(readings, order)
   outline = sketch.rectangle(readings)
     else built.outlines.max_by(each => geometry.area(each))
-    else try sketch.guess(readings)
-  Shape { outline, doubt: find_doubt(readings, outline, built) }
+    else sketch.guess(readings)
+    else return if built.is_complete { :ruled_out } else { :undecided }
+  :found(Shape { outline, doubt: find_doubt(readings, outline, built) })
+}
+
+pub fn find(readings: Readings) -> Shape? {
+  if search(readings) is :found(shape) { shape } else { none }
 }

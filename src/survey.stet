@@ -10,15 +10,24 @@ fn with_only(readings: Readings, tapes: [Tape]) -> Readings {
   Readings(readings.corners, readings.tolerance, tapes)
 }
 
+// The ways to explain a room's readings. An explanation is undecided if it gave no shape, but
+// couldn't be ruled out, and then only its suspects are known.
+type Explanations { found: List<Survey> = [], undecided: List<List<Tape>> = [] }
+
 // Supposes that the tapes at these positions are wrong, and that the others are right.
-fn explanation(readings: Readings, wrong: [Size]) -> Survey? {
+fn Explanations.suppose(edit self, readings: Readings, wrong: [Size]) {
   var kept = List<Tape>()
   for i, tape in readings.tapes {
     if not wrong.has(i) { kept.push(tape) }
   }
 
   trusted = with_only(readings, kept)
-  Survey { shape: try shapes.find(trusted), trusted, suspects: wrong.map(i => readings.tapes[i]) }
+  suspects = wrong.map(i => readings.tapes[i])
+  match shapes.search(trusted) {
+    :found(shape) => @found.push(Survey { shape, trusted, suspects })
+    :undecided => @undecided.push(suspects)
+    :ruled_out => {}
+  }
 }
 
 fn Survey.size_of_mistakes(self) -> F64 {
@@ -32,15 +41,17 @@ fn Survey.size_of_mistakes(self) -> F64 {
 
 // Chooses the explanation with the smallest mistakes. Its shape is only certain if none of the
 // others allows a different one.
-fn choose(explanations: [Survey]) -> Survey? {
-  var chosen = try explanations.min_by(each => each.size_of_mistakes())
-  is_unanimous = explanations.all(each => {
+fn Explanations.choose(self) -> Survey? {
+  var chosen = try @found.min_by(each => each.size_of_mistakes())
+  if @found.size + @undecided.size == 1 { return chosen }
+
+  is_unanimous = @undecided.is_empty() and @found.all(each => {
     each.shape.doubt is none and shapes.doubt_about(each.trusted, chosen.shape.outline) is none
   })
 
-  if explanations.size > 1 and not is_unanimous { chosen.shape.doubt = :conflict }
-  for each in explanations {
-    for tape in each.suspects { chosen.suspects.push_unique(tape) }
+  if not is_unanimous { chosen.shape.doubt = :conflict }
+  for suspects in @found.map(each => each.suspects) + @undecided {
+    for tape in suspects { chosen.suspects.push_unique(tape) }
   }
 
   chosen
@@ -74,20 +85,17 @@ fn salvage(readings: Readings) -> Survey {
 const max_tapes_for_pairs = 40
 
 pub fn survey(readings: Readings) -> Survey {
-  if explanation(readings, []) is some(faultless) { return faultless }
-
-  var explanations = List<Survey>()
-  for i in 0..readings.tapes.size {
-    if explanation(readings, [i]) is some(found) { explanations.push(found) }
+  var explanations = Explanations {}
+  explanations.suppose(readings, [])
+  if explanations.found.is_empty() {
+    for i in 0..readings.tapes.size { explanations.suppose(readings, [i]) }
   }
 
-  if explanations.is_empty() and readings.tapes.size <= max_tapes_for_pairs {
+  if explanations.found.is_empty() and readings.tapes.size <= max_tapes_for_pairs {
     for j in 0..readings.tapes.size {
-      for i in 0..j {
-        if explanation(readings, [i, j]) is some(found) { explanations.push(found) }
-      }
+      for i in 0..j { explanations.suppose(readings, [i, j]) }
     }
   }
 
-  choose(explanations) else salvage(readings)
+  explanations.choose() else salvage(readings)
 }

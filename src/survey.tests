@@ -137,3 +137,17 @@ test "as a slip grows, the doubt begins just where the model finds a second shap
 
   expect answers.size == 3
 }
+
+// Without D-E, only B-D holds D, and few of the places that it allows are in a room.
+test "a length is a suspect if the others can't be shown to conflict without it" {
+  taken = recorded(8, """
+    FH 983, BH 6178, AG 5620, FG 393, CE 817, BE 5181, BD 5509, AF 5238, AE 5610, BC 5452,
+    GH 868, DE 242, HA 5551, AB 2849, EF 1222
+    """)
+
+  found = survey(taken)
+  expect found.suspects.has(taken.tapes[11]) and found.shape.doubt is some(:conflict)
+
+  // B-D is longer than B-E and D-E together, so every other length is cleared.
+  expect found.suspects.all(tape => taken.tapes.find(tape) is some(5 | 6 | 11))
+}

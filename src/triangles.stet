@@ -6,11 +6,11 @@ import ./notes { Corner }
 import ./readings { Readings }
 
 // The order in which to place the corners. A corner is loose if it's measured to fewer than two of
-// those before it, so that no triangle holds it.
-pub data Order { corners: List<Corner>, loose: Size }
+// those before it, so that no triangle holds it. `held` counts those before the first loose one.
+pub data Order { corners: List<Corner>, loose: Size, held: Size }
 
 fn order_from(readings: Readings, first: Corner, second: Corner) -> Order {
-  var order = Order { corners: [], loose: 0 }
+  var order = Order { corners: [], loose: 0, held: 0 }
   var waiting = List.filled_by(readings.corners, corner => Size(corner))
   var ties = List.filled(readings.corners, 0)
   while waiting.max_by(corner => ties[corner]) is some(best) {
@@ -21,6 +21,7 @@ fn order_from(readings: Readings, first: Corner, second: Corner) -> Order {
     }
 
     if ties[next] < min(order.corners.size, 2) { order.loose += 1 }
+    if order.loose == 0 { order.held += 1 }
     order.corners.push(next)
     waiting.retain(corner => corner != next)
     for other, _ in readings.links[next] { ties[other] += 1 }
@@ -140,17 +141,25 @@ const max_partials = 256
 // If the search was complete, there are no other outlines, apart from those near to these.
 pub data Built { outlines: List<List<Point>>, is_complete: Bool }
 
-pub fn build(readings: Readings, order: Order) -> Built {
-  var base = List.filled(readings.corners, point(0.0, 0.0))
-  base_mm = readings.links[order.corners[0]].get(order.corners[1]) else readings.typical_mm()
-  base[order.corners[1]].x = base_mm
+fn rules_among(rules: [Rule], corners: Set<Corner>) -> List<Rule> {
+  rules.filter(rule => corners.has(rule.start) and corners.has(rule.end))
+}
 
-  var partials: List<List<Point>> = [base], is_complete = order.loose == 0
+// Places these corners in turn, by their lengths alone. The outlines needn't be rooms.
+fn place_all(readings: Readings, corners: [Corner]) -> Built {
+  var base = List.filled(readings.corners, point(0.0, 0.0))
+  base[corners[1]].x = readings.links[corners[0]].get(corners[1]) else readings.typical_mm()
+
+  var partials = List<List<Point>>(), is_complete = true
   all_rules = readings.rules()
-  for count in 3..=readings.corners {
-    placed = order.corners[..count]
+  if fit.satisfy(base, rules_among(all_rules, Set.of(corners[..2]))) is some(first) {
+    partials.push(first)
+  }
+
+  for count in 3..=corners.size {
+    placed = corners[..count]
     is_placed = Set.of(placed)
-    rules = all_rules.filter(rule => is_placed.has(rule.start) and is_placed.has(rule.end))
+    rules = rules_among(all_rules, is_placed)
     partials = partials.flat_map(partial => extensions(readings, partial, placed, rules))
     if partials.size > max_partials {
       is_complete = false
@@ -160,5 +169,27 @@ pub fn build(readings: Readings, order: Order) -> Built {
     }
   }
 
-  Built { outlines: partials.filter_map(outline => readings.settle(outline)), is_complete }
+  Built { outlines: partials, is_complete }
+}
+
+pub fn build(readings: Readings, order: Order) -> Built {
+  placed = place_all(readings, order.corners)
+  Built {
+    outlines: placed.outlines.filter_map(outline => readings.settle(outline)),
+    is_complete: placed.is_complete and order.loose == 0,
+  }
+}
+
+// Whether some corners that triangles hold together can't be placed, wherever the others may be.
+pub fn has_impossible_part(readings: Readings) -> Bool {
+  var parts = List<Set<Corner>>()
+  for tape in readings.tapes {
+    if parts.any(part => part.has(tape.start) and part.has(tape.end)) { continue }
+    order = order_from(readings, tape.start, tape.end)
+    placed = place_all(readings, order.corners[..order.held])
+    if placed.is_complete and placed.outlines.is_empty() { return true }
+    parts.push(Set.of(order.corners[..order.held]))
+  }
+
+  false
 }

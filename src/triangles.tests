@@ -57,3 +57,19 @@ test "honest readings of any room give an outline" (seed: u32) { expect has_outl
 
 // In the first three, a tape grazes a corner. The last has no reading of its first wall.
 expect has_outline(each(4815, 12161, 15962, 24442))
+
+test "a part that triangles hold is impossible or not, whatever the loose corners do" {
+  expect has_impossible_part(
+    samples.recorded(
+      6,
+      each("AB 1000, DE 1000, EF 1000, DF 2016", "AB 3000, BC 4000, AC 5000, DE 1000, ED 1011"),
+    )
+  )
+
+  expect not has_impossible_part(
+    samples.recorded(
+      6,
+      each("AB 1000, DE 1000, EF 1000, DF 2014", "AB 3000, BC 4000, AC 5000, DE 1000, ED 1010"),
+    )
+  )
+}
