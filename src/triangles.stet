@@ -62,12 +62,18 @@ fn best_base(partial: [Point], anchors: [Anchor]) -> (Anchor, Anchor) {
   base
 }
 
-// Returns some places to try for a loose corner, in a ring around its anchor.
-fn guesses(partial: [Point], anchor: Anchor) -> List<Point> {
-  List.filled_by(8, eighth => {
+// Returns some places to try for a loose corner, in a ring around its anchor. Only a narrow arc of
+// that ring may be in the room, so the last place aims between the corners on either side of it.
+fn guesses(partial: [Point], placed: [Corner], corner: Corner, anchor: Anchor) -> List<Point> {
+  var headings = List.filled_by(8, eighth => {
     angle = tau * F64(eighth) / 8.0
-    partial[anchor.corner] + point(angle.cos(), angle.sin()).scale(anchor.mm)
+    point(angle.cos(), angle.sin())
   })
+
+  around = placed.sorted_by(other => (other - corner).floor_mod(partial.size))
+  between = partial[around[1]].mix(partial[around[around.size - 1]], 0.5)
+  headings.push(geometry.direction(partial[anchor.corner], between))
+  headings.map(heading => partial[anchor.corner] + heading.scale(anchor.mm))
 }
 
 // Returns the places where a corner might be. A triangle of three tapes lies inside the room, so it
@@ -96,8 +102,11 @@ fn extensions(
   })
 
   candidates = match anchors {
-    [] => guesses(partial, Anchor { corner: placed[placed.size - 2], mm: readings.typical_mm() })
-    [only] => guesses(partial, only)
+    [] => guesses(partial, placed, corner, Anchor {
+      corner: placed[placed.size - 2],
+      mm: readings.typical_mm(),
+    })
+    [only] => guesses(partial, placed, corner, only)
     else => places(readings, partial, corner, anchors)
   }
 
@@ -172,12 +181,29 @@ fn place_all(readings: Readings, corners: [Corner]) -> Built {
   Built { outlines: partials, is_complete }
 }
 
-pub fn build(readings: Readings, order: Order) -> Built {
-  placed = place_all(readings, order.corners)
+fn only_rooms(readings: Readings, order: Order, placed: Built) -> Built {
   Built {
     outlines: placed.outlines.filter_map(outline => readings.settle(outline)),
     is_complete: placed.is_complete and order.loose == 0,
   }
+}
+
+const max_fresh_starts = 3
+
+pub fn build(readings: Readings, order: Order) -> Built {
+  placed = place_all(readings, order.corners)
+  built = only_rooms(readings, order, placed)
+  if order.loose > 0 or placed.outlines.is_empty() or not built.outlines.is_empty() { return built }
+
+  // The lengths can be met, but no room came of them. A flat triangle early in the order can lead
+  // the later corners astray, so before the readings are ruled out, this starts from other lengths.
+  for tape in readings.tapes.last_items(max_fresh_starts) {
+    other = order_from(readings, tape.start, tape.end)
+    again = only_rooms(readings, other, place_all(readings, other.corners))
+    if not again.outlines.is_empty() { return again }
+  }
+
+  built
 }
 
 // Whether some corners that triangles hold together can't be placed, wherever the others may be.

@@ -73,3 +73,19 @@ test "a part that triangles hold is impossible or not, whatever the loose corner
     )
   )
 }
+
+// In the first, E-F-I is flat, and is placed early. In the second, three corners are loose.
+test "honest readings give an outline, even if few ways to place the corners lead to one" {
+  taken = each(
+    samples.recorded(10, """
+      DH 4865, FG 366, AJ 3898, BC 438, AB 589, AE 4298, BD 1518, EI 1281, IJ 802, AF 4060,
+      HI 356, GI 597, FI 356, BE 4053, EF 919, DF 4444, CD 1477, CE 4472, FH 524
+      """),
+    samples.recorded(8, """
+      CD 6009, BG 5686, GH 363, BF 5729, DE 699, BD 6244, AC 6243, BC 1645, AG 689, CG 5752,
+      CE 6056, AB 6031
+      """),
+  )
+
+  expect not build(taken, best_order(taken)).outlines.is_empty()
+}
