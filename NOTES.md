@@ -39,6 +39,8 @@
   unresolved rooms last, so a loop's last door takes the blame. Its message names the others.
 - Doors are fitted to the shape that's shown for an unresolved room, which may be bent for them. So a
   door's conflict may go away once the room is resolved.
+- If doors only fit by bending a room, other shapes are compared with the bent one. Doors don't count
+  toward ruling those out, so the room may then be unresolved.
 - A resolved room with no length to spare gets one optional diagonal as a check.
 - A suggested diagonal is clear of the walls in a shape that the room might have, which may not be
   the true one.

@@ -122,12 +122,13 @@ pub fn suggestions(found: Survey) -> List<Suggestion> {
     })
   }
 
-  var fresh = List<Suggestion>()
-  match found.shape.doubt {
+  var fresh = List<Suggestion>(), shape = copy found.shape
+  if found.shape.doubt is some(:bent(cause)) { shape.doubt = cause }
+  match shape.doubt {
     none => if cross_check(found.trusted, found.shape.outline) is some((start, end)) {
       if advice.is_empty() { fresh.push(Suggestion { start, end, purpose: :cross_check }) }
     }
-    some(:conflict) => {}
+    some(:conflict | :bent(_)) => {}
     some(:too_few_triangles | :too_many_to_try) => {
       for (start, end) in missing_sides(found.trusted, found.shape.outline) {
         is_wall = end - start == 1 or end - start == found.trusted.corners - 1
@@ -138,7 +139,7 @@ pub fn suggestions(found: Survey) -> List<Suggestion> {
         })
       }
     }
-    some(:folds(_) | :wobbles(_)) => for (start, end) in telling_pairs(found.trusted, found.shape) {
+    some(:folds(_) | :wobbles(_)) => for (start, end) in telling_pairs(found.trusted, shape) {
       fresh.push(Suggestion { start, end, purpose: :tells_apart })
     }
   }

@@ -3,6 +3,7 @@ import ./doors { Jambs, Range, Side }
 import ./fit { Rule }
 import ./geometry { Frame, Point, point }
 import ./notes { Notes }
+import ./shapes { Doubt }
 import ./survey { Survey }
 
 pub type Problem =
@@ -18,7 +19,13 @@ pub type DoorPlace = placed(Doorway) | conflicting(Problem)
 
 // Groups are numbered from 1, and each has its own origin. A room's position is firm if it doesn't
 // depend on an unresolved room, or on a loop of doors that doesn't close.
-pub data PlacedRoom { group: Size, is_firm: Bool, outline: List<Point>, doors: List<DoorPlace> }
+pub data PlacedRoom {
+  group: Size,
+  is_firm: Bool,
+  was_bent: Bool,
+  outline: List<Point>,
+  doors: List<DoorPlace>,
+}
 
 data Group { rooms: List<Size>, points: List<Size>, rules: List<Rule>, was_bent: Bool = false }
 
@@ -184,7 +191,7 @@ fn House.door_place(self, room: Size, name: Str, frame: Frame) -> DoorPlace {
   })
 }
 
-pub fn lay_out(notes: Notes, surveys: [Survey]) -> List<PlacedRoom> {
+fn place_rooms(notes: Notes, surveys: [Survey]) -> List<PlacedRoom> {
   var house = House(F64(notes.tolerance), surveys), sides_by_door = Map<Text, List<Side>>()
   for i, room in notes.rooms {
     for door in room.doors {
@@ -219,10 +226,61 @@ pub fn lay_out(notes: Notes, surveys: [Survey]) -> List<PlacedRoom> {
       is_firm: house.is_resolved(i)
         and firm_group[i] == firm_group[anchor]
         and not in_open_loops.any(other => firm_group[other] == firm_group[i]),
+      was_bent: house.groups[house.group_by_room[i]].was_bent,
       outline: house.outline(house.points, i).map(corner => frame.to_local(corner)),
       doors: room.doors.map(door => house.door_place(i, door.name, frame)),
     })
   }
 
   placed
+}
+
+// Returns the doubt, if any, that comes of showing a resolved room as it was bent for its doors.
+fn doubt_from_bending(found: Survey, placed: PlacedRoom) -> Doubt? {
+  if found.shape.doubt is none and placed.was_bent {
+    found.doubt_about(placed.outline)
+  } else {
+    none
+  }
+}
+
+pub spec fn only_bending_adds_doubt(before: [Survey], after: [Survey]) -> Bool {
+  after.size == before.size and every i, found in after {
+    if before[i].shape.doubt is none {
+      found.shape.doubt is none | some(:bent(_))
+    } else {
+      found.shape.doubt is not none
+    }
+  }
+}
+
+// Bending takes a room toward one end of its slack, and so further from the shapes at the other.
+// If that leaves it in doubt, its survey is changed to say so, and the house is laid out again,
+// since the order of the doors and each group's origin depend on which rooms are resolved.
+pub fn lay_out(notes: Notes, edit surveys: List<Survey>) -> List<PlacedRoom> {
+  claim only_bending_adds_doubt(old surveys, surveys)
+  claim every i, room in result {
+    i < surveys.size and doubt_from_bending(surveys[i], room) is none
+  }
+
+  loop {
+    invariant only_bending_adds_doubt(old surveys, surveys)
+
+    placed = place_rooms(notes, surveys)
+    var is_unchanged = true
+    for i, room in placed {
+      invariant only_bending_adds_doubt(old surveys, surveys)
+      invariant if is_unchanged {
+        every j in 0..i {
+          j < surveys.size and doubt_from_bending(surveys[j], placed[j]) is none
+        }
+      }
+
+      doubt = doubt_from_bending(surveys[i], room) else continue
+      surveys[i].shape.doubt = :bent(doubt)
+      is_unchanged = false
+    }
+
+    if is_unchanged { return placed }
+  }
 }

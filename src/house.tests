@@ -4,7 +4,8 @@ import ./samples { outline_of }
 
 fn laid_out(text: Str) -> List<PlacedRoom> {
   notes = Notebook.load(text)
-  lay_out(notes, notes.rooms.map(room => survey.survey(Readings.of(room, notes.tolerance))))
+  var surveys = notes.rooms.map(room => survey.survey(Readings.of(room, notes.tolerance)))
+  lay_out(notes, edit surveys)
 }
 
 // The notes for a room of 4 m by 3 m, whose shape is only known if it has its diagonal.

@@ -126,12 +126,15 @@ fn length_plan(length: Length, corners: [CornerPlan], tolerance: Millimeters) ->
   }
 }
 
+const bent_reason = "its doors only fit if it's bent, and its lengths allow another shape"
+
 table explain(doubt: Doubt) -> Str {
   :too_few_triangles => "too few lengths divide it into triangles"
   :too_many_to_try   => "there are too many possible shapes to try"
   :conflict          => "its shape depends on which lengths are wrong"
   :folds(_)          => "its triangles fit together in more than one way"
   :wobbles(_)        => "the tape's tolerance leaves a corner loose"
+  :bent(_)           => bent_reason
 }
 
 fn describe(problem: Problem) -> Text {
@@ -195,6 +198,7 @@ fn room_plan(
 ) -> RoomPlan {
   claim if succeeds { shows_room(result, room, notes.tolerance) }
   claim if succeeds { (result.status == :resolved) == (found.shape.doubt is none) }
+  claim if succeeds and found.shape.doubt is some(:bent(_)) { result.reason == some(bent_reason) }
 
   var corners = List<CornerPlan>(), doors = List<DoorPlan>()
   for i, name in room.corners {
@@ -233,15 +237,19 @@ pub fn Plan.of(notes: Notes, old_areas: Map<Text, Int> = Map()) -> Plan {
       and every i, room in notes.rooms { shows_room(result.rooms[i], room, notes.tolerance) }
   }
 
+  // A room that its own lengths leave in no doubt is only unresolved if its doors have bent it.
   claim if succeeds {
     every i, room in notes.rooms {
-      (result.rooms[i].status == :resolved)
-        == (survey.survey(Readings.of(room, notes.tolerance)).shape.doubt is none)
+      if survey.survey(Readings.of(room, notes.tolerance)).shape.doubt is none {
+        result.rooms[i].status == :resolved or result.rooms[i].reason == some(bent_reason)
+      } else {
+        result.rooms[i].status == :unresolved
+      }
     }
   }
 
-  surveys = notes.rooms.map(room => survey.survey(Readings.of(room, notes.tolerance)))
-  placed = house.lay_out(notes, surveys)
+  var surveys = notes.rooms.map(room => survey.survey(Readings.of(room, notes.tolerance)))
+  placed = house.lay_out(notes, edit surveys)
   var rooms = List<RoomPlan>()
   for i, room in notes.rooms {
     rooms.push(room_plan(notes, room, surveys[i], placed[i], old_areas.get(room.name)))

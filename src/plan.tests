@@ -1,5 +1,7 @@
 import random
+import ./fit
 import ./notes { Notebook }
+import ./samples
 
 type Side = Int where 500 <= it <= 30_000
 type Slip = Int where -2 <= it <= 2
@@ -92,3 +94,20 @@ fn check_wild_notes(seed: Int) {
 }
 
 test "any notes that load have a plan" (seed: u32) { check_wild_notes(seed) }
+
+// Both doors only fit if the short walls are as long as they can be, which lifts C away from A-B.
+test "a room is judged by the shape that's shown, after it's bent for its doors" {
+  nook = "room nook A B C\nwall A B 4000\nwall B C 2039\nwall C A 2024\n"
+  expect Plan.of(Notebook.load(nook)).is_settled()
+
+  notes = Notebook.load("{nook}door d B C 1352 700 100\ndoor e C A 1335 700 100")
+  room = Plan.of(notes).rooms[0]
+  shown = room.corners.map(each => {
+    geometry.point(F64(each.at.x.units) / 10.0, F64(each.at.y.units) / 10.0)
+  })
+
+  lowest = samples.outline_of([(0, 0), (4005, 0), (1995, 312)])
+  taken = Readings.of(notes.rooms[0], notes.tolerance)
+  expect fit.all_hold(taken.rules(), lowest) and not shapes.is_same(taken, shown, lowest)
+  expect room.status == :unresolved and not room.is_position_firm and room.conflicts() == 0
+}

@@ -12,6 +12,7 @@ pub type Doubt =
   | conflict                     // The readings conflict, and the shape depends on which are wrong.
   | folds(rival: List<Point>)    // Some corners could be on the other side of their triangles.
   | wobbles(rival: List<Point>)  // The tape's slack lets a corner move too far.
+  | bent(Doubt)                  // This doubt only arose once the room was bent to fit its doors.
 
 pub data Shape { outline: List<Point>, doubt: Doubt? }
 

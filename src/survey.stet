@@ -1,10 +1,23 @@
 // Finds a shape for every room. If its readings conflict, it sets aside as few of them as it can.
-import ./geometry { distance }
+import ./geometry { Point, distance }
 import ./readings { Readings, Tape }
-import ./shapes { Shape }
+import ./shapes { Doubt, Shape }
 
-// The shape matches the `trusted` readings. The suspects are those that might be wrong.
-pub data Survey { shape: Shape, trusted: Readings, suspects: List<Tape> }
+// The shape matches the `trusted` readings. The suspects are those that might be wrong, and each of
+// the alternatives has the readings that another explanation would trust.
+pub data Survey {
+  shape: Shape,
+  trusted: Readings,
+  suspects: List<Tape>,
+  alternatives: List<Readings> = [],
+}
+
+// Returns why the room may have a shape that differs from `shown`, whichever explanation is right.
+pub fn Survey.doubt_about(self, shown: [Point]) -> Doubt? {
+  if shapes.doubt_about(@trusted, shown) is some(doubt) { return doubt }
+  if @alternatives.any(each => shapes.doubt_about(each, shown) is not none) { return :conflict }
+  none
+}
 
 fn with_only(readings: Readings, tapes: [Tape]) -> Readings {
   Readings(readings.corners, readings.tolerance, tapes)
@@ -42,13 +55,17 @@ fn Survey.size_of_mistakes(self) -> F64 {
 // Chooses the explanation with the smallest mistakes. Its shape is only certain if none of the
 // others allows a different one.
 fn Explanations.choose(self) -> Survey? {
-  var chosen = try @found.min_by(each => each.size_of_mistakes())
+  best = try @found.find_min_by(each => each.size_of_mistakes())
+  var chosen = copy @found[best]
   if @found.size + @undecided.size == 1 { return chosen }
 
-  is_unanimous = @undecided.is_empty() and @found.all(each => {
-    each.shape.doubt is none and shapes.doubt_about(each.trusted, chosen.shape.outline) is none
-  })
+  for i, each in @found {
+    if i != best { chosen.alternatives.push(each.trusted) }
+  }
 
+  is_unanimous = @undecided.is_empty()
+    and @found.all(each => each.shape.doubt is none)
+    and chosen.doubt_about(chosen.shape.outline) is none
   if not is_unanimous { chosen.shape.doubt = :conflict }
   for suspects in @found.map(each => each.suspects) + @undecided {
     for tape in suspects { chosen.suspects.push_unique(tape) }
