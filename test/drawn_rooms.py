@@ -1,0 +1,157 @@
+#!/usr/bin/env python3
+"""Draws thousands of rooms, misreads some of their lengths, and compares each plan with the drawing.
+
+It shares no geometry with the program. Points are complex numbers. To try more rooms than the gate
+does, give a number to multiply them by.
+"""
+
+import cmath
+import itertools
+import json
+import math
+import os
+import random
+import subprocess
+import sys
+from collections import Counter
+from dataclasses import dataclass
+
+TOLERANCE = 5
+NAMES = "ABCDEFGHIJ"
+
+
+def unit(vector):
+    return vector / abs(vector)
+
+
+def cross(a, b):
+    return (a.conjugate() * b).imag
+
+
+def is_wall(outline, start, end):
+    return end - start in (1, len(outline) - 1)
+
+
+def crosses_a_wall(outline, start, end):
+    a, b = outline[start], outline[end]
+    walls = [(outline[i - 1], corner) for i, corner in enumerate(outline)]
+    return any(
+        cross(b - a, c - a) * cross(b - a, d - a) < 0 and cross(d - c, a - c) * cross(d - c, b - c) < 0
+        for c, d in walls
+        if not {a, b} & {c, d}
+    )
+
+
+def can_measure(outline, start, end):
+    if is_wall(outline, start, end):
+        return True
+    middle = (outline[start] + outline[end]) / 2
+    winding = sum(cmath.phase((corner - middle) / (outline[i - 1] - middle)) for i, corner in enumerate(outline))
+    return winding > math.pi and not crosses_a_wall(outline, start, end)
+
+
+def jagged(rng):
+    count = rng.randint(3, 9)
+    return [cmath.rect(rng.uniform(1000, 4000), math.tau * (i + 0.45 * rng.random()) / count) for i in range(count)]
+
+
+def notched(rng):
+    """A crooked rectangle, in which a corner may be cut out, and a wall may have a chimney or an alcove."""
+    width, depth = rng.uniform(1500, 7000), rng.uniform(1500, 7000)
+    box, outline = [0, width, complex(width, depth), depth * 1j], []
+    for i, corner in enumerate(box):
+        ahead, behind, kind = box[(i + 1) % 4] - corner, box[i - 1] - corner, rng.random()
+        if kind < 0.12:
+            along, inward = rng.uniform(0.1, 0.3) * ahead, rng.uniform(0.1, 0.3) * behind
+            outline += [corner + inward, corner + inward + along, corner + along]
+        else:
+            outline.append(corner)
+        if kind > 0.87:
+            inward = unit(behind) * rng.uniform(150, 500) * rng.choice([1, 1, -1])
+            start, end = corner + rng.uniform(0.33, 0.45) * ahead, corner + rng.uniform(0.55, 0.67) * ahead
+            outline += [start, start + inward, end + inward, end]
+    most = rng.choice([5, 30, 70])
+    return [corner + complex(rng.uniform(-most, most), rng.uniform(-most, most)) for corner in outline]
+
+
+def draw(rng):
+    while True:
+        outline = jagged(rng) if rng.random() < 0.25 else notched(rng)
+        has_sound_walls = all(
+            abs(corner - outline[i - 1]) > 60 and not crosses_a_wall(outline, i - 1, i)
+            for i, corner in enumerate(outline)
+        )
+        if has_sound_walls and len(outline) <= len(NAMES):
+            return outline
+
+
+@dataclass
+class Drawing:
+    outline: list[complex]
+    notes: str
+    misread: set[tuple[str, str]]
+
+
+def measure(seed, slips):
+    """Takes most walls and some diagonals. Many readings are off by nearly the whole tolerance."""
+    rng = random.Random(seed)
+    outline, diagonal_chance, lengths = draw(rng), rng.uniform(0.2, 1), {}
+    for start, end in itertools.combinations(range(len(outline)), 2):
+        chance = 0.92 if is_wall(outline, start, end) else diagonal_chance
+        if rng.random() < chance and can_measure(outline, start, end):
+            mm = abs(outline[start] - outline[end])
+            lengths[start, end] = rng.choice([math.ceil(mm - TOLERANCE), round(mm), math.floor(mm + TOLERANCE)])
+
+    pairs = list(lengths)
+    rng.shuffle(pairs)
+    misread = rng.sample(pairs, min(slips, len(pairs)))
+    for pair in misread:
+        lengths[pair] = max(1, lengths[pair] + rng.choice([-1, 1]) * round(math.exp(rng.uniform(2.5, 7.7))))
+
+    notes = f"room {seed} {' '.join(NAMES[: len(outline)])}\n"
+    for start, end in pairs:
+        kind = "wall" if is_wall(outline, start, end) else "diagonal"
+        notes += f"{kind} {NAMES[start]} {NAMES[end]} {lengths[start, end]}\n"
+    return Drawing(outline, notes, {(NAMES[start], NAMES[end]) for start, end in misread})
+
+
+def is_same_shape(shown, true):
+    """The comparison that NOTES.md gives, with half a millimeter for the rounding of the corners shown."""
+    pairs = itertools.combinations(range(len(shown)), 2)
+    start, end = max(pairs, key=lambda pair: abs(shown[pair[0]] - shown[pair[1]]))
+    limit = max(10 * TOLERANCE, abs(shown[end] - shown[start]) / 100) + 0.5
+    laid = ([(corner - each[start]) / unit(each[end] - each[start]) for corner in each] for each in (shown, true))
+    return all(max(abs((a - b).real), abs((a - b).imag)) < limit for a, b in zip(*laid))
+
+
+def check(drawing, room):
+    """Returns what became of the room, or None if a slip passed for a good length, as it may."""
+    listed = {(each["start"], each["end"]) for each in room["measure_next"]}
+    conflicts = sum(each["length"]["verdict"] == "conflicting" for each in room["lengths"])
+    if conflicts < len(drawing.misread):
+        return None
+
+    assert drawing.misread <= listed, f"{drawing.misread} isn't listed for\n{drawing.notes}"
+    if room["status"] == "resolved":
+        shown = [complex(corner["at"]["x"], corner["at"]["y"]) for corner in room["corners"]]
+        assert is_same_shape(shown, drawing.outline), f"the wrong shape is resolved for\n{drawing.notes}"
+    return room["status"] if conflicts == len(drawing.misread) else "blamed a good length"
+
+
+def check_rooms(seeds, slips):
+    drawings = [measure(seed, slips) for seed in seeds]
+    notes = f"tolerance {TOLERANCE}\n" + "".join(drawing.notes for drawing in drawings)
+    ran = subprocess.run([os.environ["PROGRAM"], "--json"], input=notes, capture_output=True, text=True)
+    assert ran.returncode in (0, 1), ran.stderr
+    return Counter(check(*pair) for pair in zip(drawings, json.loads(ran.stdout)["rooms"], strict=True))
+
+
+if __name__ == "__main__":
+    scale = int(sys.argv[1]) if len(sys.argv) > 1 else 1
+    for slips, count, least_resolved in (0, 2000, 0.5), (1, 3000, 0.12), (2, 400, 0.07):
+        endings = check_rooms(range(count * scale), slips)
+        print(f"{slips} slips: {dict(endings)}")
+
+        # Doubting every room wouldn't pass. The search misses about 1 honest room in 30,000.
+        assert endings["resolved"] >= least_resolved * count * scale
+        assert endings["blamed a good length"] <= count * scale // 10_000
