@@ -37,6 +37,8 @@
 - A door that runs past its wall, whose sides disagree, or that can't close a loop, joins nothing,
   and all of its lengths conflict. Doors are placed in the order of the notes, with those of
   unresolved rooms last, so a loop's last door takes the blame. Its message names the others.
+- So does a door whose opening comes out off its wall by over a millimeter, or turned away from the
+  room beyond. That takes a tolerance near the door's own width, which lets rooms swivel on it.
 - Doors are fitted to the shape that's shown for an unresolved room, which may be bent for them. So a
   door's conflict may go away once the room is resolved.
 - If doors only fit by bending a room, other shapes are compared with the bent one. Doors don't count

@@ -9,6 +9,7 @@ import ./survey { Survey }
 pub type Problem =
   | past_end_of_wall
   | sides_disagree
+  | out_of_line                         // It was hung before, and its opening came out askew.
   | open_loop(other_doors: List<Text>)  // The rooms are already joined by these, in another way.
 
 // `near` is the jamb that the door's offset was measured to, and `beyond` faces it through the
@@ -191,7 +192,7 @@ fn House.door_place(self, room: Size, name: Str, frame: Frame) -> DoorPlace {
   })
 }
 
-fn place_rooms(notes: Notes, surveys: [Survey]) -> List<PlacedRoom> {
+fn place_rooms(notes: Notes, surveys: [Survey], misplaced: Set<Text>) -> List<PlacedRoom> {
   var house = House(F64(notes.tolerance), surveys), sides_by_door = Map<Text, List<Side>>()
   for i, room in notes.rooms {
     for door in room.doors {
@@ -203,7 +204,10 @@ fn place_rooms(notes: Notes, surveys: [Survey]) -> List<PlacedRoom> {
   // Resolved rooms are joined first, so that a guess at another room can't put them out of place.
   var later = List<List<Side>>(), in_open_loops = List<Size>()
   for name, sides in sides_by_door {
-    if sides.all(side => house.is_resolved(side.room)) {
+    if misplaced.has(name) {
+      house.problems[name] = :out_of_line
+      in_open_loops.push(sides[0].room)
+    } else if sides.all(side => house.is_resolved(side.room)) {
       house.hang_or_reject(sides)
       if house.problems.get(name) is some(:open_loop(_)) { in_open_loops.push(sides[0].room) }
     } else {
@@ -254,10 +258,16 @@ pub spec fn only_bending_adds_doubt(before: [Survey], after: [Survey]) -> Bool {
   }
 }
 
+// Places every room, and every door but the `misplaced` ones.
+//
 // Bending takes a room toward one end of its slack, and so further from the shapes at the other.
 // If that leaves it in doubt, its survey is changed to say so, and the house is laid out again,
 // since the order of the doors and each group's origin depend on which rooms are resolved.
-pub fn lay_out(notes: Notes, edit surveys: List<Survey>) -> List<PlacedRoom> {
+pub fn lay_out(
+  notes: Notes,
+  edit surveys: List<Survey>,
+  misplaced: Set<Text> = Set(),
+) -> List<PlacedRoom> {
   claim only_bending_adds_doubt(old surveys, surveys)
   claim every i, room in result {
     i < surveys.size and doubt_from_bending(surveys[i], room) is none
@@ -266,7 +276,7 @@ pub fn lay_out(notes: Notes, edit surveys: List<Survey>) -> List<PlacedRoom> {
   loop {
     invariant only_bending_adds_doubt(old surveys, surveys)
 
-    placed = place_rooms(notes, surveys)
+    placed = place_rooms(notes, surveys, misplaced)
     var is_unchanged = true
     for i, room in placed {
       invariant only_bending_adds_doubt(old surveys, surveys)

@@ -5,6 +5,7 @@ import ./exact { Checked, Position, is_truthful }
 import ./geometry
 import ./house { DoorPlace, PlacedRoom, Problem }
 import ./notes { Door, Length, Millimeters, Notes, Room }
+import ./openings { Opening }
 import ./readings { Readings }
 import ./shapes { Doubt }
 import ./survey { Survey }
@@ -12,9 +13,6 @@ import ./survey { Survey }
 pub data CornerPlan { name: Text, at: Position }
 
 pub data LengthPlan { line: Int, start: Text, end: Text, length: Checked }
-
-// `near` is the jamb that the offset was measured to, and `beyond` faces it through the wall.
-pub data Opening { near: Position, far: Position, beyond: Position }
 
 // A door has either an opening, or a conflict that says why it has none.
 pub data DoorPlan {
@@ -113,6 +111,15 @@ spec fn shows_room(shown: RoomPlan, room: Room, tolerance: Int) -> Bool {
     }
 }
 
+// A room that its own lengths leave in no doubt is only unresolved if its doors have bent it.
+spec fn shows_doubt(shown: RoomPlan, found: Survey) -> Bool {
+  if found.shape.doubt is none {
+    shown.status == :resolved or shown.reason == some(bent_reason)
+  } else {
+    shown.status == :unresolved
+  }
+}
+
 fn length_plan(length: Length, corners: [CornerPlan], tolerance: Millimeters) -> LengthPlan {
   claim shows_length(result, length, corners, tolerance)
 
@@ -141,6 +148,7 @@ fn describe(problem: Problem) -> Text {
   match problem {
     :past_end_of_wall => "it runs past the end of a wall"
     :sides_disagree => "its two sides differ in width or depth"
+    :out_of_line => "its rooms only fit together if its opening is bent out of shape"
     :open_loop(others) => "it doesn't line up with {others.join(", ")}, or with the rooms between"
   }
 }
@@ -229,6 +237,29 @@ fn room_plan(
   }
 }
 
+// Lays out the house, and judges each room's lengths by where its corners end up.
+fn room_plans(
+  notes: Notes,
+  take surveys: List<Survey>,
+  misplaced: Set<Text>,
+  old_areas: Map<Text, Int>,
+) -> List<RoomPlan> {
+  require surveys.size == notes.rooms.size
+  claim if succeeds {
+    result.size == notes.rooms.size and every i, room in notes.rooms {
+      shows_room(result[i], room, notes.tolerance) and shows_doubt(result[i], (old surveys)[i])
+    }
+  }
+
+  var rechecked = surveys, rooms = List<RoomPlan>()
+  placed = house.lay_out(notes, edit rechecked, misplaced)
+  for i, room in notes.rooms {
+    rooms.push(room_plan(notes, room, rechecked[i], placed[i], old_areas.get(room.name)))
+  }
+
+  rooms
+}
+
 // `old_areas` is by room name, and is only there to be shown.
 pub fn Plan.of(notes: Notes, old_areas: Map<Text, Int> = Map()) -> Plan {
   claim if succeeds {
@@ -237,22 +268,21 @@ pub fn Plan.of(notes: Notes, old_areas: Map<Text, Int> = Map()) -> Plan {
       and every i, room in notes.rooms { shows_room(result.rooms[i], room, notes.tolerance) }
   }
 
-  // A room that its own lengths leave in no doubt is only unresolved if its doors have bent it.
   claim if succeeds {
     every i, room in notes.rooms {
-      if survey.survey(Readings.of(room, notes.tolerance)).shape.doubt is none {
-        result.rooms[i].status == :resolved or result.rooms[i].reason == some(bent_reason)
-      } else {
-        result.rooms[i].status == :unresolved
-      }
+      shows_doubt(result.rooms[i], survey.survey(Readings.of(room, notes.tolerance)))
     }
   }
 
-  var surveys = notes.rooms.map(room => survey.survey(Readings.of(room, notes.tolerance)))
-  placed = house.lay_out(notes, edit surveys)
-  var rooms = List<RoomPlan>()
-  for i, room in notes.rooms {
-    rooms.push(room_plan(notes, room, surveys[i], placed[i], old_areas.get(room.name)))
+  claim if succeeds { openings.are_true(notes, result.rooms) }
+
+  surveys = notes.rooms.map(room => survey.survey(Readings.of(room, notes.tolerance)))
+  var misplaced = Set<Text>()
+  var rooms = room_plans(notes, surveys, misplaced, old_areas)
+  while openings.find_misplaced(notes, rooms) is some(door) {
+    if misplaced.has(door) { panic("a door that's left out has no opening") }
+    misplaced.add(door)
+    rooms = room_plans(notes, surveys, misplaced, old_areas)
   }
 
   resolved_area_mm2 = rooms.sum(room => if room.status == :resolved { room.area_mm2 } else { 0 })

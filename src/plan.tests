@@ -111,3 +111,31 @@ test "a room is judged by the shape that's shown, after it's bent for its doors"
   expect fit.all_hold(taken.rules(), lowest) and not shapes.is_same(taken, shown, lowest)
   expect room.status == :unresolved and not room.is_position_firm and room.conflicts() == 0
 }
+
+// Such a tolerance lets an opening shrink to nothing, so that the rooms can swivel on it.
+test "a door whose rooms would be turned away from each other is a conflict" {
+  notes = Notebook.load("""
+    tolerance 1000000
+    room r0 0 1 2 3
+    door d0 0 3 1000 1 300
+    door d1 3 2 0 700 300
+    room r1 0 1 2
+    wall 0 1 700
+    wall 1 0 1000
+    wall 1 2 1414
+    wall 0 1 1
+    wall 2 1 1000
+    door d1 2 1 100 700 300
+    door d2 2 1 0 700 300
+    room r2 0 1 2 3 4
+    diagonal 0 2 2001
+    diagonal 3 0 3000
+    diagonal 1 4 1414
+    door d2 3 2 1000 1 0
+    door d0 2 3 1000 1 300
+    """)
+
+  rejected = Plan.of(notes).rooms.flat_map(room => room.doors.filter(door => door.conflicts() > 0))
+  expect rejected.size == 2 and rejected[0].name == rejected[1].name
+  expect rejected.all(door => door.conflict == some(describe(:out_of_line)))
+}
