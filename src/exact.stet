@@ -1,4 +1,4 @@
-// Judges a recorded length against the positions that are printed. This uses whole numbers only, so
+// Judges lengths and areas against the positions that are printed. This uses whole numbers only, so
 // no rounding in the search can make a length pass.
 import ./geometry { Point }
 import ./notes { Millimeters }
@@ -70,6 +70,56 @@ pub fn check(
 
 pub fn unplaced(recorded_mm: Millimeters) -> Checked {
   Checked { recorded_mm, calculated_mm: none, verdict: :conflicting }
+}
+
+// Twice the area of the triangle between the origin and the wall that starts at this corner.
+spec fn swept(corners: [Position], at: Int) -> Int {
+  a = corners.get(at) else return 0
+  b = corners[if at + 1 == corners.size { 0 } else { at + 1 }]
+  a.x.units * b.y.units - b.x.units * a.y.units
+}
+
+// How far that wall runs along x, and along y, together.
+spec fn run_of(corners: [Position], at: Int) -> Int {
+  a = corners.get(at) else return 0
+  b = corners[if at + 1 == corners.size { 0 } else { at + 1 }]
+  (b.x.units - a.x.units).abs() + (b.y.units - a.y.units).abs()
+}
+
+// Whether `mm2` is the area within these corners. It may be off by what their rounding can do,
+// which is a strip of 0.05 mm along each wall's run, and by half a square millimeter more.
+pub spec fn is_area_of(mm2: Int, corners: [Position]) -> Bool {
+  doubled = range_list(0, corners.size).sum(at => swept(corners, at))
+  (200 * mm2 - doubled).abs() <= range_list(0, corners.size).sum(at => run_of(corners, at)) + 100
+}
+
+// Returns the area from before the corners were rounded, if they bear it out, and otherwise their
+// own. So a rectangle's area stays exact when it's turned.
+pub fn area_mm2(corners: [Position], unrounded: Int) -> Int {
+  claim if succeeds { is_area_of(result, corners) }
+
+  var doubled = i128(0), runs = i128(0)
+  for i, a in corners {
+    invariant doubled == range_list(0, i).sum(at => swept(corners, at))
+    invariant runs == range_list(0, i).sum(at => run_of(corners, at)) and runs >= 0
+
+    b = corners[if i + 1 == corners.size { 0 } else { i + 1 }]
+    doubled += a.x.units * b.y.units - b.x.units * a.y.units
+    runs += Int(b.x.units - a.x.units).abs() + Int(b.y.units - a.y.units).abs()
+  }
+
+  if -runs - 100 <= 200 * i128(unrounded) - doubled <= runs + 100 { return unrounded }
+  Int.of((doubled + if doubled < 0 { -100 } else { 100 }) / 200) else fail TooFar {}
+}
+
+test "an area is only kept if the corners bear it out" {
+  corners = [(0.0, 0.0), (4000.0, 0.0), (4000.0, 3000.0), (0.0, 3000.0)].map(((x, y)) => {
+    Position.near(geometry.point(x - 9e7, y + 9e7))
+  })
+
+  kept = each(11_999_300, 12_000_700)
+  expect area_mm2(corners, kept) == kept
+  expect area_mm2(corners, each(0, 11_999_299, 12_000_701)) == 12_000_000
 }
 
 test "a length is judged to the nearest millimeter, on both sides" {

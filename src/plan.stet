@@ -111,6 +111,10 @@ spec fn shows_room(shown: RoomPlan, room: Room, tolerance: Int) -> Bool {
     }
 }
 
+spec fn shows_area(shown: RoomPlan) -> Bool {
+  exact.is_area_of(shown.area_mm2, shown.corners.map(corner => corner.at))
+}
+
 // A room that its own lengths leave in no doubt is only unresolved if its doors have bent it.
 spec fn shows_doubt(shown: RoomPlan, found: Survey) -> Bool {
   if found.shape.doubt is none {
@@ -205,6 +209,7 @@ fn room_plan(
   old_area_mm2: Int?,
 ) -> RoomPlan {
   claim if succeeds { shows_room(result, room, notes.tolerance) }
+  claim if succeeds { shows_area(result) }
   claim if succeeds { (result.status == :resolved) == (found.shape.doubt is none) }
   claim if succeeds and found.shape.doubt is some(:bent(_)) { result.reason == some(bent_reason) }
 
@@ -218,11 +223,12 @@ fn room_plan(
     doors.push(door_plan(door, placed.doors[i], leads_to, corners, notes.tolerance))
   }
 
+  unrounded_mm2 = geometry.area(placed.outline).round().to_int() else fail exact.TooFar {}
   RoomPlan {
     name: room.name,
     status: if found.shape.doubt is none { :resolved } else { :unresolved },
     reason: found.shape.doubt.map(doubt => copy explain(doubt)),
-    area_mm2: geometry.area(placed.outline).round().to_int() else fail exact.TooFar {},
+    area_mm2: exact.area_mm2(corners.map(corner => corner.at), unrounded_mm2),
     old_area_mm2,
     group: placed.group,
     is_position_firm: placed.is_firm,
@@ -251,6 +257,10 @@ fn room_plans(
     }
   }
 
+  claim if succeeds {
+    every room in result { shows_area(room) }
+  }
+
   var rechecked = surveys, rooms = List<RoomPlan>()
   placed = house.lay_out(notes, edit rechecked, misplaced)
   for i, room in notes.rooms {
@@ -275,6 +285,14 @@ pub fn Plan.of(notes: Notes, old_areas: Map<Text, Int> = Map()) -> Plan {
   }
 
   claim if succeeds { openings.are_true(notes, result.rooms) }
+  claim if succeeds {
+    every room in result.rooms { shows_area(room) }
+  }
+
+  claim if succeeds {
+    result.resolved_area_mm2
+      == result.rooms.filter(room => room.status != :unresolved).sum(room => room.area_mm2)
+  }
 
   surveys = notes.rooms.map(room => survey.survey(Readings.of(room, notes.tolerance)))
   var misplaced = Set<Text>()
