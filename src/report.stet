@@ -1,25 +1,121 @@
 // Writes a plan for people to read, or as JSON.
 import json
-import unicode
+import ./columns { Row, has_row, joined, line_up, shows_row }
 import ./exact { Checked }
 import ./plan { DoorPlan, Plan, RoomPlan }
+
+// Whether the text has a row with the length as it was recorded and as it was calculated. That row
+// says CONFLICTING just if the length is.
+spec fn shows_length(text: [u8], name: [u8], length: Checked, line: Int) -> Bool {
+  calculated = if length.calculated_mm is some(mm) { signed_decimal(mm) } else { "-".bytes }
+  mark = if length.verdict == :matched { "".bytes } else { "  CONFLICTING (line {line})".bytes }
+  has_row(text, name, signed_decimal(length.recorded_mm), calculated + mark)
+}
+
+spec fn shows_lengths(text: [u8], room: RoomPlan) -> Bool {
+  (every each in room.lengths {
+    shows_length(text, "{each.start}-{each.end}", each.length, each.line)
+  })
+    and every door in room.doors {
+      shows_length(text, "{door.name} from {door.start}", door.offset, door.line)
+        and shows_length(text, "{door.name} width", door.width, door.line)
+        and shows_length(text, "{door.name} depth", door.depth, door.line)
+    }
+}
+
+spec fn shows_corners(text: [u8], room: RoomPlan) -> Bool {
+  every corner in room.corners {
+    has_row(text, corner.name, corner.at.x.text(), corner.at.y.text())
+  }
+}
+
+// Whether the text has all of a room's advice. An unresolved room that has none has to say so.
+spec fn shows_advice(text: [u8], room: RoomPlan) -> Bool {
+  (every each in room.measure_next {
+    has_row(text, room.name, "{each.start}-{each.end}", each.why)
+  })
+    and if room.status == :unresolved and room.measure_next.is_empty() {
+      has_row(text, room.name, "-", nothing_helps)
+    }
+}
+
+const nothing_helps = "no other length would help, unless the tolerance is smaller"
 
 fn square_meters(mm2: Int) -> Text {
   hundredths = (mm2 + 5000) / 10_000
   "{hundredths / 100}.{(hundredths % 100).zero_pad(2)} m²"
 }
 
-const name_and_numbers: List<unicode.Align> = [:left, :right, :right]
-
-fn indented_table(rows: [List<Text>], alignments: [unicode.Align]) -> Text {
-  unicode.format_table(rows, alignments).lines().map(line => "  {line}\n").join("")
+test square_meters {
+  0          => "0.00 m²"
+  3_044_999  => "3.04 m²"
+  3_045_000  => "3.05 m²"
+  99_995_000 => "100.00 m²"
 }
 
-fn length_row(take name: Text, length: Checked, line: Int) -> List<Text> {
-  calculated = length.calculated_mm.map(mm => "{mm}") else "-"
-  var row: List<Text> = [name, "{length.recorded_mm}", calculated]
-  if length.verdict == :conflicting { row.push("CONFLICTING (line {line})") }
-  row
+fn heading(room: RoomPlan) -> Text {
+  area = square_meters(room.area_mm2)
+  group = "group {room.group}{if room.is_position_firm { "" } else { " (position provisional)" }}"
+  why = room.reason.map(reason => ", as {reason}") else ""
+  var text = match room.status {
+    :resolved => "{room.name}: {area}, in {group}\n"
+    :unresolved => "{room.name}: UNRESOLVED{why}\n  One possible shape: {area}, in {group}\n"
+  }
+
+  if room.old_area_mm2 is some(mm2) { text.add("  The old reader gave {square_meters(mm2)}.\n") }
+  text
+}
+
+fn corner_table(room: RoomPlan) -> Text {
+  claim shows_corners(result, room)
+
+  rows = room.corners.map(corner => {
+    Row { first: corner.name, second: corner.at.x.text(), third: corner.at.y.text() }
+  })
+
+  line_up([Row { first: "corner", second: "x", third: "y" }] + rows, :numbers)
+}
+
+fn length_row(take name: Text, length: Checked, line: Int) -> Row {
+  Row {
+    first: name,
+    second: "{length.recorded_mm}",
+    third: length.calculated_mm.map(mm => "{mm}") else "-",
+    note: if length.verdict == :conflicting { "  CONFLICTING (line {line})" } else { "" },
+  }
+}
+
+fn door_rows(door: DoorPlan) -> List<Row> {
+  [
+    length_row("{door.name} from {door.start}", door.offset, door.line),
+    length_row("{door.name} width", door.width, door.line),
+    length_row("{door.name} depth", door.depth, door.line),
+  ]
+}
+
+fn length_table(room: RoomPlan) -> Text {
+  claim shows_lengths(result, room)
+
+  own = room.lengths.map(each => length_row("{each.start}-{each.end}", each.length, each.line))
+  of_doors = room.doors.map(door => door_rows(door))
+  var rows: List<Row> = [Row { first: "length", second: "recorded", third: "calculated" }]
+  rows.extend(own)
+  rows.extend(of_doors.flat_map(each => each))
+  text = if rows.size > 1 { line_up(rows, :numbers) } else { "" }
+  prove every row in rows[1..] { shows_row(text, row) }
+  prove every row in of_doors.flat_map(each => each) { shows_row(text, row) }
+  prove every i, _ in room.lengths { shows_row(text, own[i]) }
+  prove every i, _ in room.doors {
+    every row in of_doors[i] { shows_row(text, row) }
+  }
+
+  prove every i, _ in room.doors {
+    shows_row(text, of_doors[i][0])
+      and shows_row(text, of_doors[i][1])
+      and shows_row(text, of_doors[i][2])
+  }
+
+  text
 }
 
 fn door_text(door: DoorPlan) -> Text {
@@ -33,69 +129,89 @@ fn door_text(door: DoorPlan) -> Text {
 }
 
 fn room_text(room: RoomPlan) -> Text {
-  area = square_meters(room.area_mm2)
-  group = "group {room.group}{if room.is_position_firm { "" } else { " (position provisional)" }}"
-  var text = match room.reason {
-    none => "{room.name}: {area}, in {group}\n"
-    some(reason) =>
-      "{room.name}: UNRESOLVED, as {reason}\n  One possible shape: {area}, in {group}\n"
+  claim if room.status == :resolved {
+    result.starts_with("{room.name}: {square_meters(room.area_mm2)}, ")
+  } else {
+    result.starts_with("{room.name}: UNRESOLVED")
   }
 
-  if room.old_area_mm2 is some(mm2) { text.add("  The old reader gave {square_meters(mm2)}.\n") }
+  claim shows_corners(result, room) and shows_lengths(result, room)
 
-  var corners: List<List<Text>> = [["corner", "x", "y"]]
-  for corner in room.corners {
-    corners.push([corner.name, "{corner.at.x}", "{corner.at.y}"])
-  }
-
-  text.add(indented_table(corners, name_and_numbers))
-
-  var lengths: List<List<Text>> = [["length", "recorded", "calculated"]]
-  for each in room.lengths {
-    lengths.push(length_row("{each.start}-{each.end}", each.length, each.line))
-  }
-
-  for door in room.doors {
-    lengths.push(length_row("{door.name} from {door.start}", door.offset, door.line))
-    lengths.push(length_row("{door.name} width", door.width, door.line))
-    lengths.push(length_row("{door.name} depth", door.depth, door.line))
-  }
-
-  if lengths.size > 1 { text.add(indented_table(lengths, name_and_numbers)) }
-  for door in room.doors { text.add(door_text(door)) }
-  text
+  doors = joined(room.doors.map(door => door_text(door)))
+  joined([heading(room), corner_table(room), length_table(room), doors, "\n"])
 }
 
-fn next_rows(room: RoomPlan) -> List<List<Text>> {
-  var rows: List<List<Text>> =
-    room.measure_next.map(each => [room.name, "{each.start}-{each.end}", each.why])
+fn next_rows(room: RoomPlan) -> List<Row> {
+  claim result.size >= room.measure_next.size
+  claim every k, each in room.measure_next {
+    k < result.size and result[k].has_cells(room.name, "{each.start}-{each.end}", each.why)
+  }
+
+  claim if room.status == :unresolved and room.measure_next.is_empty() {
+    result.size > 0 and result[0].has_cells(room.name, "-", nothing_helps)
+  }
+
+  var rows = room.measure_next.map(each => {
+    Row { first: room.name, second: "{each.start}-{each.end}", third: each.why }
+  })
+
   if room.status == :unresolved and rows.is_empty() {
-    rows.push([room.name, "-", "no other length would help, unless the tolerance is smaller"])
+    rows.push(Row { first: room.name, second: "-", third: nothing_helps })
   }
 
   for door in room.doors {
-    if door.conflict is some(why) {
-      rows.push([room.name, "door {door.name}", "measure it again, as {why}"])
-    }
+    why = door.conflict else continue
+    rows.push(Row {
+      first: room.name,
+      second: "door {door.name}",
+      third: "measure it again, as {why}",
+    })
   }
 
   rows
 }
 
 fn next_text(plan: Plan) -> Text {
-  rows = plan.rooms.flat_map(room => next_rows(room))
-  if rows.is_empty() { "" } else { "Measure next:\n{indented_table(rows, [])}\n" }
+  claim every room in plan.rooms { shows_advice(result, room) }
+
+  by_room = plan.rooms.map(room => next_rows(room))
+  rows = by_room.flat_map(each => each)
+  text = if rows.is_empty() { "" } else { joined(["Measure next:\n", line_up(rows, :words), "\n"]) }
+  prove every row in rows { shows_row(text, row) }
+  prove every i, _ in plan.rooms {
+    every row in by_room[i] { shows_row(text, row) }
+  }
+
+  prove every i, room in plan.rooms {
+    every k, _ in room.measure_next { shows_row(text, by_room[i][k]) }
+  }
+
+  prove every i, room in plan.rooms {
+    if room.status == :unresolved { shows_row(text, by_room[i][0]) }
+  }
+
+  text
 }
 
-pub fn as_text(plan: Plan) -> Text {
+fn summary(plan: Plan) -> Text {
   resolved = plan.rooms.count(room => room.status == :resolved)
   conflicts = plan.rooms.sum(room => room.conflicts())
-  summary = """
+  """
     Resolved: {resolved} of {plan.rooms.size.with_noun("room", "rooms")}, with {square_meters(plan.resolved_area_mm2)} of floor.
     Conflicting: {conflicts.with_noun("length", "lengths")}, at a tolerance of {plan.tolerance_mm} mm.
-    """
 
-  plan.rooms.map(room => "{room_text(room)}\n").join("") + next_text(plan) + summary + "\n"
+    """
+}
+
+// The claims on `room_text` say what each room's part shows.
+pub fn as_text(plan: Plan) -> Text {
+  claim every room in plan.rooms {
+    result.contains(room_text(room)) and shows_advice(result, room)
+  }
+
+  claim result.contains(summary(plan))
+
+  joined(plan.rooms.map(room => room_text(room)) + [next_text(plan), summary(plan)])
 }
 
 pub fn as_json(plan: Plan) -> Text {
