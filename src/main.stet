@@ -5,7 +5,7 @@ import cli
 import io
 import system
 import ./notes { Notebook, Notes }
-import ./plan { Plan }
+import ./plan { Plan, leaves_nothing_open }
 import ./report
 
 // Works out the true shapes of rooms from their measuring notes.
@@ -35,6 +35,23 @@ fn old_areas(notes: Notes) -> Map<Text, Int> {
 }
 
 fn run(options: Options) -> u8 {
+  // It prints just the plan of the notes that were loaded, and returns 0 just if that's settled.
+  claim if succeeds {
+    any Notebook.load(_) returned loaded {
+      any Plan.of(notes, _) returned made {
+        notes == loaded
+          and result == (if leaves_nothing_open(made) { 0 } else { 1 })
+          and io.printed() == some(
+            if options.json {
+              report.as_json(made).bytes + "\n"
+            } else {
+              report.as_text(made).bytes
+            }
+          )
+      }
+    }
+  }
+
   notes = read_notes(options.notes)
   compared = if options.compare { old_areas(notes) } else { Map<Text, Int>() }
   plan = Plan.of(notes, compared) catch _ {
@@ -50,6 +67,11 @@ fn run(options: Options) -> u8 {
 }
 
 fn main() -> u8 {
+  // The options aren't read if they're wrong, or if they ask for help.
+  claim cli.read failed _
+    or (run failed _ and result == 2)
+    or any run(_) returned code { result == code }
+
   options = cli.read<Options>("crooked") catch e { return cli.report(e) }
   run(options) catch failure {
     io.report(2, "crooked: {system.unquoted_line(failure.message)}")

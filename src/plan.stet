@@ -315,6 +315,21 @@ pub fn RoomPlan.conflicts(self) -> Int {
   @lengths.count(each => each.length.verdict == :conflicting) + @doors.sum(door => door.conflicts())
 }
 
+// Whether every room is resolved, and every length is matched, including those of its doors.
+pub spec fn leaves_nothing_open(plan: Plan) -> Bool {
+  every room in plan.rooms {
+    room.status == :resolved
+      and (every each in room.lengths { each.length.verdict == :matched })
+      and every door in room.doors {
+        door.offset.verdict == :matched
+          and door.width.verdict == :matched
+          and door.depth.verdict == :matched
+      }
+  }
+}
+
 pub fn Plan.is_settled(self) -> Bool {
+  claim result == leaves_nothing_open(self)
+
   @rooms.all(room => room.status == :resolved and room.conflicts() == 0)
 }
