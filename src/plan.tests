@@ -32,6 +32,45 @@ test "a rectangular room is just as the old reader has it" (
   expect (room.status == :resolved) == diagonals.has(true)
 }
 
+// Any length may be missing or given twice, and may be off by the whole tolerance.
+fn keeps_old_rectangle(seed: Int) -> Bool {
+  var rng = random.new(seed), text = "room hall A B C D\n"
+  (width, depth) = (rng.between(500, 12_000), rng.between(500, 12_000))
+  diagonal = (width * width + depth * depth).isqrt()
+  for (entry, mm) in [
+    ("wall A B", width),
+    ("wall C B", depth),
+    ("wall C D", width),
+    ("wall A D", depth),
+    ("diagonal A C", diagonal),
+    ("diagonal D B", diagonal),
+  ] {
+    for _ in 0..rng.below(3) { text.add("{entry} {mm + rng.below(11) - 5}\n") }
+  }
+
+  notes = Notebook.load(text)
+  square = Notebook.read_square(notes.rooms[0]) else return false
+  outline = samples.outline_of(square.corners)
+  is_match = notes.rooms[0].lengths.all(each => {
+    (outline[each.start] - outline[each.end]).length().is_near(F64(each.mm), 5.0)
+  })
+
+  if not is_match { return false }
+  room = Plan.of(notes).rooms[0]
+  expect room.area_mm2 == square.area_mm2 and room.conflicts() == 0
+  expect room.corners.map(corner => corner.at) == outline.map(corner => Position.near(corner))
+  true
+}
+
+test "the old reader's rectangle is kept whenever it matches" {
+  var kept = 0
+  for seed in 0..500 {
+    if keeps_old_rectangle(seed) { kept += 1 }
+  }
+
+  expect kept > 100
+}
+
 test "a rectangle keeps its area when it's turned to meet a crooked room" {
   plan = Plan.of(Notebook.load("""
     room attic A B C
