@@ -35,33 +35,13 @@ pub spec fn Row.has_cells(self, first: [u8], second: [u8], rest: [u8]) -> Bool {
   @first == first and @second == second and @third.bytes + @note == rest
 }
 
-proof fn contains_what_parts_do(text: [u8], part: [u8], inner: [u8]) {
-  require text.contains(part), part.contains(inner)
-  claim text.contains(inner)
-
-  prove every i in 0..text.size + 1 {
-    every j in 0..part.size + 1 {
-      if appears_at(text, part, i) and appears_at(part, inner, j) { appears_at(text, inner, i + j) }
-    }
-  }
-}
-
+// The prover uses this wherever a table is put into a longer text.
 pub proof fn has_rows_of_part(text: [u8], part: [u8], first: [u8], second: [u8], rest: [u8]) {
   about text.contains(part), has_row(part, first, second, rest)
 
   require text.contains(part), has_row(part, first, second, rest)
 
   claim has_row(text, first, second, rest)
-
-  prove every gap: Size {
-    every next_gap: Size {
-      if part.contains(spaced(first, gap, second, next_gap, rest)) {
-        text.contains(spaced(first, gap, second, next_gap, rest))
-      }
-    }
-  } by {
-    contains_what_parts_do(text, part, spaced(first, gap, second, next_gap, rest))
-  }
 }
 
 // Joins texts, with nothing between them.
@@ -76,7 +56,6 @@ fn Row.line(self, gap: Size, next_gap: Size) -> Text {
 
   line = "  {@first}{" ".repeat(gap)}  {@second}{" ".repeat(next_gap)}  {@third}{@note}\n"
   prove line == spaced(@first, gap, @second, next_gap, @third.bytes + @note)
-  prove appears_at(line, line, 0)
   line
 }
 
@@ -100,14 +79,7 @@ pub fn line_up(rows: [Row], kind: Kind) -> Text {
     }
   })
 
-  text = joined(lines)
-  prove every i, row in rows {
-    has_row(text, row.first, row.second, row.third.bytes + row.note)
-  } by {
-    has_rows_of_part(text, lines[i], row.first, row.second, row.third.bytes + row.note)
-  }
-
-  text
+  joined(lines)
 }
 
 test "columns are as wide as their widest cell looks" {

@@ -274,18 +274,9 @@ pub fn lay_out(
   }
 
   loop {
-    invariant only_bending_adds_doubt(old surveys, surveys)
-
     placed = place_rooms(notes, surveys, misplaced)
     var is_unchanged = true
     for i, room in placed {
-      invariant only_bending_adds_doubt(old surveys, surveys)
-      invariant if is_unchanged {
-        every j in 0..i {
-          j < surveys.size and doubt_from_bending(surveys[j], placed[j]) is none
-        }
-      }
-
       doubt = doubt_from_bending(surveys[i], room) else continue
       surveys[i].shape.doubt = :bent(doubt)
       is_unchanged = false

@@ -179,8 +179,6 @@ fn is_way_through(notes: Notes, rooms: [RoomPlan], own: Size, name: Str, here: F
 
   var is_shared = false
   for i, room in notes.rooms {
-    invariant is_shared == has_other_side(notes, own, name, i)
-
     for at, door in room.doors {
       invariant is_shared
         == (has_other_side(notes, own, name, i)
