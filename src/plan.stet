@@ -76,7 +76,9 @@ spec fn shows_door(shown: DoorPlan, door: Door, corners: [CornerPlan], tolerance
   shown.name == door.name
     and shown.line == door.line
     and door.start < corners.size
+    and door.end < corners.size
     and shown.start == corners[door.start].name
+    and shown.end == corners[door.end].name
     and match shown.opening {
       some(opening) => is_truthful(
         shown.offset,
@@ -219,8 +221,20 @@ fn room_plan(
   }
 
   for i, door in room.doors {
+    // This and the step below keep the proof of `shows_room` short.
+    invariant doors.size == i and every j in 0..i {
+      shows_door(doors[j], room.doors[j], corners, notes.tolerance)
+    }
+
     leads_to = room_beyond(notes, room, door)
     doors.push(door_plan(door, placed.doors[i], leads_to, corners, notes.tolerance))
+  }
+
+  lengths = room.lengths.map(length => length_plan(length, corners, notes.tolerance))
+
+  // Each length is judged by the corners that are shown.
+  prove every i, length in room.lengths {
+    shows_length(lengths[i], length, corners, notes.tolerance)
   }
 
   unrounded_mm2 = geometry.area(placed.outline).round().to_int() else fail exact.TooFar {}
@@ -232,7 +246,7 @@ fn room_plan(
     old_area_mm2,
     group: placed.group,
     is_position_firm: placed.is_firm,
-    lengths: room.lengths.map(length => length_plan(length, corners, notes.tolerance)),
+    lengths,
     corners,
     doors,
     measure_next: advice.suggestions(found).map(each => NextMeasurement {
