@@ -6,10 +6,15 @@
   few crooked rooms would be resolved by triangles alone.
 - **When are two shapes different?** Every tape has some slack, so there's always a range of shapes.
   We lay one on the other along the room's longest span, and count them as different if a corner
-  moves along or across it by ten tolerances, or by 1% of that span if that's more.
+  moves along or across it by ten tolerances, or by 1% of that span if that's more. Every shape is
+  compared with the one that's shown, so two others may be up to twice that far apart.
 - **Can a room with a conflict be resolved?** Yes, if every way of setting aside the fewest lengths
   allows only the shape that's shown. The conflict is still listed.
-- **What is the tape tolerance?** The spec gives no number. It's 5 mm unless the notes say otherwise.
+- **When does the old reader's rectangle match a diagonal?** When its own diagonal is at most a
+  quarter of a millimeter past the tolerance. Up to half a millimeter would still round to a match,
+  but could become a conflict once the room is turned to meet a door. So such a room is fitted.
+- **What is the tape tolerance?** The spec gives no number. It's 5 mm unless the notes say
+  otherwise.
 
 ## Rules that must always hold
 1. Every length that I wrote down is matched by the plan within the tolerance, or is listed as
@@ -31,18 +36,20 @@
   others conflict without it, in a part of the room that triangles hold. So the list may have some
   that can't really be the cause.
 - If a room has more than two wrong lengths, or more than one among over 40, lengths are kept in the
-  order of the notes for as long as they fit. The room is unresolved, and all are to be measured again.
+  order of the notes for as long as they fit. The room is unresolved, and all are to be measured
+  again.
 - A diagonal that could only be taken through a wall is set aside and pointed out, even if its
   length matches.
 - A door that runs past its wall, whose sides disagree, or that can't close a loop, joins nothing,
   and all of its lengths conflict. Doors are placed in the order of the notes, with those of
   unresolved rooms last, so a loop's last door takes the blame. Its message names the others.
-- So does a door whose opening comes out off its wall by over a millimeter, or turned away from the
-  room beyond. That takes a tolerance near the door's own width, which lets rooms swivel on it.
-- Doors are fitted to the shape that's shown for an unresolved room, which may be bent for them. So a
-  door's conflict may go away once the room is resolved.
-- If doors only fit by bending a room, other shapes are compared with the bent one. Doors don't count
-  toward ruling those out, so the room may then be unresolved.
+- A door also joins nothing, and conflicts, if its opening comes out off its wall or turned away
+  from the room beyond. That can happen if the tolerance is near the door's width, so that rooms
+  swivel.
+- Doors are fitted to the shape that's shown for an unresolved room, which may be bent for them. So
+  a door's conflict may go away once the room is resolved.
+- If doors only fit by bending a room, other shapes are compared with the bent one. Doors don't
+  count toward ruling those out, so the room may then be unresolved.
 - A resolved room with no length to spare gets one optional diagonal as a check.
 - A suggested diagonal is clear of the walls in a shape that the room might have, which may not be
   the true one.
