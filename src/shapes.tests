@@ -25,6 +25,20 @@ test "a corner that could stand out or be pushed in is a doubt" {
   expect doubt_when_measured(bay, "AB BC CD DE EA AC BE") is some(:folds(_))
 }
 
+test "a niche in a barn's wall could as well be a pilaster" {
+  barn = outline_of([
+    (0, 0),
+    (20_000, 0),
+    (20_000, 10_000),
+    (10_200, 10_000),
+    (10_000, 10_100),
+    (9800, 10_000),
+    (0, 10_000),
+  ])
+
+  expect doubt_when_measured(barn, "AB BC CD DE EF FG GA AC AD BD AF BF BG") is some(:folds(_))
+}
+
 test "a triangle that's nearly flat doesn't fix its corner" {
   kinked = outline_of([(0, 0), (2000, -30), (4000, 0), (4000, 3000), (0, 3000)])
   expect doubt_when_measured(kinked, "AB BC CD DE EA AC AD") is some(:wobbles(_))

@@ -38,6 +38,11 @@ test "two readings of one wall only put its shape in doubt if they're far apart"
   expect survey(misread(twice, [(0, 100.0)])).shape.doubt is some(:conflict)
 }
 
+test "a barn isn't resolved while a wall has two readings that are 100 mm apart" {
+  taken = recorded(4, "AB 20000, BC 15000, CD 20000, DA 15000, AC 25000, AB 20100")
+  expect survey(taken).shape.doubt is some(:conflict)
+}
+
 test "two mistakes are found if there are readings to spare" {
   taken = measure(kitchen(), "AB BC CD DA AC BD AB BC CD DA AC BD")
   found = survey(misread(taken, [(0, 90.0), (4, -900.0)]))
