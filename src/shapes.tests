@@ -39,6 +39,31 @@ test "a niche in a barn's wall could as well be a pilaster" {
   expect doubt_when_measured(barn, "AB BC CD DE EF FG GA AC AD BD AF BF BG") is some(:folds(_))
 }
 
+type Span = Int where 3000 <= it <= 60_000
+
+// With less, the two shapes may be within ten tolerances both along and across the room.
+type Jut = Int where 60 <= it <= 600
+
+// E is only measured along its own two walls, and no tape comes near it, whichever way it points.
+test "a corner that could point either way is a doubt in a room of any size" (
+  width: Span,
+  depth: Span,
+  jut: Jut,
+) {
+  middle = width / 2
+  room = outline_of([
+    (0, 0),
+    (width, 0),
+    (width, depth),
+    (middle + jut, depth),
+    (middle, depth + each(jut, -jut)),
+    (middle - jut, depth),
+    (0, depth),
+  ])
+
+  expect doubt_when_measured(room, "AB BC CD DE EF FG GA AC BD AF BG") is not none
+}
+
 test "a triangle that's nearly flat doesn't fix its corner" {
   kinked = outline_of([(0, 0), (2000, -30), (4000, 0), (4000, 3000), (0, 3000)])
   expect doubt_when_measured(kinked, "AB BC CD DE EA AC AD") is some(:wobbles(_))

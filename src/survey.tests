@@ -112,16 +112,31 @@ fn extreme_shapes(taken: Readings, aside: Tape, slack: F64) -> List<List<Point>>
   })
 }
 
+// The furthest that a corner moves along or across the longest span of the shape that's shown.
+fn shift(shown: [Point], other: [Point]) -> F64 {
+  (start, end) = geometry.longest_span(shown)
+  var most = 0.0
+  others = geometry.aligned(other, start, end)
+  for i, corner in geometry.aligned(shown, start, end) {
+    most = max(most, max((corner.x - others[i].x).abs(), (corner.y - others[i].y).abs()))
+  }
+
+  most
+}
+
 // Returns whether a room is resolved in spite of a conflict, if it has one.
 fn check_against_model(taken: Readings) -> Bool? {
   found = survey(taken)
   if found.suspects.is_empty() { return none }
 
-  // Between these two, a length is over the tolerance but still rounds to within it.
-  slack = if found.shape.doubt is none { 5.0 } else { 5.5 }
+  // Between these two, a length is over the tolerance but still rounds to within it, and a shift
+  // rounds to ten tolerances.
+  (slack, limit) = if found.shape.doubt is none { (5.0, 50.5) } else { (5.5, 49.5) }
   has_one = taken.tapes.all(aside => {
-    extreme_shapes(taken, aside, slack)
-      .all(other => { shapes.is_same(taken, found.shape.outline, other) })
+    best_fit = extreme_shapes(taken, aside, 0.0)[0]
+    shift(found.shape.outline, best_fit) < limit
+      and extreme_shapes(taken, aside, slack)
+        .all(other => { shapes.is_same(taken, found.shape.outline, other) })
   })
 
   expect (found.shape.doubt is none) == has_one
@@ -130,8 +145,9 @@ fn check_against_model(taken: Readings) -> Bool? {
 
 test "as a slip grows, the doubt begins just where the model finds a second shape" {
   barn = outline_of([(0, 0), (6200, 0), (6350, 5100), (-80, 4950)])
+  shed = outline_of([(0, 0), (16_200, 0), (16_350, 12_100), (-80, 11_950)])
   var answers = Set<Bool?>()
-  for room in [kitchen(), barn] {
+  for room in [kitchen(), barn, shed] {
     honest = measure(room, "AB BC CD DA AC BD")
     for wrong in 0..6 {
       for slip in -80..=80 by 2 {
