@@ -6,8 +6,10 @@
   few crooked rooms would be resolved by triangles alone.
 - **When are two shapes different?** Every tape has some slack, so there's always a range of shapes.
   We lay one on the other along the room's longest span, and count them as different if a corner
-  moves along or across it by ten tolerances, or by 1% of that span if that's more. Every shape is
-  compared with the one that's shown, so two others may be up to twice that far apart.
+  moves along or across it by ten tolerances. Slack adds up in a large room, so slack alone may move
+  a corner by 1% of that span if that's more. Two ways to fold a room, or to explain a conflict,
+  never get that 1%. Every shape is compared with the one that's shown, so two others may be up to
+  twice as far apart.
 - **Can a room with a conflict be resolved?** Yes, if every way of setting aside the fewest lengths
   allows only the shape that's shown. The conflict is still listed.
 - **When does the old reader's rectangle match a diagonal?** When its own diagonal is at most a

@@ -26,14 +26,23 @@ fn Comparison.new(readings: Readings, outline: [Point]) -> Comparison {
   Comparison { start, end, corners, limit: max(readings.blur(), corners[end].x / 100.0) }
 }
 
-pub fn is_same(readings: Readings, outline: [Point], other: [Point]) -> Bool {
-  comparison = Comparison(readings, outline)
-  for i, corner in geometry.aligned(other, comparison.start, comparison.end) {
-    shift = corner - comparison.corners[i]
-    if max(shift.x.abs(), shift.y.abs()) >= comparison.limit { return false }
+fn Comparison.matches(self, other: [Point]) -> Bool {
+  for i, corner in geometry.aligned(other, @start, @end) {
+    shift = corner - @corners[i]
+    if max(shift.x.abs(), shift.y.abs()) >= @limit { return false }
   }
 
   true
+}
+
+// The tape's slack adds up along a room, so in a large one this allows 1% of the span.
+pub fn is_same(readings: Readings, outline: [Point], other: [Point]) -> Bool {
+  Comparison(readings, outline).matches(other)
+}
+
+// Compares two best fits. Slack isn't what sets those apart, so a large room is allowed no more.
+pub fn is_same_fit(readings: Readings, outline: [Point], other: [Point]) -> Bool {
+  (Comparison { ..Comparison(readings, outline), limit: readings.blur() }).matches(other)
 }
 
 // Returns a rule for each way that a corner could be out of place.
@@ -68,6 +77,12 @@ fn wobble(readings: Readings, shown: [Point], start: [Point]) -> List<Point>? {
 
 fn find_doubt(readings: Readings, shown: [Point], built: triangles.Built) -> Doubt? {
   if built.outlines.first_where(other => not is_same(readings, shown, other)) is some(rival) {
+    return :folds(rival)
+  }
+
+  if built.outlines.max_by(each => geometry.area(each)) is some(largest)
+      and built.outlines.first_where(each => not is_same_fit(readings, largest, each))
+        is some(rival) {
     return :folds(rival)
   }
 

@@ -65,6 +65,9 @@ fn Explanations.choose(self) -> Survey? {
 
   is_unanimous = @undecided.is_empty()
     and @found.all(each => each.shape.doubt is none)
+    and @found.all(each => {
+      shapes.is_same_fit(chosen.trusted, chosen.shape.outline, each.shape.outline)
+    })
     and chosen.doubt_about(chosen.shape.outline) is none
   if not is_unanimous { chosen.shape.doubt = :conflict }
   for suspects in @found.map(each => each.suspects) + @undecided {
