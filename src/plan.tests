@@ -90,6 +90,24 @@ test "a rectangle keeps its area when it's turned to meet a crooked room" {
   expect plan.is_settled() and plan.rooms[1].group == 1 and plan.rooms[1].area_mm2 == 4001 * 3003
 }
 
+// The pantry's wall A-B is guessed too short for the door, and has to be stretched.
+test "a rectangle keeps its area when the room next door is bent" {
+  plan = Plan.of(Notebook.load("""
+    room hall A B C D
+    wall A B 4000
+    wall B C 3000
+    wall C D 4004
+    wall D A 3004
+    diagonal A C 5007
+    door d B C 500 800 300
+    room pantry A B C D
+    wall B C 1500
+    door d A B 1900 800 300
+    """))
+
+  expect plan.rooms[0].area_mm2 == 4002 * 3002 and plan.rooms.all(room => room.conflicts() == 0)
+}
+
 // Lengths that are tiny, huge, equal, or that make a triangle flat.
 const odd_lengths: List<Int> = [1, 2, 700, 1000, 1000, 1414, 2000, 2001, 3000, 1_000_000]
 
