@@ -108,6 +108,45 @@ test "a rectangle keeps its area when the room next door is bent" {
   expect plan.rooms[0].area_mm2 == 4002 * 3002 and plan.rooms.all(room => room.conflicts() == 0)
 }
 
+// A grid of rectangular rooms with a door in every inner wall, so there are loops of them. Opposite
+// walls are misread in opposite ways, so the old reader's rectangles are the true rooms, and all of
+// the doors fit between those.
+fn square_house(edit rng: random.Rng) -> Text {
+  widths = List.filled_by(1 + rng.below(3), _ => rng.between(1500, 6000))
+  depths = List.filled_by(1 + rng.below(3), _ => rng.between(1500, 6000))
+  var text = ""
+  for x, width in widths {
+    for y, depth in depths {
+      (across, along) = (rng.between(-5, 5), rng.between(-5, 5))
+      text.add("room r{x}.{y} A B C D\nwall A B {width + across}\nwall C D {width - across}\n")
+      text.add("wall B C {depth + along}\nwall D A {depth - along}\n")
+      text.add("diagonal A C {(width * width + depth * depth).isqrt() + rng.between(-4, 5)}\n")
+      for door in ["s{x}.{y} A B", "s{x}.{y + 1} D C", "w{x}.{y} A D", "w{x + 1}.{y} B C"] {
+        sizes = [600, 800, 200].map(mm => "{mm + rng.between(-5, 5)}")
+        text.add("door {door} {sizes.join(" ")}\n")
+      }
+    }
+  }
+
+  text
+}
+
+// Rooms to build on, whose walls may have to be stretched for their door.
+const annexes: List<Text> = [
+  "wall B C 1500\ndoor s0.0 A B 1900 800 200",
+  "wall A B 2000\nwall B C 2000\nwall C D 2000\nwall D A 2000\ndoor s0.0 A B 1210 800 200",
+]
+
+test "rectangles that all of their doors fit are as the old reader has them" (seed: u32) {
+  var rng = random.new(seed)
+  notes = Notebook.load("{square_house(edit rng)}room annex A B C D\n{annexes[rng.below(2)]}")
+  for i, room in Plan.of(notes).rooms {
+    expect room.conflicts() == 0 and room.group == 1
+    if room.name == "annex" { continue }
+    expect Notebook.read_square(notes.rooms[i])?.area_mm2 == some(room.area_mm2)
+  }
+}
+
 // Lengths that are tiny, huge, equal, or that make a triangle flat.
 const odd_lengths: List<Int> = [1, 2, 700, 1000, 1000, 1414, 2000, 2001, 3000, 1_000_000]
 
