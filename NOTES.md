@@ -25,7 +25,7 @@
 3. My measurements come back exactly as I wrote them, in whole millimeters, and my notes are never
    changed.
 4. If the old reader's rectangle matches all of a room's lengths, the room keeps that shape and
-   area, unless doors only fit by bending its group within the tolerance.
+   area, unless a door doesn't fit while every such room is kept.
 5. Rooms that share a door meet at that door, or the door is listed as conflicting.
 6. An unresolved room always tells me what to measure next, or says that nothing would help.
 
@@ -50,6 +50,9 @@
   swivel.
 - Doors are fitted to the shape that's shown for an unresolved room, which may be bent for them. So
   a door's conflict may go away once the room is resolved.
+- If a door doesn't fit while every rectangle is kept, the first of these that's enough is bent: the
+  unresolved rooms at the door or in its loop, one of its own rooms, all of the rooms at the door or
+  in its loop, or the whole group.
 - If doors only fit by bending a room, other shapes are compared with the bent one. Doors don't
   count toward ruling those out, so the room may then be unresolved.
 - A resolved room with no length to spare gets one optional diagonal as a check.

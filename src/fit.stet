@@ -48,14 +48,36 @@ fn Rule.points(self) -> List<Size> {
   if @axis is :along(a, b) | :across(a, b) { [@start, @end, a, b] } else { [@start, @end] }
 }
 
-// Each point that a rule mentions has two unknowns: its x, and then its y.
-type Unknowns { x_by_point: Map<Size, Size>, first_columns: List<Size> }
+// Points that keep their shape. They all slide with `pivot`, and turn as `handle` swings about it.
+pub data Body { pivot: Size, handle: Size, points: List<Size> }
+
+fn Body.reach(self, points: [Point]) -> F64 { distance(points[@pivot], points[@handle]) }
+
+// Each point that a rule mentions has two unknowns: its x, and then its y. In a body, only the
+// pivot and the handle have any, and the handle's x stands for how far it swings.
+type Unknowns {
+  x_by_point: Map<Size, Size>,
+  body_by_point: Map<Size, Body>,
+  first_columns: List<Size>,
+}
 
 // Numbers the points in reverse breadth-first order, which keeps the equations' rows short.
-fn Unknowns.new(rules: [Rule]) -> Unknowns {
-  var neighbors = Map<Size, List<Size>>()
+fn Unknowns.new(rules: [Rule], bodies: [Body]) -> Unknowns {
+  var body_by_point = Map<Size, Body>(), neighbors = Map<Size, List<Size>>()
+  for body in bodies {
+    for each in body.points { body_by_point[each] = body }
+  }
+
   for rule in rules {
-    mentioned = rule.points()
+    var mentioned = List<Size>()
+    for each in rule.points() {
+      if body_by_point.get(each) is some(body) {
+        mentioned.extend([body.pivot, body.handle])
+      } else {
+        mentioned.push(each)
+      }
+    }
+
     for each in mentioned { neighbors.get_or_insert(each, []).extend(mentioned) }
   }
 
@@ -77,7 +99,40 @@ fn Unknowns.new(rules: [Rule]) -> Unknowns {
     first_columns[x + 1] = first
   }
 
-  Unknowns { x_by_point, first_columns }
+  Unknowns { x_by_point, body_by_point, first_columns }
+}
+
+// Adds how quickly a distance changes with each unknown that moves one of its points.
+fn Unknowns.add_terms(
+  self,
+  edit terms: List<(Size, F64)>,
+  points: [Point],
+  at: Size,
+  slope: Point,
+) {
+  var x = 0
+  if @body_by_point.get(at) is some(body) {
+    swing = (points[at] - points[body.pivot]).cross(slope) / body.reach(points)
+    terms.push((@x_by_point[body.handle], swing))
+    x = @x_by_point[body.pivot]
+  } else {
+    x = @x_by_point[at]
+  }
+
+  terms.extend([(x, slope.x), (x + 1, slope.y)])
+}
+
+fn Unknowns.moved(self, points: [Point], shifts: [F64]) -> List<Point> {
+  var moved = copy points
+  for each, x in @x_by_point { moved[each] += Point { x: shifts[x], y: shifts[x + 1] } }
+  for each, body in @body_by_point {
+    x = @x_by_point.get(body.handle) else continue  // No rule mentions this body.
+    angle = shifts[x] / body.reach(points)
+    arm = (points[each] - points[body.pivot]).rotate(Point { x: angle.cos(), y: angle.sin() })
+    moved[each] = moved[body.pivot] + arm
+  }
+
+  moved
 }
 
 // Takes one step downhill. More damping makes it shorter and safer.
@@ -88,11 +143,7 @@ fn step(points: [Point], rules: [Rule], unknowns: Unknowns, damping: F64) -> Lis
     excess = rule.excess(points)
     if excess == 0.0 and rule.low < rule.high { continue }
     terms.clear()
-    for (each, slope) in rule.slopes(points) {
-      x = unknowns.x_by_point[each]
-      terms.extend([(x, slope.x), (x + 1, slope.y)])
-    }
-
+    for (each, slope) in rule.slopes(points) { unknowns.add_terms(edit terms, points, each, slope) }
     for (row, slope) in terms {
       equations.add_right(row, -slope * excess)
       for (column, other) in terms {
@@ -101,10 +152,7 @@ fn step(points: [Point], rules: [Rule], unknowns: Unknowns, damping: F64) -> Lis
     }
   }
 
-  shifts = try equations.solve()
-  var moved = copy points
-  for each, x in unknowns.x_by_point { moved[each] += Point { x: shifts[x], y: shifts[x + 1] } }
-  moved
+  unknowns.moved(points, try equations.solve())
 }
 
 fn misfit(rules: [Rule], points: [Point]) -> F64 {
@@ -116,9 +164,9 @@ fn misfit(rules: [Rule], points: [Point]) -> F64 {
 const max_steps = 500
 
 // Goes downhill until the rules hold or no more is to be gained.
-fn descend(start: [Point], rules: [Rule]) -> List<Point> {
+fn descend(start: [Point], rules: [Rule], bodies: [Body]) -> List<Point> {
   var points = copy start, damping = 1e-3, height = misfit(rules, start)
-  unknowns = Unknowns(rules)
+  unknowns = Unknowns(rules, bodies)
   for _ in 0..max_steps {
     if all_hold(rules, points) or damping > 1e4 { break }
     if step(points, rules, unknowns, damping) is some(moved) and misfit(rules, moved) < height {
@@ -135,21 +183,21 @@ fn descend(start: [Point], rules: [Rule]) -> List<Point> {
 }
 
 // Returns nearby points for which every rule holds, if it finds them.
-pub fn satisfy(start: [Point], rules: [Rule]) -> List<Point>? {
+pub fn satisfy(start: [Point], rules: [Rule], bodies: [Body] = []) -> List<Point>? {
   claim if result is some(points) { all_hold(rules, points) }
 
   if all_hold(rules, start) { return start }
-  points = descend(start, rules)
+  points = descend(start, rules, bodies)
   if all_hold(rules, points) { points } else { none }
 }
 
 // Like `satisfy`, but it also keeps each distance as near to the middle of its range as it can,
 // if that range has two ends.
-pub fn center(start: [Point], rules: [Rule]) -> List<Point>? {
+pub fn center(start: [Point], rules: [Rule], bodies: [Body] = []) -> List<Point>? {
   exact = rules.map(rule => {
     middle = (rule.low + rule.high) / 2.0
     if middle.is_finite() { Rule { ..rule, low: middle, high: middle } } else { rule }
   })
 
-  satisfy(descend(start, exact), rules)
+  satisfy(descend(start, exact, bodies), rules, bodies)
 }

@@ -49,3 +49,17 @@ test "a point can be placed along and across a line" {
   local = geometry.Frame(points[0], points[1]).to_local(points[2])
   expect distance(local, point(600.0, -300.0)) < hair
 }
+
+test "a body slides and turns to meet a rule, and is never bent for one" {
+  start = rough_square() + [point(3000.0, 0.0), point(3000.0, 2000.0)]
+  bodies = [Body { pivot: 2, handle: 0, points: [0, 1, 2, 3] }]
+  rules = [about(4, 5, 2000.0), about(1, 4, 1500.0), about(2, 5, 900.0), about(3, 4, 2500.0)]
+  points = center(start, rules, bodies) else panic("no fit")
+  for i in 0..4 {
+    for j in 0..i {
+      expect distance(points[i], points[j]).is_near(distance(start[i], start[j]), 1e-9)
+    }
+  }
+
+  expect satisfy(start, [about(0, 1, 1000.0)], bodies) is none
+}

@@ -1,9 +1,10 @@
 // Joins rooms at the doors that they share. Rooms that are joined, directly or not, make a group.
 import ./doors { Jambs, Range, Side }
-import ./fit { Rule }
+import ./fit { Body, Rule }
 import ./geometry { Frame, Point, point }
 import ./notes { Notes }
 import ./shapes { Doubt }
+import ./sketch
 import ./survey { Survey }
 
 pub type Problem =
@@ -28,7 +29,14 @@ pub data PlacedRoom {
   doors: List<DoorPlace>,
 }
 
-data Group { rooms: List<Size>, points: List<Size>, rules: List<Rule>, was_bent: Bool = false }
+// The `rectangles` are the rooms that are still just as the old reader has them.
+data Group {
+  rooms: List<Size> = [],
+  rectangles: List<Size> = [],
+  points: List<Size> = [],
+  rules: List<Rule> = [],
+  was_bent: Bool = false,
+}
 
 // A door that's in place. `jambs` has a pair for each face of the wall, even if it has one side.
 data Hung { sides: List<Side>, jambs: [Jambs; 2] }
@@ -52,8 +60,10 @@ fn House.new(tolerance: F64, surveys: [Survey]) -> House {
     house.points.extend(found.shape.outline)
     house.first_point_by_room.push(first)
     house.group_by_room.push(room)
+    is_rectangle = sketch.rectangle(found.trusted) == some(found.shape.outline)
     house.groups.push(Group {
       rooms: [room],
+      rectangles: if is_rectangle { [room] } else { [] },
       points: List.filled_by(found.shape.outline.size, corner => first + corner),
       rules: found.trusted.rules().map(rule => {
         Rule { ..rule, start: first + rule.start, end: first + rule.end }
@@ -94,6 +104,49 @@ fn House.doors_between(self, from: Size, to: Size) -> List<Text> {
   way_by_room[to]
 }
 
+fn House.bodies(self, rectangles: [Size]) -> List<Body> {
+  rectangles.map(room => {
+    first = @first_point_by_room[room]
+    Body { pivot: first, handle: first + 2, points: List.filled_by(4, corner => first + corner) }
+  })
+}
+
+// A way to meet a group's rules, and the rectangles that it leaves as they were.
+data Bend { points: List<Point>, rectangles: List<Size> }
+
+fn House.bend_freeing(self, points: [Point], group: Group, freed: [Size]) -> Bend? {
+  rectangles = group.rectangles.filter(room => not freed.has(room))
+  bent = try fit.satisfy(points, group.rules, @bodies(rectangles))
+  if @are_still_rooms(bent, group.rooms) { Bend { points: bent, rectangles } } else { none }
+}
+
+// Bends a group to fit a new door between two of its rooms, and spares the rectangles if it can.
+fn House.bend(self, points: [Point], group: Group, near: Size, far: Size) -> Bend? {
+  if @bend_freeing(points, group, []) is some(bent) { return bent }
+  if group.rectangles.is_empty() { return none }
+  last_resort = try @bend_freeing(points, group, group.rooms)
+
+  var involved: List<Size> = [near, far]
+  if @group_by_room[near] == @group_by_room[far] {
+    for name in @doors_between(near, far) {
+      involved.extend(@hung[name].sides.map(side => side.room))
+    }
+  }
+
+  choices: List<List<Size>> = [
+    involved.filter(room => not @is_resolved(room)),
+    [near],
+    [far],
+    involved,
+  ]
+
+  for freed in choices {
+    if @bend_freeing(points, group, freed) is some(bent) { return bent }
+  }
+
+  last_resort
+}
+
 // Puts a door in its one or two walls. It moves the second room's group to meet the first, and if
 // that isn't enough, it bends the rooms within their tolerance. If it fails, nothing has changed.
 fn House.hang(edit self, sides: [Side]) fails Problem {
@@ -129,8 +182,9 @@ fn House.hang(edit self, sides: [Side]) fails Problem {
   group.points.extend([here.first, here.second, beyond.first, beyond.second])
   group.rules.extend(rules)
   if not fit.all_hold(rules, points) {
-    if fit.satisfy(points, group.rules) is some(bent) and @are_still_rooms(bent, group.rooms) {
-      points = bent
+    if @bend(points, group, near.room, far.room) is some(bent) {
+      points = bent.points
+      group.rectangles = bent.rectangles
       group.was_bent = true
     } else if far_id == id
         and sides.all(side => side.fits(@points, @tolerance))
@@ -142,7 +196,7 @@ fn House.hang(edit self, sides: [Side]) fails Problem {
   }
 
   for room in group.rooms { @group_by_room[room] = id }
-  @groups[far_id] = Group { rooms: [], points: [], rules: [] }
+  @groups[far_id] = Group {}
   @groups[id] = group
   @points = points
   @hung[near.door.name] = Hung { sides, jambs: [here, beyond] }
@@ -150,6 +204,7 @@ fn House.hang(edit self, sides: [Side]) fails Problem {
 
 fn Group.absorb(edit self, other: Group) {
   @rooms.extend(other.rooms)
+  @rectangles.extend(other.rectangles)
   @points.extend(other.points)
   @rules.extend(other.rules)
   @was_bent = @was_bent or other.was_bent
@@ -163,7 +218,7 @@ fn House.hang_or_reject(edit self, sides: [Side]) {
 fn House.relax(edit self) {
   for group in @groups {
     if not group.was_bent { continue }
-    relaxed = fit.center(@points, group.rules) else continue
+    relaxed = fit.center(@points, group.rules, @bodies(group.rectangles)) else continue
     if @are_still_rooms(relaxed, group.rooms) { @points = relaxed }
   }
 }
