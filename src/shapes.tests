@@ -70,6 +70,30 @@ test "a triangle that's nearly flat doesn't fix its corner" {
   expect doubt_when_measured(kinked, "AB BC CD DE EA BD BE") is none
 }
 
+// Built from B-I, the corners up to F are so far out that G lands on the wrong side of H.
+test "a room isn't resolved to one shape when its true shape is another" {
+  truth = outline_of([
+    (1, 560),
+    (82, 561),
+    (80, -2),
+    (798, -1),
+    (1600, -3),
+    (1598, 2801),
+    (998, 2801),
+    (802, 2702),
+    (603, 2798),
+    (2, 2798),
+  ])
+
+  taken = samples.recorded(10, """
+    BI 2292, HI 216, GH 215, DI 2801, FG 600, AJ 2233, AB 85, HJ 801, BJ 2234, BG 2424, AF 2752,
+    EG 2872, DJ 2915, BE 1615, IJ 606, CD 714, EF 2800, BH 2254, CF 3188, BC 558, DE 798
+    """)
+
+  shape = find(taken) else panic("no shape")
+  expect shape.doubt is not none or is_same(taken, shape.outline, truth)
+}
+
 // The true room is one of the shapes that the readings allow, so if it differs from the one that's
 // reported, there has to be a doubt.
 fn check_against_truth(seed: Int) -> Shape {
