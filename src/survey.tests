@@ -172,3 +172,20 @@ test "a length is a suspect if the others can't be shown to conflict without it"
   // B-D is longer than B-E and D-E together, so every other length is cleared.
   expect found.suspects.all(tape => taken.tapes.find(tape) is some(5 | 6 | 11))
 }
+
+// Neither room has enough triangles, and few of the shapes that its lengths allow are rooms.
+test "honest readings of a room with many loose corners leave no suspects" {
+  taken = each(
+    recorded(11, """
+      AB 705, AK 1280, BC 91, CD 325, DI 1686, EF 521, EI 1765, FG 172, GH 170, GJ 1958, HI 1460,
+      IJ 1510, IK 1832, JK 436
+      """),
+    recorded(10, """
+      AB 1988, AG 3937, AJ 1916, BC 239, CD 201, CE 2167, CJ 2864, DE 2002, DG 2135, EF 1811,
+      FG 899, GH 88, HI 1320
+      """),
+  )
+
+  found = survey(taken)
+  expect found.suspects.is_empty() and found.shape.doubt is some(:too_few_triangles)
+}
