@@ -17,7 +17,7 @@ from collections import Counter
 from dataclasses import dataclass
 
 TOLERANCE = 5
-NAMES = "ABCDEFGHIJ"
+NAMES = "ABCDEFGHIJKLMN"
 
 
 def unit(vector):
@@ -74,14 +74,33 @@ def notched(rng):
     return [corner + complex(rng.uniform(-most, most), rng.uniform(-most, most)) for corner in outline]
 
 
-def draw(rng):
+def fussy(rng):
+    """A rectangle with small steps in its corners, and small juts and niches in its walls."""
+    width, depth = rng.uniform(1500, 5000), rng.uniform(1500, 5000)
+    box, outline = [0, width, complex(width, depth), depth * 1j], []
+    for i, corner in enumerate(box):
+        wall = box[(i + 1) % 4] - corner
+        step, rise, jut = (rng.uniform(62, 160) for _ in range(3))
+        rise, jut = rise * 1j, jut * rng.choice([1j, -1j])
+        spots = [rise, step + rise, step] if rng.random() < 0.2 else [0]
+        feature = rng.choice([[], [], [], [0], [-200, jut, 200], [-200, jut - 200, jut + 200, 200]])
+        spots += [abs(wall) / 2 + spot for spot in feature]
+        outline += [corner + unit(wall) * (spot + complex(rng.random(), rng.random())) for spot in spots]
+    return outline
+
+
+def plain(rng):
+    return jagged(rng) if rng.random() < 0.25 else notched(rng)
+
+
+def draw(rng, sketch, most_corners):
     while True:
-        outline = jagged(rng) if rng.random() < 0.25 else notched(rng)
+        outline = sketch(rng)
         has_sound_walls = all(
             abs(corner - outline[i - 1]) > 60 and not crosses_a_wall(outline, i - 1, i)
             for i, corner in enumerate(outline)
         )
-        if has_sound_walls and len(outline) <= len(NAMES):
+        if has_sound_walls and len(outline) <= most_corners:
             return outline
 
 
@@ -92,15 +111,51 @@ class Drawing:
     misread: set[tuple[str, str]]
 
 
-def measure(seed, slips):
-    """Takes most walls and some diagonals. Many readings are off by nearly the whole tolerance."""
-    rng = random.Random(seed)
-    outline, diagonal_chance, lengths = draw(rng), rng.uniform(0.2, 1), {}
+def some_pairs(rng, outline, diagonal_chance):
+    """Most walls and some diagonals."""
     for start, end in itertools.combinations(range(len(outline)), 2):
         chance = 0.92 if is_wall(outline, start, end) else diagonal_chance
         if rng.random() < chance and can_measure(outline, start, end):
-            mm = abs(outline[start] - outline[end])
-            lengths[start, end] = rng.choice([math.ceil(mm - TOLERANCE), round(mm), math.floor(mm + TOLERANCE)])
+            yield start, end
+
+
+def enough_pairs(rng, outline):
+    """Every wall, and enough diagonals to tie each corner to two before it, and a few more."""
+    corners = range(len(outline))
+    clear = {pair for pair in itertools.combinations(corners, 2) if can_measure(outline, *pair)}
+    taken = {pair for pair in clear if is_wall(outline, *pair)}
+    tied, waiting = [0, 1], rng.sample(corners[2:], len(outline) - 2)
+    for corner in waiting * len(waiting):
+        ties = sorted(clear & {(min(corner, other), max(corner, other)) for other in tied})
+        if corner not in tied and len(ties) >= 2:
+            rng.shuffle(ties)
+            taken.update(sorted(ties, key=lambda pair: pair not in taken)[:2])
+            tied.append(corner)
+    return sorted(taken.union(rng.sample(sorted(clear), rng.randint(0, len(outline)))))
+
+
+def plain_room(rng):
+    outline = draw(rng, plain, 10)
+    return outline, some_pairs(rng, outline, rng.uniform(0.2, 1))
+
+
+def fussy_room(rng):
+    outline = draw(rng, fussy, 10)
+    return outline, enough_pairs(rng, outline)
+
+
+def barely_measured_room(rng):
+    outline = draw(rng, fussy, 14)
+    return outline, some_pairs(rng, outline, rng.uniform(0.05, 0.35))
+
+
+def measure(seed, slips, kind):
+    """Many readings are off by nearly the whole tolerance."""
+    rng = random.Random(seed)
+    (outline, taken), lengths = kind(rng), {}
+    for start, end in taken:
+        mm = abs(outline[start] - outline[end])
+        lengths[start, end] = rng.choice([math.ceil(mm - TOLERANCE), round(mm), math.floor(mm + TOLERANCE)])
 
     pairs = list(lengths)
     rng.shuffle(pairs)
@@ -135,23 +190,34 @@ def check(drawing, room):
     if room["status"] == "resolved":
         shown = [complex(corner["at"]["x"], corner["at"]["y"]) for corner in room["corners"]]
         assert is_same_shape(shown, drawing.outline), f"the wrong shape is resolved for\n{drawing.notes}"
-    return room["status"] if conflicts == len(drawing.misread) else "blamed a good length"
+    has_false_suspects = not drawing.misread and listed & {(each["start"], each["end"]) for each in room["lengths"]}
+    return "blamed a good length" if conflicts > len(drawing.misread) or has_false_suspects else room["status"]
 
 
-def check_rooms(seeds, slips):
-    drawings = [measure(seed, slips) for seed in seeds]
+def check_rooms(seeds, slips, kind):
+    drawings = [measure(seed, slips, kind) for seed in seeds]
     notes = f"tolerance {TOLERANCE}\n" + "".join(drawing.notes for drawing in drawings)
     ran = subprocess.run([os.environ["PROGRAM"], "--json"], input=notes, capture_output=True, text=True)
     assert ran.returncode in (0, 1), ran.stderr
     return Counter(check(*pair) for pair in zip(drawings, json.loads(ran.stdout)["rooms"], strict=True))
 
 
+# Only 1 fussy room in 4,000 was once resolved to the wrong shape, so these are always tried.
+HARD_SEEDS = [9324, 13988, 15420, 16549, 18927, 19408, 25239, 26822]
+
 if __name__ == "__main__":
     scale = int(sys.argv[1]) if len(sys.argv) > 1 else 1
-    for slips, count, least_resolved in (0, 2000, 0.5), (1, 3000, 0.12), (2, 400, 0.07):
-        endings = check_rooms(range(count * scale), slips)
-        print(f"{slips} slips: {dict(endings)}")
+    assert "blamed a good length" not in check_rooms(HARD_SEEDS, 0, fussy_room)
+    for kind, slips, count, least_resolved in [
+        (plain_room, 0, 2000, 0.5),
+        (plain_room, 1, 3000, 0.12),
+        (plain_room, 2, 400, 0.07),
+        (fussy_room, 0, 3000, 0.4),
+        (barely_measured_room, 0, 600, 0.03),
+    ]:
+        endings = check_rooms(range(count * scale), slips, kind)
+        print(f"{kind.__name__}, {slips} slips: {dict(endings)}")
 
-        # Doubting every room wouldn't pass. The search misses about 1 honest room in 30,000.
+        # Doubting every room wouldn't pass. README.md says how often the search misses a shape.
         assert endings["resolved"] >= least_resolved * count * scale
         assert endings["blamed a good length"] <= count * scale // 10_000
