@@ -95,17 +95,21 @@ pub fn wall(outline: [Point], start: Size) -> Segment {
   Segment { a: outline[start], b: outline[(start + 1) % outline.size] }
 }
 
-// Whether a room could have this outline: it runs counterclockwise, and no wall runs into another.
-pub fn is_floor(outline: [Point]) -> Bool {
+// Counts the pairs of walls that run into each other.
+pub fn collisions(outline: [Point]) -> Int {
+  var count = 0
   for j in 2..outline.size {
     first = if j == outline.size - 1 { 1 } else { 0 }  // The last wall meets the first.
     for i in first..j - 1 {
-      if wall(outline, i).touches(wall(outline, j)) { return false }
+      if wall(outline, i).touches(wall(outline, j)) { count += 1 }
     }
   }
 
-  area(outline) > 0.0
+  count
 }
+
+// Whether a room could have this outline: it runs counterclockwise, and no wall runs into another.
+pub fn is_floor(outline: [Point]) -> Bool { area(outline) > 0.0 and collisions(outline) == 0 }
 
 // Returns how far a point is outside an outline, which is 0 for one that's inside.
 fn distance_outside(outline: [Point], spot: Point) -> F64 {

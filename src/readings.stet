@@ -57,11 +57,13 @@ pub fn Readings.rules(self) -> List<Rule> {
 // How far the tape's errors may put a corner out of place in a well-measured room.
 pub fn Readings.blur(self) -> F64 { 10.0 * @tolerance }
 
-// Whether the outline is a room in which every tape could have been pulled.
-pub fn Readings.could_be_taken_in(self, outline: [Point]) -> Bool {
+fn Readings.stay_within(self, outline: [Point], slack: F64) -> Bool {
   geometry.is_floor(outline)
-    and @tapes.all(tape => geometry.can_pull_tape(outline, tape.start, tape.end, @blur()))
+    and @tapes.all(tape => geometry.can_pull_tape(outline, tape.start, tape.end, slack))
 }
+
+// Whether the outline is a room in which every tape could have been pulled.
+pub fn Readings.could_be_taken_in(self, outline: [Point]) -> Bool { @stay_within(outline, @blur()) }
 
 // Returns rules that push back the corners that jut a little way across a tape. Walking along a
 // tape, the corners that come between its ends belong on the right, and the others on the left.
@@ -83,16 +85,19 @@ fn Readings.clearing_rules(self, outline: [Point]) -> List<Rule> {
 
 // Adjusts a rough outline until it matches every reading. Returns none if that fails, or if what it
 // ends with isn't a room.
-pub fn Readings.settle(self, rough: [Point]) -> List<Point>? {
+pub fn Readings.settle(self, rough: [Point]) -> List<Point>? { @settle_within(rough, @blur()) }
+
+// Like `settle`, where no tape may stray out of the room by more than `slack`.
+pub fn Readings.settle_within(self, rough: [Point], slack: F64) -> List<Point>? {
   var rules = @rules(), outline = try fit.satisfy(rough, rules)
-  if fit.center(outline, rules) is some(best) and @could_be_taken_in(best) { return best }
+  if fit.center(outline, rules) is some(best) and @stay_within(best, slack) { return best }
 
   // Clearing one tape can put a corner across another.
   for _ in 0..max_clearings {
-    if @could_be_taken_in(outline) { break }
+    if @stay_within(outline, slack) { break }
     rules.append(@clearing_rules(outline))
     outline = try fit.satisfy(outline, rules)
   }
 
-  if @could_be_taken_in(outline) { outline } else { none }
+  if @stay_within(outline, slack) { outline } else { none }
 }

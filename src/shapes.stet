@@ -2,6 +2,7 @@
 import ./fit { Rule }
 import ./geometry { Point }
 import ./readings { Readings }
+import ./shake
 import ./sketch
 import ./triangles
 
@@ -94,6 +95,13 @@ fn find_doubt(readings: Readings, shown: [Point], built: triangles.Built) -> Dou
     if wobble(readings, shown, start) is some(rival) { return :wobbles(rival) }
   }
 
+  for start in built.outlines {
+    for other in shake.rooms_near(readings, start) {
+      is_alike = is_same(readings, shown, other) and is_same_fit(readings, start, other)
+      if not is_alike { return :folds(other) }
+    }
+  }
+
   none
 }
 
@@ -124,6 +132,13 @@ pub fn search(readings: Readings) -> Outcome {
     else sketch.guess(readings)
     else return if built.is_complete { :ruled_out } else { :undecided }
   :found(Shape { outline, doubt: find_doubt(readings, outline, built) })
+}
+
+// Searches by trial and error, for readings in which `search` has found no room.
+pub fn search_hard(readings: Readings) -> Shape? {
+  outline = try shake.find_room(readings, sketch.rough(readings), tries: 8)
+  is_loose = triangles.best_order(readings).loose > 0
+  Shape { outline, doubt: if is_loose { :too_few_triangles } else { :too_many_to_try } }
 }
 
 pub fn find(readings: Readings) -> Shape? {

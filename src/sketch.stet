@@ -89,9 +89,12 @@ fn rounded(walls: [F64]) -> List<Point> {
   })
 }
 
+// An outline to start from, which ignores the diagonals.
+pub fn rough(readings: Readings) -> List<Point> { rounded(wall_lengths(readings)) }
+
 // Returns an outline that matches every reading, if a plain guess leads to one.
 pub fn guess(readings: Readings) -> List<Point>? {
   walls = wall_lengths(readings)
-  if squared(walls) is some(rough) and readings.settle(rough) is some(outline) { return outline }
+  if squared(walls) is some(square) and readings.settle(square) is some(outline) { return outline }
   readings.settle(rounded(walls))
 }

@@ -107,6 +107,10 @@ const max_tapes_for_pairs = 40
 pub fn survey(readings: Readings) -> Survey {
   var explanations = Explanations {}
   explanations.suppose(readings, [])
+  if explanations.found.is_empty() and shapes.search_hard(readings) is some(shape) {
+    return Survey { shape, trusted: readings, suspects: [] }
+  }
+
   if explanations.found.is_empty() {
     for i in 0..readings.tapes.size { explanations.suppose(readings, [i]) }
   }

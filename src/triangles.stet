@@ -4,6 +4,7 @@ import ./fit { Rule }
 import ./geometry { Point, distance, point }
 import ./notes { Corner }
 import ./readings { Readings }
+import ./shake
 
 // The order in which to place the corners. A corner is loose if it's measured to fewer than two of
 // those before it, so that no triangle holds it. `held` counts those before the first loose one.
@@ -203,7 +204,8 @@ pub fn build(readings: Readings, order: Order) -> Built {
     if not again.outlines.is_empty() { return again }
   }
 
-  built
+  outline = shake.find_room(readings, placed.outlines[0], tries: 1) else return built
+  Built { outlines: [outline], is_complete: false }
 }
 
 // Whether some corners that triangles hold together can't be placed, wherever the others may be.

@@ -219,5 +219,5 @@ if __name__ == "__main__":
         print(f"{kind.__name__}, {slips} slips: {dict(endings)}")
 
         # Doubting every room wouldn't pass. README.md says how often the search misses a shape.
-        assert endings["resolved"] >= least_resolved * count * scale
+        assert endings["resolved"] / (count * scale) >= least_resolved
         assert endings["blamed a good length"] <= count * scale // 10_000
