@@ -49,6 +49,20 @@ test "a door has to fit in its wall, with the slack of all three lengths" {
     == :conflicting(:past_end_of_wall)
 }
 
+test "a door isn't blamed for a wall whose length was only guessed" {
+  rooms = laid_out("""
+    room dairy A B C D E
+    wall A E 1892
+    wall D E 1832
+    diagonal B E 5158
+    wall C D 3414
+    wall A B 3257
+    door d B C 2870 803 100
+    """)
+
+  expect rooms[0].doors[0] is :placed(_)
+}
+
 test "a door's two sides have to agree" {
   hall = braced("hall", "door d B C 500 800 300")
   expect laid_out(hall + braced("snug", "door d A B 0 810 290"))[1].group == 1
