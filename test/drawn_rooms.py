@@ -194,12 +194,34 @@ def check(drawing, room):
     return "blamed a good length" if conflicts > len(drawing.misread) or has_false_suspects else room["status"]
 
 
-def check_rooms(seeds, slips, kind):
-    drawings = [measure(seed, slips, kind) for seed in seeds]
-    notes = f"tolerance {TOLERANCE}\n" + "".join(drawing.notes for drawing in drawings)
+def plans(rooms):
+    notes = f"tolerance {TOLERANCE}\n" + "".join(rooms)
     ran = subprocess.run([os.environ["PROGRAM"], "--json"], input=notes, capture_output=True, text=True)
     assert ran.returncode in (0, 1), ran.stderr
-    return Counter(check(*pair) for pair in zip(drawings, json.loads(ran.stdout)["rooms"], strict=True))
+    return json.loads(ran.stdout)["rooms"]
+
+
+def check_rooms(seeds, slips, kind):
+    drawings = [measure(seed, slips, kind) for seed in seeds]
+    return Counter(check(*pair) for pair in zip(drawings, plans(each.notes for each in drawings), strict=True))
+
+
+def with_doors(seed):
+    """Returns the notes of an honest room, with a door at the far end of each wall that has room for one."""
+    drawing = measure(seed, 0, plain_room)
+    notes, count = drawing.notes, len(drawing.outline)
+    for start in range(count):
+        end = (start + 1) % count
+        offset = round(abs(drawing.outline[end] - drawing.outline[start])) - 800
+        if offset >= 0:
+            notes += f"door {seed}.{start} {NAMES[start]} {NAMES[end]} {offset} 800 100\n"
+    return notes
+
+
+def check_doors(seeds):
+    rooms = [with_doors(seed) for seed in seeds]
+    blamed = [notes for notes, room in zip(rooms, plans(rooms)) if any("conflict" in door for door in room["doors"])]
+    assert len(blamed) <= len(rooms) // 10_000, f"{len(blamed)} rooms have a good door blamed, such as\n{blamed[0]}"
 
 
 # Only 1 fussy room in 4,000 was once resolved to the wrong shape, so these are always tried.
@@ -208,6 +230,7 @@ HARD_SEEDS = [9324, 13988, 15420, 16549, 18927, 19408, 25239, 26822]
 if __name__ == "__main__":
     scale = int(sys.argv[1]) if len(sys.argv) > 1 else 1
     assert "blamed a good length" not in check_rooms(HARD_SEEDS, 0, fussy_room)
+    check_doors(range(1000 * scale))
     for kind, slips, count, least_resolved in [
         (plain_room, 0, 2000, 0.5),
         (plain_room, 1, 3000, 0.12),
