@@ -48,8 +48,9 @@
 - A door also joins nothing, and conflicts, if its opening comes out off its wall or turned away
   from the room beyond. That can happen if the tolerance is near the door's width, so that rooms
   swivel.
-- Doors are fitted to the shape that's shown for an unresolved room, which may be bent for them. So
-  a door's conflict may go away once the room is resolved.
+- An unresolved room is shown with its unmeasured walls long enough for their doors, if it can be,
+  and may be bent for them. No other shape is tried for a door, so a door's conflict may go away
+  once the room is resolved.
 - If a door doesn't fit while every rectangle is kept, the first of these that's enough is bent: the
   unresolved rooms at the door or in its loop, one of its own rooms, all of the rooms at the door or
   in its loop, or the whole group.

@@ -17,9 +17,14 @@ pub fn Side.new(room: Size, door: Door, first_point: Size, corners: Size) -> Sid
   Side { room, door, start: first_point + start, end: first_point + end, is_from_start }
 }
 
-// Whether the door fits in its wall as that is now, given the tape's slack.
+// The shortest wall that could have this door, given the tape's slack.
+pub fn shortest_wall(door: Door, tolerance: F64) -> F64 {
+  F64(door.offset + door.width) - 2.0 * tolerance
+}
+
+// Whether the door fits in its wall as that is now.
 pub fn Side.fits(self, points: [Point], tolerance: F64) -> Bool {
-  F64(@door.offset + @door.width) - 2.0 * tolerance <= distance(points[@start], points[@end])
+  shortest_wall(@door, tolerance) <= distance(points[@start], points[@end])
 }
 
 // Returns a frame at the first jamb, whose x axis runs along the wall. The room is on its y side.

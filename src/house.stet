@@ -2,7 +2,8 @@
 import ./doors { Jambs, Range, Side }
 import ./fit { Body, Rule }
 import ./geometry { Frame, Point, point }
-import ./notes { Notes }
+import ./notes { Notes, Room }
+import ./shake
 import ./shapes { Doubt }
 import ./sketch
 import ./survey { Survey }
@@ -52,19 +53,38 @@ type House {
   problems: Map<Text, Problem> = Map(),
 }
 
+// An unresolved room's shape is a guess. If that leaves a wall that has no length too short for its
+// door, this guesses again.
+fn outline_for_doors(room: Room, found: Survey) -> List<Point> {
+  (taken, guess) = (found.trusted, found.shape.outline)
+  needs = room.doors.filter(door => not taken.is_measured(door.start, door.end)).map(door => Rule {
+    start: door.start,
+    end: door.end,
+    axis: :direct,
+    low: doors.shortest_wall(door, taken.tolerance),
+    high: F64.infinity(),
+  })
+
+  if found.shape.doubt is none or fit.all_hold(needs, guess) { return guess }
+  taken.settle_within(guess, taken.blur(), needs)
+    else shake.find_room(taken, guess, tries: 8, extra: needs)
+    else guess
+}
+
 // Starts with each room in a group of its own.
-fn House.new(tolerance: F64, surveys: [Survey]) -> House {
-  var house = House { tolerance, surveys }
+fn House.new(notes: Notes, surveys: [Survey]) -> House {
+  var house = House { tolerance: F64(notes.tolerance), surveys }
   for room, found in surveys {
     first = house.points.size
-    house.points.extend(found.shape.outline)
+    outline = outline_for_doors(notes.rooms[room], found)
+    house.points.extend(outline)
     house.first_point_by_room.push(first)
     house.group_by_room.push(room)
-    is_rectangle = sketch.rectangle(found.trusted) == some(found.shape.outline)
+    is_rectangle = sketch.rectangle(found.trusted) == some(outline)
     house.groups.push(Group {
       rooms: [room],
       rectangles: if is_rectangle { [room] } else { [] },
-      points: List.filled_by(found.shape.outline.size, corner => first + corner),
+      points: List.filled_by(outline.size, corner => first + corner),
       rules: found.trusted.rules().map(rule => {
         Rule { ..rule, start: first + rule.start, end: first + rule.end }
       }),
@@ -248,7 +268,7 @@ fn House.door_place(self, room: Size, name: Str, frame: Frame) -> DoorPlace {
 }
 
 fn place_rooms(notes: Notes, surveys: [Survey], misplaced: Set<Text>) -> List<PlacedRoom> {
-  var house = House(F64(notes.tolerance), surveys), sides_by_door = Map<Text, List<Side>>()
+  var house = House(notes, surveys), sides_by_door = Map<Text, List<Side>>()
   for i, room in notes.rooms {
     for door in room.doors {
       side = Side(i, door, house.first_point_by_room[i], room.corners.size)

@@ -87,9 +87,16 @@ fn Readings.clearing_rules(self, outline: [Point]) -> List<Rule> {
 // ends with isn't a room.
 pub fn Readings.settle(self, rough: [Point]) -> List<Point>? { @settle_within(rough, @blur()) }
 
-// Like `settle`, where no tape may stray out of the room by more than `slack`.
-pub fn Readings.settle_within(self, rough: [Point], slack: F64) -> List<Point>? {
-  var rules = @rules(), outline = try fit.satisfy(rough, rules)
+// Like `settle`, where no tape may stray out of the room by more than `slack`, and the `extra`
+// rules have to hold too.
+pub fn Readings.settle_within(
+  self,
+  rough: [Point],
+  slack: F64,
+  extra: [Rule] = [],
+) -> List<Point>? {
+  var rules = @rules() + extra
+  var outline = try fit.satisfy(rough, rules)
   if fit.center(outline, rules) is some(best) and @stay_within(best, slack) { return best }
 
   // Clearing one tape can put a corner across another.

@@ -1,7 +1,7 @@
 // Looks for shapes that a fit can't reach by going downhill. Thin triangles can put a corner
 // further out than a short wall is long, and then that wall may come out pointing the wrong way.
 import random { Rng }
-import ./fit
+import ./fit { Rule }
 import ./geometry { Point, distance, left_of, point }
 import ./readings { Readings }
 
@@ -62,12 +62,12 @@ const max_shakes = 50
 type Ending = room(List<Point>) | tangled | stuck
 
 // Shakes an outline, and carries on from each result that's no more tangled than the last.
-fn shake(edit rng: Rng, readings: Readings, start: [Point]) -> Ending {
-  rules = readings.rules()
+fn shake(edit rng: Rng, readings: Readings, start: [Point], extra: [Rule]) -> Ending {
+  rules = readings.rules() + extra
   var outline = copy start, least: Int? = none
   for _ in 0..max_shakes {
     fitted = fit.satisfy(shaken(edit rng, outline), rules) else continue
-    if readings.settle(fitted) is some(room) { return :room(room) }
+    if readings.settle_within(fitted, readings.blur(), extra) is some(room) { return :room(room) }
     count = tangles(readings, fitted)
     if count <= (least else count) {
       outline = fitted
@@ -78,11 +78,17 @@ fn shake(edit rng: Rng, readings: Readings, start: [Point]) -> Ending {
   if least is none { :stuck } else { :tangled }
 }
 
-// Looks for a room by trial and error. The same readings always give the same answer.
-pub fn find_room(readings: Readings, start: [Point], tries: Int) -> List<Point>? {
+// Looks by trial and error for a room that also meets the `extra` rules. The same readings always
+// give the same answer.
+pub fn find_room(
+  readings: Readings,
+  start: [Point],
+  tries: Int,
+  extra: [Rule] = [],
+) -> List<Point>? {
   var rng = random.new(0)
   for _ in 0..tries {
-    match shake(edit rng, readings, start) {
+    match shake(edit rng, readings, start, extra) {
       :room(room) => return room
       :stuck => break
       :tangled => {}
