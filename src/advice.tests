@@ -41,6 +41,16 @@ test "a diagonal that has the right length but leaves the room is pointed out" {
   expect advise(measure(l_shape(), "AB BC CD DE EF FA DA DB DF CE")).starts_with("CE through_wall")
 }
 
+// D-E is the wrong one. The shape that's shown is a guess, in which B-D happens to leave the room.
+test "a length isn't said to pass through a wall of a shape that's only a guess" {
+  advice = advise(samples.recorded(8, """
+    FH 983, BH 6178, AG 5620, FG 393, CE 817, BE 5181, BD 5509, AF 5238, AE 5610, BC 5452,
+    GH 868, DE 242, HA 5551, AB 2849, EF 1222
+    """))
+
+  expect advice.contains("BD ") and not advice.contains("through_wall")
+}
+
 type Ending = resolved | nothing_helps | blocked
 
 // Takes the advice in the true room, round after round.
