@@ -187,6 +187,8 @@ def check(drawing, room):
         return None
 
     assert drawing.misread <= listed, f"{drawing.misread} isn't listed for\n{drawing.notes}"
+    for each in room["measure_next"]:
+        assert "would pass through" not in each["why"], f"every tape was pulled inside\n{drawing.notes}"
     if room["status"] == "resolved":
         shown = [complex(corner["at"]["x"], corner["at"]["y"]) for corner in room["corners"]]
         assert is_same_shape(shown, drawing.outline), f"the wrong shape is resolved for\n{drawing.notes}"
