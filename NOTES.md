@@ -41,7 +41,7 @@
   order of the notes for as long as they fit. The room is unresolved, and all are to be measured
   again.
 - A diagonal that could only be taken through a wall is set aside and pointed out, even if its
-  length matches.
+  length matches. If the room is unresolved, that's only given as a possibility.
 - A door that runs past its wall, whose sides disagree, or that can't close a loop, joins nothing,
   and all of its lengths conflict. Doors are placed in the order of the notes, with those of
   unresolved rooms last, so a loop's last door takes the blame. Its message names the others.

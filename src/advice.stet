@@ -8,6 +8,7 @@ import ./survey { Survey }
 pub table Purpose | text: Str {
   suspect         | "measure it again, as it may be the cause of a conflict"
   through_wall    | "it would pass through a wall; remove it if it wasn't taken inside the room"
+  maybe_blocked   | "measure it again, or remove it if a wall is in the way"
   missing_wall    | "this wall has no length yet"
   triangle        | "it makes a triangle; if a wall is in the way, take another diagonal"
   tells_apart     | "it differs between the possible shapes"
@@ -110,16 +111,17 @@ fn cross_check(readings: Readings, outline: [Point]) -> (Corner, Corner)? {
   open_pairs(readings, outline).max_by(((start, end)) => distance(outline[start], outline[end]))
 }
 
+// An unresolved room's walls are only a guess, so they can't show that a tape left the room.
+fn why_suspect(found: Survey, start: Corner, end: Corner) -> Purpose {
+  if can_pull_tape(found.shape.outline, start, end, found.trusted.blur()) { return :suspect }
+  if found.shape.doubt is none { :through_wall } else { :maybe_blocked }
+}
+
 pub fn suggestions(found: Survey) -> List<Suggestion> {
   var advice = List<Suggestion>()
   for tape in found.suspects {
     (start, end) = (min(tape.start, tape.end), max(tape.start, tape.end))
-    is_inside = can_pull_tape(found.shape.outline, start, end, found.trusted.blur())
-    advice.push_unique(Suggestion {
-      start,
-      end,
-      purpose: if is_inside { :suspect } else { :through_wall },
-    })
+    advice.push_unique(Suggestion { start, end, purpose: why_suspect(found, start, end) })
   }
 
   var fresh = List<Suggestion>(), shape = copy found.shape
