@@ -51,6 +51,16 @@ test "a length isn't said to pass through a wall of a shape that's only a guess"
   expect advice.contains("BD ") and not advice.contains("through_wall")
 }
 
+test "advice doesn't run out while one more length would resolve the room" {
+  taken = samples.recorded(6, """
+    AB 4649, AC 4545, AE 6221, AF 607, BC 135, BF 4687, CD 1742, CE 1715, DE 531, DF 6314, EF 6189
+    """)
+
+  expect survey.survey(taken).shape.doubt is not none
+  expect survey.survey(taken.and_also(Tape { start: 2, end: 5, mm: 4578.0 })).shape.doubt is none
+  expect advise(taken).contains("CF ")
+}
+
 type Ending = resolved | nothing_helps | blocked
 
 // Takes the advice in the true room, round after round.
