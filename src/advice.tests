@@ -90,6 +90,28 @@ test "advice is always new, and only runs out if the tape is too coarse" (seed: 
   _ = follow_advice(seed)
 }
 
+// Squashing a room makes its triangles thin, so that the tape is often too coarse for it.
+test "advice only runs out once no length is left to take in the shape that's shown" {
+  var times_run_out = 0
+  for seed in 0..300 {
+    var rng = random.new(seed)
+    truth =
+      samples.random_outline(edit rng).map(corner => geometry.point(corner.x, corner.y / 10.0))
+    taken = samples.random_readings(edit rng, truth)
+    found = survey.survey(taken)
+    if found.shape.doubt is none or not suggestions(found).is_empty() { continue }
+    times_run_out += 1
+    for end in 0..truth.size {
+      for start in 0..end {
+        expect taken.is_measured(start, end)
+          or not can_pull_tape(found.shape.outline, start, end, hair)
+      }
+    }
+  }
+
+  expect times_run_out > 0
+}
+
 test "following the advice resolves nearly every room" {
   expect List.filled_by(200, seed => follow_advice(seed)).count(ending => ending == :resolved)
     >= 185
