@@ -57,6 +57,8 @@
 - If doors only fit by bending a room, other shapes are compared with the bent one. Doors don't
   count toward ruling those out, so the room may then be unresolved.
 - A resolved room with no length to spare gets one optional diagonal as a check.
+- If no length would clearly tell an unresolved room's shapes apart, all that are left to take are
+  listed, as ones that may help a little.
 - A suggested diagonal is clear of the walls in a shape that the room might have, which may not be
   the true one.
 - Rooms aren't tested for overlapping each other. Corners that are listed clockwise give a mirror

@@ -12,6 +12,7 @@ pub table Purpose | text: Str {
   missing_wall    | "this wall has no length yet"
   triangle        | "it makes a triangle; if a wall is in the way, take another diagonal"
   tells_apart     | "it differs between the possible shapes"
+  long_shot       | "it may help a little; if not, only a smaller tolerance would"
   cross_check     | "optional; as yet, no length here is checked by another"
 }
 
@@ -144,6 +145,12 @@ pub fn suggestions(found: Survey) -> List<Suggestion> {
     some(:folds(_) | :wobbles(_)) => for (start, end) in telling_pairs(found.trusted, shape) {
       fresh.push(Suggestion { start, end, purpose: :tells_apart })
     }
+  }
+
+  // Even a length that hardly differs between two shapes may be read so that only one matches it.
+  if shape.doubt is not none and advice.is_empty() and fresh.is_empty() {
+    fresh = open_pairs(found.trusted, shape.outline)
+      .map(((start, end)) => { Suggestion { start, end, purpose: :long_shot } })
   }
 
   fresh.retain(new => not advice.any(each => each.start == new.start and each.end == new.end))
