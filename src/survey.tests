@@ -56,6 +56,14 @@ test "with more mistakes than that, the shape is in doubt" {
   expect found.trusted.tapes.size == 9 and found.shape.doubt is some(:conflict)
 }
 
+test "three slips are settled by measuring each length again, with the old readings kept" {
+  taken = measure(kitchen(), "AB BC CD DA AC BD AB BC CD DA AC BD AB BC CD DA AC BD")
+  slipped = misread(taken, [(0, 90.0), (1, 500.0), (2, -900.0)])
+  found = survey(slipped)
+  expect found.suspects == slipped.tapes[..3] and found.shape.doubt is none
+  expect gap(found.shape.outline, kitchen()) < 2.0
+}
+
 test "a wall that's longer than all the others together is a conflict" {
   found = survey(misread(measure(kitchen(), "AB BC CD DA"), [(0, 38_000.0)]))
   expect found.suspects.size == 4 and found.shape.doubt is some(:conflict)
