@@ -88,6 +88,22 @@ test "a mistake that causes a conflict is among the suspects" (seed: u32) {
   check_one_mistake(seed)
 }
 
+test "any number of slips are outvoted by two good readings of each length" (seed: u32) {
+  var rng = random.new(seed)
+  truth = samples.random_outline(edit rng)
+  honest = samples.random_readings(edit rng, truth)
+  var slips = List<Tape>()
+  for tape in honest.tapes {
+    if rng.chance(0.3) {
+      slips.push(Tape { ..tape, mm: tape.mm + F64(rng.between(11, 2000)) })
+    }
+  }
+
+  twice = with_only(honest, (copy honest.tapes) + honest.tapes)
+  found = survey(with_only(honest, (copy slips) + twice.tapes))
+  expect found.suspects == slips and found.shape == survey(twice).shape
+}
+
 // Without A-B, the best fit is near the shape that's shown, but the tape's slack reaches further.
 test "a conflict is a doubt if any explanation's slack leads away from the shape that's shown" {
   taken = recorded(4, "AB 2744, BC 4091, CD 2612, DA 4154, AC 4863, BD 4939")
