@@ -37,9 +37,11 @@
   conflicting, and all of them are listed to be measured again. A length is only cleared if the
   others conflict without it, in a part of the room that triangles hold. So the list may have some
   that can't really be the cause.
-- If a room has more than two wrong lengths, or more than one among over 40, lengths are kept in the
-  order of the notes for as long as they fit. The room is unresolved, and all are to be measured
-  again.
+- Readings of one length that disagree are settled first, however many there are. The most that
+  agree are kept, and the room's other lengths decide up to six ties.
+- If that isn't enough, and a room has more than two wrong lengths, or more than one among over 40,
+  lengths are kept in the order of the notes for as long as they fit. The room is unresolved, and
+  all are to be measured again.
 - A diagonal that could only be taken through a wall is set aside and pointed out, even if its
   length matches. If the room is unresolved, that's only given as a possibility.
 - A door that runs past its wall, whose sides disagree, or that can't close a loop, joins nothing,

@@ -134,11 +134,13 @@ pub fn search(readings: Readings) -> Outcome {
   :found(Shape { outline, doubt: find_doubt(readings, outline, built) })
 }
 
-// Searches by trial and error, for readings in which `search` has found no room.
-pub fn search_hard(readings: Readings) -> Shape? {
-  outline = try shake.find_room(readings, sketch.rough(readings), tries: 8)
+// Like `search`, but if that finds no room, this goes on by trial and error, which is far slower.
+pub fn search_hard(readings: Readings) -> Outcome {
+  outcome = search(readings)
+  if outcome is :found(_) { return outcome }
+  outline = shake.find_room(readings, sketch.rough(readings), tries: 8) else return outcome
   is_loose = triangles.best_order(readings).loose > 0
-  Shape { outline, doubt: if is_loose { :too_few_triangles } else { :too_many_to_try } }
+  :found(Shape { outline, doubt: if is_loose { :too_few_triangles } else { :too_many_to_try } })
 }
 
 pub fn find(readings: Readings) -> Shape? {

@@ -1,7 +1,8 @@
 // Finds a shape for every room. If its readings conflict, it sets aside as few of them as it can.
 import ./geometry { Point, distance }
 import ./readings { Readings, Tape }
-import ./shapes { Doubt, Shape }
+import ./repeats
+import ./shapes { Doubt, Outcome, Shape }
 
 // The shape matches the `trusted` readings. The suspects are those that might be wrong, and each of
 // the alternatives has the readings that another explanation would trust.
@@ -28,7 +29,12 @@ fn with_only(readings: Readings, tapes: [Tape]) -> Readings {
 type Explanations { found: List<Survey> = [], undecided: List<List<Tape>> = [] }
 
 // Supposes that the tapes at these positions are wrong, and that the others are right.
-fn Explanations.suppose(edit self, readings: Readings, wrong: [Size]) {
+fn Explanations.suppose(
+  edit self,
+  readings: Readings,
+  wrong: [Size],
+  search: fn(Readings) -> Outcome,
+) {
   var kept = List<Tape>()
   for i, tape in readings.tapes {
     if not wrong.has(i) { kept.push(tape) }
@@ -36,7 +42,7 @@ fn Explanations.suppose(edit self, readings: Readings, wrong: [Size]) {
 
   trusted = with_only(readings, kept)
   suspects = wrong.map(i => readings.tapes[i])
-  match shapes.search(trusted) {
+  match search(trusted) {
     :found(shape) => @found.push(Survey { shape, trusted, suspects })
     :undecided => @undecided.push(suspects)
     :ruled_out => {}
@@ -106,18 +112,19 @@ const max_tapes_for_pairs = 40
 
 pub fn survey(readings: Readings) -> Survey {
   var explanations = Explanations {}
-  explanations.suppose(readings, [])
-  if explanations.found.is_empty() and shapes.search_hard(readings) is some(shape) {
-    return Survey { shape, trusted: readings, suspects: [] }
+
+  // Usually this supposes just that no reading is wrong.
+  for wrong in repeats.least_to_set_aside(readings) {
+    explanations.suppose(readings, wrong, shapes.search_hard)
   }
 
   if explanations.found.is_empty() {
-    for i in 0..readings.tapes.size { explanations.suppose(readings, [i]) }
+    for i in 0..readings.tapes.size { explanations.suppose(readings, [i], shapes.search) }
   }
 
   if explanations.found.is_empty() and readings.tapes.size <= max_tapes_for_pairs {
     for j in 0..readings.tapes.size {
-      for i in 0..j { explanations.suppose(readings, [i, j]) }
+      for i in 0..j { explanations.suppose(readings, [i, j], shapes.search) }
     }
   }
 

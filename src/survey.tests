@@ -50,10 +50,18 @@ test "two mistakes are found if there are readings to spare" {
   expect gap(found.shape.outline, kitchen()) < 2.0
 }
 
-test "with more mistakes than that, the shape is in doubt" {
+test "more mistakes than that are found if each length was measured twice" {
   taken = measure(kitchen(), "AB BC CD DA AC BD AB BC CD DA AC BD")
   found = survey(misread(taken, [(6, 90.0), (7, 500.0), (8, -900.0)]))
-  expect found.trusted.tapes.size == 9 and found.shape.doubt is some(:conflict)
+  expect found.trusted.tapes == taken.tapes[..6] + taken.tapes[9..] and found.shape.doubt is none
+  expect gap(found.shape.outline, kitchen()) < 2.0
+}
+
+test "with three mistakes and no length measured twice, the shape is in doubt" {
+  oast = outline_of([(0, 0), (3000, 0), (4400, 2500), (3100, 5000), (-100, 5100), (-1500, 2400)])
+  taken = measure(oast, "AB BC CD DE EF FA AC AD AE BD BE BF CE CF DF")
+  found = survey(misread(taken, [(12, 90.0), (13, 500.0), (14, -900.0)]))
+  expect found.trusted.tapes.size == 12 and found.shape.doubt is some(:conflict)
 }
 
 test "three slips are settled by measuring each length again, with the old readings kept" {
