@@ -26,6 +26,24 @@ class Saving(unittest.TestCase):
             self.assertRaises(ValueError, save, Notebook([room]), "refused")
             self.assertFalse(os.path.exists("refused"))
 
+    def test_saving_through_a_link_updates_the_notes_behind_it(self):
+        save(Notebook(), "original")
+        os.symlink("original", "link")
+        save(Notebook(tolerance=7), "link")
+        self.assertEqual((load("original").tolerance, os.path.islink("link")), (7, True))
+
+    def test_saving_keeps_who_may_read_and_write_the_notes(self):
+        save(Notebook(), "family")
+        for mode in 0o600, 0o664:
+            os.chmod("family", mode)
+            save(Notebook(), "family")
+            self.assertEqual(os.stat("family").st_mode & 0o777, mode)
+
+    def test_a_failed_save_leaves_nothing_behind(self):
+        os.makedirs("failing/folder")
+        self.assertRaises(OSError, save, Notebook(), "failing/folder")
+        self.assertEqual(os.listdir("failing"), ["folder"])
+
 
 class Loading(unittest.TestCase):
     def test_comments_and_line_endings(self):
