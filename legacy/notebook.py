@@ -10,6 +10,8 @@ The notes are text, with one entry on each line and every length in whole millim
 """
 
 import os
+import shutil
+from contextlib import suppress
 from dataclasses import dataclass, field
 
 DEFAULT_TOLERANCE = 5
@@ -84,12 +86,19 @@ def save(notebook, path):
     text = dumps(notebook)
     if loads(text) != notebook:
         raise ValueError("these notes wouldn't load back as they are")
+    path = os.path.realpath(path)
     draft = f"{path}.{os.getpid()}.new"
-    with open(draft, "w", encoding="utf-8") as file:
-        file.write(text)
-        file.flush()
-        os.fsync(file.fileno())
-    os.replace(draft, path)
+    try:
+        with open(draft, "w", encoding="utf-8") as file:
+            with suppress(FileNotFoundError):
+                shutil.copymode(path, draft)
+            file.write(text)
+            file.flush()
+            os.fsync(file.fileno())
+        os.replace(draft, path)
+    finally:
+        with suppress(FileNotFoundError):
+            os.remove(draft)
 
 
 def load(path):
