@@ -31,5 +31,8 @@ expect_text out '"area_mm2":6000000'
 expect_exit 2 "$PROGRAM" missing
 expect_text err 'no such file or folder'
 
+expect_exit 2 "$PROGRAM" --jsno notes
+expect_exit 2 "$PROGRAM" notes notes
+
 expect_exit 0 "$PROGRAM" --help
 expect_text out usage
