@@ -17,6 +17,11 @@
   but could become a conflict once the room is turned to meet a door. So such a room is fitted.
 - **What is the tape tolerance?** The spec gives no number. It's 5 mm unless the notes say
   otherwise.
+- **Should overlaps be reported?** They aren't. Two rooms, or two doors in one wall, may be shown on
+  top of each other, and the plan still counts as settled.
+- **Are notes with no rooms an error?** We print an empty plan, and exit with 0.
+- **Should saving from Python keep comments?** It writes just the measurements, so loading notes that
+  were written by hand and saving them again drops their comments.
 
 ## Rules that must always hold
 1. Every length that I wrote down is matched by the plan within the tolerance, or is listed as
@@ -60,9 +65,8 @@
   count toward ruling those out, so the room may then be unresolved.
 - A resolved room with no length to spare gets one optional diagonal as a check.
 - If no length would clearly tell an unresolved room's shapes apart, all that are left to take are
-  listed, as ones that may help a little.
+  listed, as ones that may help a little. Those are the ones in sight in the shape that's shown.
 - A suggested diagonal is clear of the walls in a shape that the room might have, which may not be
   the true one.
-- Rooms aren't tested for overlapping each other. Corners that are listed clockwise give a mirror
-  image, which no length can reveal.
+- Corners that are listed clockwise give a mirror image, which no length can reveal.
 - A plan that reaches over 100 km from its origin is refused.
