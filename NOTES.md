@@ -1,22 +1,6 @@
 # Notes
 
 ## Open questions about the spec
-- **Does a corner-to-corner distance always lie inside the room?** We assume so, since a tape can't
-  pass through a wall. Otherwise almost any triangle could also be folded over into the room, and
-  few crooked rooms would be resolved by triangles alone.
-- **When are two shapes different?** Every tape has some slack, so there's always a range of shapes.
-  We lay one on the other along the room's longest span, and count them as different if a corner
-  moves along or across it by ten tolerances. Slack adds up in a large room, so slack alone may move
-  a corner by 1% of that span if that's more. Two ways to fold a room, or to explain a conflict,
-  never get that 1%. Every shape is compared with the one that's shown, so two others may be up to
-  twice as far apart.
-- **Can a room with a conflict be resolved?** Yes, if every way of setting aside the fewest lengths
-  allows only the shape that's shown. The conflict is still listed.
-- **When does the old reader's rectangle match a diagonal?** When its own diagonal is at most a
-  quarter of a millimeter past the tolerance. Up to half a millimeter would still round to a match,
-  but could become a conflict once the room is turned to meet a door. So such a room is fitted.
-- **What is the tape tolerance?** The spec gives no number. It's 5 mm unless the notes say
-  otherwise.
 - **Should overlaps be reported?** They aren't. Two rooms, or two doors in one wall, may be shown on
   top of each other, and the plan still counts as settled.
 - **Are notes with no rooms an error?** We print an empty plan, and exit with 0.
@@ -35,6 +19,18 @@
 6. An unresolved room always tells me what to measure next, or says that nothing would help.
 
 ## Other rules
+- The tolerance is 5 mm unless the notes say otherwise.
+- A corner-to-corner distance always lies inside the room, since a tape can't pass through a wall.
+- To compare two shapes, one is laid on the other along the room's longest span. They differ if a
+  corner moves along or across it by ten tolerances. Slack adds up in a large room, so slack alone
+  may move a corner by 1% of that span if that's more. Two ways to fold a room, or to explain a
+  conflict, never get that 1%. Every shape is compared with the one that's shown, so two others may
+  be up to twice as far apart.
+- A room with a conflict is resolved if every way of setting aside the fewest lengths allows only the
+  shape that's shown. The conflict is still listed.
+- The old reader's rectangle matches a diagonal if its own is at most a quarter of a millimeter past
+  the tolerance. Any more could become a conflict once the room is turned to meet a door, so such a
+  room is fitted.
 - Four walls without a diagonal are unresolved, even if opposite walls are equal.
 - Only triangles resolve a room. One that's rigid in some other way, or that only its doors would
   hold in shape, is unresolved.
