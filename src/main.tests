@@ -148,3 +148,16 @@ test "a plan that's too large to judge exactly is refused" with scenarios {
     expect run_command("", input: notes) == refusal("the plan is over 100 km across")
   })
 }
+
+test "notes with no rooms are refused, under any options" with scenarios {
+  with_tool(() => {
+    write_file("notes.txt", "# Upstairs, still to do.\ntolerance 5\n")
+    for options in ["", "--json", "--compare", "--compare --json"] {
+      expect run_command(options, input: "") == refusal("the notes have no rooms")
+      expect run_command("{options} notes.txt") == refusal("the notes have no rooms")
+    }
+
+    expect run_command("", input: "tolerance 5\ntolerance 5")
+      == refusal("line 2: the tolerance is given twice")
+  })
+}
