@@ -52,6 +52,11 @@ fn run(options: Options) -> u8 {
     }
   }
 
+  // Nothing is printed, and so nothing is called settled, unless there's a room to show.
+  claim before io.with_stdout(_) {
+    any Plan.of(_, _) returned made { made.rooms.size > 0 }
+  }
+
   notes = read_notes(options.notes)
   compared = if options.compare { old_areas(notes) } else { Map<Text, Int>() }
   plan = Plan.of(notes, compared) catch _ {
