@@ -3,7 +3,6 @@
 ## Open questions about the spec
 - **Should overlaps be reported?** They aren't. Two rooms, or two doors in one wall, may be shown on
   top of each other, and the plan still counts as settled.
-- **Are notes with no rooms an error?** We print an empty plan, and exit with 0.
 - **Should saving from Python keep comments?** It writes just the measurements, so loading notes that
   were written by hand and saving them again drops their comments.
 
@@ -66,3 +65,4 @@
   the true one.
 - Corners that are listed clockwise give a mirror image, which no length can reveal.
 - A plan that reaches over 100 km from its origin is refused.
+- Notes with no rooms are refused too, though the Python module loads and saves them.

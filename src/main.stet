@@ -58,6 +58,7 @@ fn run(options: Options) -> u8 {
   }
 
   notes = read_notes(options.notes)
+  if notes.rooms.is_empty() { fail Failure { message: "the notes have no rooms" } }
   compared = if options.compare { old_areas(notes) } else { Map<Text, Int>() }
   plan = Plan.of(notes, compared) catch _ {
     fail Failure { message: "the plan is over 100 km across" }
