@@ -7,7 +7,8 @@ import unittest
 from pathlib import Path
 
 sys.dont_write_bytecode = True
-sys.path.insert(0, str(Path(__file__).resolve().parent.parent / "legacy"))
+PROJECT = Path(__file__).resolve().parent.parent
+sys.path.insert(0, str(PROJECT / "legacy"))
 
 from notebook import Door, Length, Notebook, NotesError, Room, SquareRoom, load, loads, read_square, save
 
@@ -43,6 +44,22 @@ class Saving(unittest.TestCase):
         os.makedirs("failing/folder")
         self.assertRaises(OSError, save, Notebook(), "failing/folder")
         self.assertEqual(os.listdir("failing"), ["folder"])
+
+
+class KeepingComments(unittest.TestCase):
+    def saved(self, notebook):
+        save(notebook, "commented")
+        return Path("commented").read_text(encoding="utf-8")
+
+    def test_the_farmhouse_keeps_its_comments(self):
+        example = PROJECT / "examples" / "farmhouse.txt"
+        text, notebook = example.read_text(encoding="utf-8"), load(example)
+        self.assertEqual(text.count("#"), 4)
+        self.assertEqual(self.saved(notebook), text)
+
+        notebook.rooms[2].lengths.append(Length("A", "C", 2343))
+        last_wall = "wall D A 1500\n"
+        self.assertEqual(self.saved(notebook), text.replace(last_wall, last_wall + "diagonal A C 2343\n"))
 
 
 class Loading(unittest.TestCase):
