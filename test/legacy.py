@@ -2,8 +2,10 @@
 """Tests the Python notebook module by itself. It runs in an empty folder."""
 
 import os
+import random
 import sys
 import unittest
+from dataclasses import dataclass, replace
 from pathlib import Path
 
 sys.dont_write_bytecode = True
@@ -46,6 +48,74 @@ class Saving(unittest.TestCase):
         self.assertEqual(os.listdir("failing"), ["folder"])
 
 
+@dataclass
+class Entry:
+    """A line of the notes as the family sees it. The end of the file is one with no words."""
+
+    above: list[str]
+    words: list[str]
+    beside: str
+
+
+COMMENTS = ["#", "# again", "#wall A B 1", "## küche # 2", "#\tend  ", "# \x0c\x1b\x85\u2028\ufeff!"]
+
+
+def drawn_entry(rng, line):
+    return Entry(rng.choices(COMMENTS, k=rng.randrange(3)), line.split(), rng.choice(["", *COMMENTS]) if line else "")
+
+
+def drawn_room(rng, name):
+    """Lengths may be repeated exactly, and doors come before, between and after them."""
+    lines = rng.choices(["wall A B 4000", "wall C B 3000", "diagonal A C 5000"], k=rng.randrange(5))
+    lines += [f"door {name}{i} A B 0 700 100" for i in range(rng.randrange(3))]
+    return [drawn_entry(rng, line) for line in [f"room {name} A B C D", *rng.sample(lines, len(lines))]]
+
+
+def written(rng, entries):
+    lines = []
+    for entry in entries:
+        for line in [*entry.above, " ".join(entry.words) + rng.choice(["", " ", "\t"]) + entry.beside]:
+            lines += [""] * rng.randrange(2) + [rng.choice(["", "  "]) + line]
+    return rng.choice(["", "\ufeff"]) + rng.choice(["\n", "\r\n", "\r"]).join(lines)
+
+
+def entries_in(text):
+    entries, above = [], []
+    for line in text.split("\n"):
+        words, mark, comment = line.partition("#")
+        if words.split():
+            entries.append(Entry(above, words.split(), mark + comment))
+            above = []
+        elif mark:
+            above.append(mark + comment)
+    return [*entries, Entry(above, [], "")]
+
+
+def revise(rng, room, drawn):
+    """Edits, removes and adds some of a room's entries. Returns the ones that it should then have."""
+    heading, lengths, doors = drawn[0], [], []
+    for entry in drawn[1:]:
+        (doors if entry.words[0] == "door" else lengths).append(entry)
+    if rng.random() < 0.3:
+        room.name = heading.words[1] = room.name.upper()
+    for loaded, expected, last_field in (room.lengths, lengths, "mm"), (room.doors, doors, "depth"):
+        for at in reversed(range(len(loaded))):
+            change = rng.choice(["keep", "keep", "edit", "replace", "remove"])
+            if change == "edit":
+                setattr(loaded[at], last_field, 77)
+                expected[at].words[-1] = "77"
+            elif change == "replace":
+                loaded[at] = replace(loaded[at], **{last_field: 88})
+                expected[at].words[-1] = "88"
+            elif change == "remove":
+                del loaded[at], expected[at]
+    if rng.random() < 0.3:
+        at = rng.randint(0, len(lengths))
+        room.lengths.insert(at, Length("B", "D", 5001))
+        lengths.insert(at, Entry([], "diagonal B D 5001".split(), ""))
+    return [heading, *lengths, *doors]
+
+
 class KeepingComments(unittest.TestCase):
     def saved(self, notebook):
         save(notebook, "commented")
@@ -60,6 +130,29 @@ class KeepingComments(unittest.TestCase):
         notebook.rooms[2].lengths.append(Length("A", "C", 2343))
         last_wall = "wall D A 1500\n"
         self.assertEqual(self.saved(notebook), text.replace(last_wall, last_wall + "diagonal A C 2343\n"))
+
+    def test_every_comment_stays_with_its_entry(self):
+        for seed in range(500):
+            rng = random.Random(seed)
+            rooms = [drawn_room(rng, name) for name in "xyz"[: rng.randrange(4)]]
+            entries, end = sum(rooms, []), drawn_entry(rng, "")
+            tolerance = Entry([], ["tolerance", "5"], "")
+            if rng.random() < 0.7:
+                tolerance = drawn_entry(rng, "tolerance 3")
+                entries.insert(rng.randint(0, len(entries)), tolerance)
+            Path("by hand").write_bytes(written(rng, [*entries, end]).encode())
+
+            notebook = load("by hand")
+            if rng.random() < 0.3:
+                notebook.tolerance, tolerance.words[1] = 9, "9"
+            if rooms and rng.random() < 0.3:
+                at = rng.randrange(len(rooms))
+                del notebook.rooms[at], rooms[at]
+            revised = [revise(rng, room, drawn) for room, drawn in zip(notebook.rooms, rooms, strict=True)]
+
+            text = self.saved(notebook)
+            self.assertEqual(entries_in(text), [tolerance, *sum(revised, []), end], f"seed {seed}")
+            self.assertEqual(self.saved(load("commented")), text, f"seed {seed}")
 
 
 class Loading(unittest.TestCase):
