@@ -3,8 +3,6 @@
 ## Open questions about the spec
 - **Should overlaps be reported?** They aren't. Two rooms, or two doors in one wall, may be shown on
   top of each other, and the plan still counts as settled.
-- **Should saving from Python keep comments?** It writes just the measurements, so loading notes that
-  were written by hand and saving them again drops their comments.
 
 ## Rules that must always hold
 1. Every length that I wrote down is matched by the plan within the tolerance, or is listed as
@@ -16,6 +14,7 @@
    area, unless a door doesn't fit while every such room is kept.
 5. Rooms that share a door meet at that door, or the door is listed as conflicting.
 6. An unresolved room always tells me what to measure next, or says that nothing would help.
+7. Loading my notes and saving them loses no measurement and no comment.
 
 ## Other rules
 - The tolerance is 5 mm unless the notes say otherwise.
@@ -66,3 +65,6 @@
 - Corners that are listed clockwise give a mirror image, which no length can reveal.
 - A plan that reaches over 100 km from its origin is refused.
 - Notes with no rooms are refused too, though the Python module loads and saves them.
+- Saving writes the tolerance first, and a room's doors after its lengths. Comments move with them.
+- In Python, comments don't count when entries are compared. So of two equal readings, `list.remove`
+  takes the first, with its comments. An entry that's built anew has none.

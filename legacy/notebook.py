@@ -7,6 +7,8 @@ The notes are text, with one entry on each line and every length in whole millim
     wall A B 4210
     diagonal A C 5230
     door back B C 600 820 300    # 600 from B toward C, 820 wide, in a wall 300 thick
+
+A comment belongs to the entry beside or below it, and is saved with that entry.
 """
 
 import os
@@ -26,12 +28,24 @@ USAGE = {
 }
 
 
+@dataclass(frozen=True)
+class Comments:
+    """What was written around an entry. Each comment is as it was written, from its # on."""
+
+    above: tuple[str, ...] = ()
+    beside: str = ""
+
+    def around(self, entry):
+        return [*self.above, f"{entry}  {self.beside}" if self.beside else entry]
+
+
 @dataclass
 class Length:
     start: str
     end: str
     mm: int
     line: int = field(default=0, compare=False)
+    comments: Comments = field(default=Comments(), compare=False)
 
 
 @dataclass
@@ -43,6 +57,7 @@ class Door:
     width: int
     depth: int
     line: int = field(default=0, compare=False)
+    comments: Comments = field(default=Comments(), compare=False)
 
 
 @dataclass
@@ -51,6 +66,7 @@ class Room:
     corners: list[str]
     lengths: list[Length] = field(default_factory=list)
     doors: list[Door] = field(default_factory=list)
+    comments: Comments = field(default=Comments(), compare=False)
 
     def is_wall(self, start, end):
         gap = abs(self.corners.index(start) - self.corners.index(end))
@@ -61,6 +77,8 @@ class Room:
 class Notebook:
     rooms: list[Room] = field(default_factory=list)
     tolerance: int = DEFAULT_TOLERANCE
+    tolerance_comments: Comments = field(default=Comments(), compare=False)
+    closing_comments: tuple[str, ...] = field(default=(), compare=False)  # No entry follows these.
 
 
 class NotesError(ValueError):
@@ -70,15 +88,16 @@ class NotesError(ValueError):
 
 
 def dumps(notebook):
-    lines = [f"tolerance {notebook.tolerance}"]
+    lines = notebook.tolerance_comments.around(f"tolerance {notebook.tolerance}")
     for room in notebook.rooms:
-        lines += ["", " ".join(["room", room.name, *room.corners])]
+        lines += ["", *room.comments.around(" ".join(["room", room.name, *room.corners]))]
         for length in room.lengths:
             kind = "wall" if room.is_wall(length.start, length.end) else "diagonal"
-            lines.append(f"{kind} {length.start} {length.end} {length.mm}")
+            lines += length.comments.around(f"{kind} {length.start} {length.end} {length.mm}")
         for door in room.doors:
-            lines.append(f"door {door.name} {door.start} {door.end} {door.offset} {door.width} {door.depth}")
-    return "\n".join(lines) + "\n"
+            sizes = f"{door.offset} {door.width} {door.depth}"
+            lines += door.comments.around(f"door {door.name} {door.start} {door.end} {sizes}")
+    return "\n".join([*lines, *notebook.closing_comments]) + "\n"
 
 
 def save(notebook, path):
@@ -109,7 +128,9 @@ def load(path):
 def loads(text):
     loader = _Loader()
     for line in text.removeprefix("\ufeff").replace("\r\n", "\n").replace("\r", "\n").split("\n"):
-        loader.read(line.partition("#")[0].split())
+        entry, mark, comment = line.partition("#")
+        loader.read(entry.split(), mark + comment)
+    loader.notebook.closing_comments = tuple(loader.waiting_comments)
     return loader.notebook
 
 
@@ -120,28 +141,33 @@ class _Loader:
         self.has_tolerance = False
         self.room_names = set()
         self.rooms_by_door = {}
+        self.waiting_comments = []
 
     def require(self, condition, problem):
         if not condition:
             raise NotesError(self.line, problem)
 
-    def read(self, words):
+    def read(self, words, comment):
         self.line += 1
         self.require(all(word.isprintable() for word in words), "there's a character that can't be printed")
+        if not words:
+            if comment:
+                self.waiting_comments.append(comment)
+            return
+        comments, self.waiting_comments = Comments(tuple(self.waiting_comments), comment), []
         match words:
-            case []:
-                pass
             case ["tolerance", mm]:
                 self.require(not self.has_tolerance, "the tolerance is given twice")
                 self.notebook.tolerance, self.has_tolerance = self.millimeters(mm), True
+                self.notebook.tolerance_comments = comments
             case ["room", name, *corners] if len(corners) >= 3:
                 self.require(name not in self.room_names, f"there's already a room named {name}")
                 self.require(len(set(corners)) == len(corners), "two corners have the same name")
                 self.room_names.add(name)
-                self.notebook.rooms.append(Room(name, corners))
+                self.notebook.rooms.append(Room(name, corners, comments=comments))
             case ["wall" | "diagonal" as kind, start, end, mm]:
                 room = self.room_with(start, end, is_wall=kind == "wall")
-                room.lengths.append(Length(start, end, self.millimeters(mm), self.line))
+                room.lengths.append(Length(start, end, self.millimeters(mm), self.line, comments))
             case ["door", name, start, end, offset, width, depth]:
                 room = self.room_with(start, end, is_wall=True)
                 rooms = self.rooms_by_door.setdefault(name, [])
@@ -149,7 +175,7 @@ class _Loader:
                 self.require(len(rooms) < 2, f"the door {name} already joins two rooms")
                 rooms.append(room.name)
                 sizes = self.millimeters(offset, least=0), self.millimeters(width), self.millimeters(depth, least=0)
-                room.doors.append(Door(name, start, end, *sizes, self.line))
+                room.doors.append(Door(name, start, end, *sizes, self.line, comments))
             case [keyword, *_]:
                 raise NotesError(self.line, "expected " + USAGE.get(keyword, "one of " + ", ".join(USAGE)))
 

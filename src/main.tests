@@ -161,3 +161,11 @@ test "notes with no rooms are refused, under any options" with scenarios {
       == refusal("line 2: the tolerance is given twice")
   })
 }
+
+test "comments change nothing in a plan" with scenarios {
+  with_tool(() => {
+    commented = "{hall.replace("\n", " # wall A B 9\n")}#diagonal A C 5000\n"
+    options = each("", "--json")
+    expect run_command(options, input: commented) == run_command(options, input: hall)
+  })
+}
