@@ -169,3 +169,90 @@ test "comments change nothing in a plan" with scenarios {
     expect run_command(options, input: commented) == run_command(options, input: hall)
   })
 }
+
+// A rectangle with both of its diagonals.
+fn box(name: Str, width: Int, depth: Int, doors: [Str] = []) -> Text {
+  diagonal = (width * width + depth * depth).isqrt()
+  """
+    room {name} A B C D
+    wall A B {width}
+    wall B C {depth}
+    wall C D {width}
+    wall D A {depth}
+    diagonal A C {diagonal}
+    diagonal B D {diagonal}
+    {doors.map(door => "door {door}\n").join("")}
+    """
+}
+
+// The parlor and the dairy are side by side beyond one wall, and clear of each other from 4400 on.
+fn dairy_at(offset: Int, hall_doors: [Str] = []) -> Text {
+  to_dairy = "q A B {offset} 800 100"
+  var doors: List<Str> = ["p A B 200 800 100", to_dairy]
+  doors.extend(hall_doors)
+  box("hall", 8000, 6000, doors)
+    + box("parlor", 4000, 3000, ["p C D 3000 800 100"])
+    + box("dairy", 1500, 2000, ["q C D 300 800 100"])
+}
+
+test "a room that lies inside another is reported" with scenarios {
+  with_tool(() => {
+    ran = run_command("", input: dairy_at(2500))
+    expect ran.exit_code == 1 and ran.stdout.ends_with("""
+        Door q, to hall: from (3300.0, -100.0) to (2500.0, -100.0)
+
+      Overlaps:
+        Rooms parlor and dairy share 3.00 m² of floor.
+        Check which corner each door was measured from, and that corners run counterclockwise.
+
+      Resolved: 3 of 3 rooms, with 63.00 m² of floor.
+      Conflicting: 0 lengths, at a tolerance of 5 mm.
+
+      """)
+  })
+}
+
+test "rooms may share a quarter of a square meter, and no more" with scenarios {
+  with_tool(() => {
+    at_limit = run_command("", input: dairy_at(4275))
+    expect at_limit.exit_code == 0 and not at_limit.stdout.contains("Overlaps")
+
+    past_it = run_command("--json", input: dairy_at(4274))
+    expect past_it.exit_code == 1
+    expect past_it.stdout.contains(
+      `"room_overlaps":[{"first":"parlor","second":"dairy","area_mm2":252000}]`
+    )
+  })
+}
+
+test "an unresolved room overlaps nothing" with scenarios {
+  with_tool(() => {
+    notes = dairy_at(2500).replace("diagonal A C 2500\ndiagonal B D 2500\n", "")
+    ran = run_command("", input: notes)
+    expect ran.exit_code == 1 and not ran.stdout.contains("Overlaps")
+    expect ran.stdout.contains("Resolved: 2 of 3 rooms, with 60.00 m² of floor.")
+  })
+}
+
+// The larder is in the kitchen's notch, and the attic has an origin of its own.
+const notched = """
+  room kitchen A B C D E F
+  wall A B 8000
+  wall B C 3000
+  wall C D 4000
+  wall D E 3000
+  wall E F 4000
+  wall F A 6000
+  diagonal D A 5000
+  diagonal D B 5000
+  diagonal D F 5000
+  door n D C 500 800 100
+  {box("larder", 1500, 2000, ["n A B 400 800 100"])}{box("attic", 4000, 3000)}
+  """
+
+test "a room doesn't overlap one that wraps around it, or one in another group" with scenarios {
+  with_tool(() => {
+    ran = run_command("--json", input: notched)
+    expect ran.exit_code == 0 and ran.stdout.contains(`"room_overlaps":[]`)
+  })
+}
