@@ -17,6 +17,7 @@ sys.dont_write_bytecode = True
 sys.path.insert(0, str(Path(__file__).resolve().parent.parent / "legacy"))
 
 from notebook import Door, Length, Notebook, Room, save
+from overlaps import check_overlaps
 
 TOLERANCE = 5
 WALL_DEPTH = 240
@@ -78,7 +79,8 @@ def run(notebook):
     assert Path("notes").read_bytes() == before
     plan = json.loads(ran.stdout)
     conflicts = check(notebook, plan)
-    is_settled = conflicts == 0 and all(room["status"] == "resolved" for room in plan["rooms"])
+    overlaps = check_overlaps(plan)
+    is_settled = conflicts == 0 and not overlaps and all(room["status"] == "resolved" for room in plan["rooms"])
     assert ran.returncode == (0 if is_settled else 1)
     return plan, is_settled
 

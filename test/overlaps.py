@@ -1,0 +1,142 @@
+#!/usr/bin/env python3
+"""Joins drawn rooms by doors in any place, and works out from each printed plan what overlaps.
+
+It uses exact fractions, and shares no geometry with the program. To try more houses than the gate
+does, give a number to multiply them by.
+"""
+
+import itertools
+import json
+import math
+import os
+import random
+import subprocess
+import sys
+from decimal import ROUND_HALF_UP, Decimal
+from fractions import Fraction
+
+sys.dont_write_bytecode = True
+
+from drawn_rooms import NAMES, can_measure, draw, is_wall, plain
+
+HINT = "Check which corner each door was measured from, and that corners run counterclockwise."
+
+
+def exact(position):
+    return Fraction(str(position["x"])), Fraction(str(position["y"]))
+
+
+def turn(a, b, c):
+    return (b[0] - a[0]) * (c[1] - a[1]) - (b[1] - a[1]) * (c[0] - a[0])
+
+
+def edges(outline):
+    return zip(outline, outline[1:] + outline[:1])
+
+
+def left_part(outline, a, b):
+    """Cuts off all that's to the right of the line from a to b."""
+    kept = []
+    for start, end in edges(outline):
+        here, there = turn(a, b, start), turn(a, b, end)
+        if here >= 0:
+            kept.append(start)
+        if here * there < 0:
+            kept.append(tuple(p + (q - p) * here / (here - there) for p, q in zip(start, end)))
+    return kept
+
+
+def shared_mm2(first, second):
+    """Cuts one room to each triangle of a fan of the other. A triangle that runs clockwise is taken away."""
+    own, other = ([exact(corner["at"]) for corner in room["corners"]] for room in (first, second))
+    area = 0
+    for b, c in zip(other[1:], other[2:]):
+        sign = 1 if turn(other[0], b, c) > 0 else -1
+        part = own
+        for start, end in edges([other[0], b, c][::sign]):
+            part = left_part(part, start, end)
+        area += sign * sum(turn(other[0], start, end) for start, end in edges(part)) / Fraction(2)
+    return math.floor(area + Fraction(1, 2))
+
+
+def room_overlaps(plan):
+    groups, found = {}, []
+    for room in plan["rooms"]:
+        if room["status"] == "resolved" and room["is_position_firm"]:
+            groups.setdefault(room["group"], []).append(room)
+    for rooms in groups.values():
+        for first, second in itertools.combinations(rooms, 2):
+            if (mm2 := shared_mm2(first, second)) > 250_000:
+                found.append({"first": first["name"], "second": second["name"], "area_mm2": mm2})
+    names = [room["name"] for room in plan["rooms"]]
+    return sorted(found, key=lambda pair: (names.index(pair["first"]), names.index(pair["second"])))
+
+
+def check_overlaps(plan):
+    """Checks that the plan lists just what overlaps, and returns the lines that the text should have for it."""
+    rooms = room_overlaps(plan)
+    assert plan.get("room_overlaps", []) == rooms, f"expected {rooms}"
+    lines = []
+    for pair in rooms:
+        m2 = (Decimal(pair["area_mm2"]) / 1_000_000).quantize(Decimal("0.01"), ROUND_HALF_UP)
+        lines.append(f"Rooms {pair['first']} and {pair['second']} share {m2} m² of floor.")
+    return lines
+
+
+def box(rng):
+    """A rectangle of round sizes, so that walls and corners of different rooms coincide."""
+    scale = rng.choice([500, 1000])
+    width, depth = rng.sample([3 * scale, 4 * scale], 2)
+    return [0, width, complex(width, depth), depth * 1j]
+
+
+def jumbled_house(rng, house):
+    """Returns each room's notes. Most rooms are resolved and joined in a tree, but some doors make a loop."""
+    sketch = rng.choice([plain, plain, box])
+    outlines = [draw(rng, sketch, 10) for _ in range(rng.randint(2, 6))]
+    rooms = []
+    for number, outline in enumerate(outlines):
+        notes, has_diagonals = f"room {house}.{number} {' '.join(NAMES[: len(outline)])}\n", rng.random() < 0.93
+        for start, end in itertools.combinations(range(len(outline)), 2):
+            kind = "wall" if is_wall(outline, start, end) else "diagonal"
+            if kind == "wall" or has_diagonals and can_measure(outline, start, end):
+                notes += f"{kind} {NAMES[start]} {NAMES[end]} {round(abs(outline[start] - outline[end]))}\n"
+        rooms.append(notes)
+
+    joined = [(number, rng.randrange(number)) for number in range(1, len(rooms))]
+    joined += [rng.sample(range(len(rooms)), 2)] * (rng.random() < 0.1)
+    for door, sides in enumerate(joined):
+        depth = rng.choice([0, 100])
+        for number in sides:
+            outline = outlines[number]
+            walls = [(i - 1) % len(outline) for i, corner in enumerate(outline) if abs(corner - outline[i - 1]) > 900]
+            start = rng.choice(walls)
+            start, end = rng.sample([start, (start + 1) % len(outline)], 2)
+            offset = rng.randrange(0, round(abs(outline[start] - outline[end])) - 800, 100)
+            rooms[number] += f"door {house}-{door} {NAMES[start]} {NAMES[end]} {offset} 800 {depth}\n"
+    return rooms
+
+
+def run(notes, *options):
+    ran = subprocess.run([os.environ["PROGRAM"], *options], input=notes, capture_output=True, text=True)
+    assert ran.returncode in (0, 1), ran.stderr
+    return ran
+
+
+def check_houses(seed):
+    """The rooms of several houses are shuffled together, so the order of the notes isn't that of the groups."""
+    rng = random.Random(seed)
+    rooms = [room for house in range(20) for room in jumbled_house(rng, house)]
+    notes = f"tolerance {rng.choice([2, 5, 10])}\n" + "".join(rng.sample(rooms, len(rooms)))
+    lines = check_overlaps(json.loads(run(notes, "--json").stdout))
+
+    text = run(notes)
+    part = "Overlaps:\n" + "".join(f"  {line}\n" for line in [*lines, HINT])
+    assert text.returncode == 1 and text.stdout.split("\n\n")[-2] + "\n" == part, f"seed {seed}"
+    return lines
+
+
+if __name__ == "__main__":
+    scale = int(sys.argv[1]) if len(sys.argv) > 1 else 1
+    lines = [line for seed in range(10 * scale) for line in check_houses(seed)]
+    assert sum(line.startswith("Rooms") for line in lines) > 100 * scale
