@@ -1,8 +1,8 @@
 # Notes
 
 ## Open questions about the spec
-- **Should overlaps be reported?** They aren't. Two rooms, or two doors in one wall, may be shown on
-  top of each other, and the plan still counts as settled.
+- **Should overlaps be reported?** Those of doors aren't. Two doors in one wall may be shown on top
+  of each other, and the plan still counts as settled.
 
 ## Rules that must always hold
 1. Every length that I wrote down is matched by the plan within the tolerance, or is listed as

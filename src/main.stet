@@ -1,6 +1,7 @@
 // crooked [--json] [--compare] [NOTES]
 //
-// Exits with 1 if a room is unresolved or a length conflicts, and with 2 if there's no plan.
+// Exits with 1 if a room is unresolved, a length conflicts or anything overlaps, and with 2 if
+// there's no plan.
 import cli
 import io
 import system

@@ -6,6 +6,7 @@ import ./geometry
 import ./house { DoorPlace, PlacedRoom, Problem }
 import ./notes { Door, Length, Millimeters, Notes, Room }
 import ./openings { Opening }
+import ./overlaps { RoomOverlap }
 import ./readings { Readings }
 import ./shapes { Doubt }
 import ./survey { Survey }
@@ -48,7 +49,12 @@ pub data RoomPlan {
   measure_next: List<NextMeasurement>,
 }
 
-pub data Plan { tolerance_mm: Millimeters, resolved_area_mm2: Int, rooms: List<RoomPlan> }
+pub data Plan {
+  tolerance_mm: Millimeters,
+  resolved_area_mm2: Int,
+  rooms: List<RoomPlan>,
+  room_overlaps: List<RoomOverlap>,
+}
 
 pub Plan is Json
 
@@ -318,7 +324,8 @@ pub fn Plan.of(notes: Notes, old_areas: Map<Text, Int> = Map()) -> Plan {
   }
 
   resolved_area_mm2 = rooms.sum(room => if room.status == :resolved { room.area_mm2 } else { 0 })
-  Plan { tolerance_mm: notes.tolerance, resolved_area_mm2, rooms }
+  room_overlaps = overlaps.of_rooms(rooms)
+  Plan { tolerance_mm: notes.tolerance, resolved_area_mm2, rooms, room_overlaps }
 }
 
 pub fn DoorPlan.conflicts(self) -> Size {
@@ -329,9 +336,10 @@ pub fn RoomPlan.conflicts(self) -> Int {
   @lengths.count(each => each.length.verdict == :conflicting) + @doors.sum(door => door.conflicts())
 }
 
-// Whether every room is resolved, and every length is matched, including those of its doors.
+// Whether nothing overlaps, every room is resolved, and every length is matched, including those of
+// its doors.
 pub spec fn leaves_nothing_open(plan: Plan) -> Bool {
-  every room in plan.rooms {
+  plan.room_overlaps.size == 0 and every room in plan.rooms {
     room.status == :resolved
       and (every each in room.lengths { each.length.verdict == :matched })
       and every door in room.doors {
@@ -345,5 +353,6 @@ pub spec fn leaves_nothing_open(plan: Plan) -> Bool {
 pub fn Plan.is_settled(self) -> Bool {
   claim result == leaves_nothing_open(self)
 
-  @rooms.all(room => room.status == :resolved and room.conflicts() == 0)
+  @room_overlaps.is_empty()
+    and @rooms.all(room => room.status == :resolved and room.conflicts() == 0)
 }

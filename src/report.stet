@@ -2,6 +2,7 @@
 import json
 import ./columns { Row, has_row, joined, line_up, shows_row }
 import ./exact { Checked }
+import ./overlaps { RoomOverlap }
 import ./plan { DoorPlan, Plan, RoomPlan }
 
 // Whether the text has a row with the length as it was recorded and as it was calculated. That row
@@ -188,6 +189,23 @@ fn next_text(plan: Plan) -> Text {
   text
 }
 
+fn shared_floor_text(overlap: RoomOverlap) -> Text {
+  area = square_meters(overlap.area_mm2)
+  "  Rooms {overlap.first} and {overlap.second} share {area} of floor.\n"
+}
+
+const overlap_hint =
+  "Check which corner each door was measured from, and that corners run counterclockwise."
+
+fn overlaps_text(plan: Plan) -> Text {
+  lines = plan.room_overlaps.map(each => shared_floor_text(each))
+  if lines.is_empty() {
+    ""
+  } else {
+    joined(["Overlaps:\n", joined(lines), "  {overlap_hint}\n\n"])
+  }
+}
+
 fn summary(plan: Plan) -> Text {
   resolved = plan.rooms.count(room => room.status == :resolved)
   conflicts = plan.rooms.sum(room => room.conflicts())
@@ -206,7 +224,9 @@ pub fn as_text(plan: Plan) -> Text {
 
   claim result.contains(summary(plan))
 
-  joined(plan.rooms.map(room => room_text(room)) + [next_text(plan), summary(plan)])
+  joined(
+    plan.rooms.map(room => room_text(room)) + [next_text(plan), overlaps_text(plan), summary(plan)]
+  )
 }
 
 pub fn as_json(plan: Plan) -> Text {

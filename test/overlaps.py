@@ -75,7 +75,7 @@ def room_overlaps(plan):
 def check_overlaps(plan):
     """Checks that the plan lists just what overlaps, and returns the lines that the text should have for it."""
     rooms = room_overlaps(plan)
-    assert plan.get("room_overlaps", []) == rooms, f"expected {rooms}"
+    assert plan["room_overlaps"] == rooms, f"expected {rooms}"
     lines = []
     for pair in rooms:
         m2 = (Decimal(pair["area_mm2"]) / 1_000_000).quantize(Decimal("0.01"), ROUND_HALF_UP)
