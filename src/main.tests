@@ -256,3 +256,58 @@ test "a room doesn't overlap one that wraps around it, or one in another group" 
     expect ran.exit_code == 0 and ran.stdout.contains(`"room_overlaps":[]`)
   })
 }
+
+test "doors may share ten tolerances of a wall, and no more" with scenarios {
+  with_tool(() => {
+    notes = box("hall", 4000, 3000, [
+      "front A B 200 900 300",
+      "back B A 2600 800 300",
+      "yard A B 1350 700 300",
+      "coal A B 1999 600 300",
+      "side B C 200 900 300",
+    ])
+
+    ran = run_command("", input: notes)
+    expect ran.exit_code == 1 and ran.stdout.ends_with("""
+        Door side, with no other side: from (4000.0, 200.0) to (4000.0, 1100.0)
+
+      Overlaps:
+        Doors front and back, in hall, share 500 mm of wall.
+        Doors yard and coal, in hall, share 51 mm of wall.
+        Check which corner each door was measured from, and that corners run counterclockwise.
+
+      Resolved: 1 of 1 room, with 12.00 m² of floor.
+      Conflicting: 0 lengths, at a tolerance of 5 mm.
+
+      """)
+
+    expect run_command("", input: "tolerance 50\n{notes}").exit_code == 0
+  })
+}
+
+test "the JSON always ends with both lists of overlaps" with scenarios {
+  with_tool(() => {
+    notes = dairy_at(4274, ["front C D 200 900 300", "back C D 600 800 300"])
+    ran = run_command("--json", input: notes)
+    rooms = `"room_overlaps":[{"first":"parlor","second":"dairy","area_mm2":252000}]`
+    doors = `"door_overlaps":[{"room":"hall","first":"front","second":"back","mm":500}]`
+    expect ran.exit_code == 1 and ran.stdout.ends_with(",{rooms},{doors}}\n")
+
+    settled = run_command("--json", input: notched).stdout
+    expect settled.trim().ends_with(`,"room_overlaps":[],"door_overlaps":[]}`)
+  })
+}
+
+test "doors that overlap on both sides of a wall are listed for each room" with scenarios {
+  with_tool(() => {
+    notes = box("hall", 4000, 3000, ["p A B 200 800 100", "q A B 700 800 100"])
+      + box("snug", 4000, 3000, ["q D C 700 800 100", "p D C 200 800 100"])
+
+    expect run_command("", input: notes).stdout.contains("""
+      Overlaps:
+        Doors p and q, in hall, share 300 mm of wall.
+        Doors q and p, in snug, share 300 mm of wall.
+        Check
+      """)
+  })
+}
