@@ -72,14 +72,39 @@ def room_overlaps(plan):
     return sorted(found, key=lambda pair: (names.index(pair["first"]), names.index(pair["second"])))
 
 
+def shared_mm(room, first, second):
+    """The 28 digits of a Decimal are far more than it takes to tell a half from a near miss."""
+    corners = {corner["name"]: exact(corner["at"]) for corner in room["corners"]}
+    (x, y), (end_x, end_y) = corners[first["start"]], corners[first["end"]]
+    run, rise = int(10 * (end_x - x)), int(10 * (end_y - y))
+    jambs = ([exact(door["opening"][jamb]) for jamb in ("near", "far")] for door in (first, second))
+    (a, b), (c, d) = (sorted(int(10 * (x * run + y * rise)) for x, y in pair) for pair in jambs)
+    tenths = (min(b, d) - max(a, c)) / Decimal(run**2 + rise**2).sqrt()
+    return int((tenths / 10).quantize(1, ROUND_HALF_UP))
+
+
+def door_overlaps(plan):
+    return [
+        {"room": room["name"], "first": first["name"], "second": second["name"], "mm": mm}
+        for room in plan["rooms"]
+        if room["status"] == "resolved"
+        for first, second in itertools.combinations([door for door in room["doors"] if "opening" in door], 2)
+        if {first["start"], first["end"]} == {second["start"], second["end"]}
+        if (mm := shared_mm(room, first, second)) > 10 * plan["tolerance_mm"]
+    ]
+
+
 def check_overlaps(plan):
     """Checks that the plan lists just what overlaps, and returns the lines that the text should have for it."""
-    rooms = room_overlaps(plan)
+    rooms, doors = room_overlaps(plan), door_overlaps(plan)
     assert plan["room_overlaps"] == rooms, f"expected {rooms}"
+    assert plan.get("door_overlaps", []) == doors, f"expected {doors}"
     lines = []
     for pair in rooms:
         m2 = (Decimal(pair["area_mm2"]) / 1_000_000).quantize(Decimal("0.01"), ROUND_HALF_UP)
         lines.append(f"Rooms {pair['first']} and {pair['second']} share {m2} m² of floor.")
+    for pair in doors:
+        lines.append("Doors {first} and {second}, in {room}, share {mm} mm of wall.".format(**pair))
     return lines
 
 
@@ -91,7 +116,10 @@ def box(rng):
 
 
 def jumbled_house(rng, house):
-    """Returns each room's notes. Most rooms are resolved and joined in a tree, but some doors make a loop."""
+    """Returns each room's notes. Most rooms are resolved and joined in a tree, but some doors make a loop.
+
+    Other doors have just one side, and may run past the end of their wall.
+    """
     sketch = rng.choice([plain, plain, box])
     outlines = [draw(rng, sketch, 10) for _ in range(rng.randint(2, 6))]
     rooms = []
@@ -105,6 +133,8 @@ def jumbled_house(rng, house):
 
     joined = [(number, rng.randrange(number)) for number in range(1, len(rooms))]
     joined += [rng.sample(range(len(rooms)), 2)] * (rng.random() < 0.1)
+    joined += [[rng.randrange(len(rooms))] for _ in range(rng.randrange(12))]
+    rng.shuffle(joined)
     for door, sides in enumerate(joined):
         depth = rng.choice([0, 100])
         for number in sides:
@@ -113,6 +143,7 @@ def jumbled_house(rng, house):
             start = rng.choice(walls)
             start, end = rng.sample([start, (start + 1) % len(outline)], 2)
             offset = rng.randrange(0, round(abs(outline[start] - outline[end])) - 800, 100)
+            offset += rng.randrange(200) if len(sides) == 1 else 0
             rooms[number] += f"door {house}-{door} {NAMES[start]} {NAMES[end]} {offset} 800 {depth}\n"
     return rooms
 
@@ -139,4 +170,5 @@ def check_houses(seed):
 if __name__ == "__main__":
     scale = int(sys.argv[1]) if len(sys.argv) > 1 else 1
     lines = [line for seed in range(10 * scale) for line in check_houses(seed)]
-    assert sum(line.startswith("Rooms") for line in lines) > 100 * scale
+    for kind in "Rooms", "Doors":
+        assert sum(line.startswith(kind) for line in lines) > 100 * scale
