@@ -1,8 +1,8 @@
 # Notes
 
 ## Open questions about the spec
-- **Should overlaps be reported?** Those of doors aren't. Two doors in one wall may be shown on top
-  of each other, and the plan still counts as settled.
+- **Should `--help` exit with 0?** It does, though it prints no plan. We take rule 8 to be about runs
+  that ask for one.
 
 ## Rules that must always hold
 1. Every length that I wrote down is matched by the plan within the tolerance, or is listed as
@@ -15,6 +15,9 @@
 5. Rooms that share a door meet at that door, or the door is listed as conflicting.
 6. An unresolved room always tells me what to measure next, or says that nothing would help.
 7. Loading my notes and saving them loses no measurement and no comment.
+8. The exit status is 0 exactly when a plan is printed with every room resolved, every length matched
+   and no overlap.
+9. Every overlap, as README.md defines it, is listed once, and nothing else is.
 
 ## Other rules
 - The tolerance is 5 mm unless the notes say otherwise.
@@ -63,6 +66,12 @@
 - A suggested diagonal is clear of the walls in a shape that the room might have, which may not be
   the true one.
 - Corners that are listed clockwise give a mirror image, which no length can reveal.
+- Overlaps of rooms are listed first, and then those of doors, room by room. Names and pairs follow
+  the order of the notes. Doors that overlap on both sides of a wall are listed for each room, in the
+  order that it has them.
+- What two doors share is measured along their wall. It counts even if the room's position is
+  provisional.
+- An exact half is rounded up, in the floor or the wall that's shared.
 - A plan that reaches over 100 km from its origin is refused.
 - Notes with no rooms are refused too, though the Python module loads and saves them.
 - Saving writes the tolerance first, and a room's doors after its lengths. Comments move with them.

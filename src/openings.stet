@@ -194,6 +194,16 @@ fn is_way_through(notes: Notes, rooms: [RoomPlan], own: Size, name: Str, here: F
   is_shared or here.is_straight()
 }
 
+// Returns how much of the wall from `start` to `end` two openings share, to the nearest millimeter.
+pub fn shared_mm(a: Opening, b: Opening, start: Position, end: Position) -> Size {
+  // These places along the wall are multiplied by its length.
+  (a_near, a_far) = (dot(start, end, start, a.near), dot(start, end, start, a.far))
+  (b_near, b_far) = (dot(start, end, start, b.near), dot(start, end, start, b.far))
+  common = min(max(a_near, a_far), max(b_near, b_far)) - max(min(a_near, a_far), min(b_near, b_far))
+  if common <= 0 { return 0 }
+  (Int(common * common / dot(start, end, start, end)).isqrt() + 5) / 10
+}
+
 // Returns the name of the first door that's shown where it can't be.
 pub fn find_misplaced(notes: Notes, rooms: [RoomPlan]) -> Text? {
   require rooms.size == notes.rooms.size

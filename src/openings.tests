@@ -74,3 +74,27 @@ test "it isn't enough for two rooms to meet at one jamb" {
     }
   }) == some("d")
 }
+
+// Only the jambs matter, so the wall has no depth.
+fn opening(near: Position, far: Position) -> Opening { Opening { near, far, beyond: near } }
+
+test "the wall that two openings share is rounded to the nearest millimeter" {
+  (start, end) = each((at(0.0, 0.0), at(4000.0, 0.0)), (at(4000.0, 0.0), at(0.0, 0.0)))
+  front = opening(at(1000.0, 0.0), at(200.0, 0.0))
+  for (near, far, mm) in [
+    (1200.0, 2000.0, 0),
+    (1000.0, 2000.0, 0),
+    (949.6, 2000.0, 50),
+    (949.5, 2000.0, 51),
+    (300.0, 400.0, 100),
+    (0.0, 4000.0, 800),
+  ] {
+    expect shared_mm(front, opening(at(near, 0.0), at(far, 0.0)), start, end) == mm
+  }
+}
+
+test "a wall that's shared may be as long as a plan, or have no length" {
+  (start, end) = (at(-1e8, -1e8), at(1e8, 1e8))
+  expect shared_mm(opening(start, end), opening(end, start), start, end) == 282_842_712
+  expect shared_mm(opening(start, end), opening(end, start), end, end) == 0
+}

@@ -1,10 +1,16 @@
 // Finds what a plan shows on top of something else. That's only reported, and moves nothing.
+import ./exact { Position }
 import ./floors
-import ./plan { RoomPlan }
+import ./notes { Millimeters }
+import ./openings
+import ./plan { DoorPlan, RoomPlan }
 
 const most_shared_mm2 = 250_000
+const most_shared_tolerances = 10
 
 pub data RoomOverlap { first: Text, second: Text, area_mm2: Int }
+
+pub data DoorOverlap { room: Text, first: Text, second: Text, mm: Size }
 
 fn room_overlap(first: RoomPlan, second: RoomPlan) -> RoomOverlap? {
   if first.group != second.group or not is_fixed(first) or not is_fixed(second) { return none }
@@ -23,6 +29,38 @@ pub fn of_rooms(rooms: [RoomPlan]) -> List<RoomOverlap> {
   var found = List<RoomOverlap>()
   for i, first in rooms {
     found.append(rooms[i + 1..].filter_map(second => room_overlap(first, second)))
+  }
+
+  found
+}
+
+fn position_of(room: RoomPlan, name: Str) -> Position {
+  room.corners.first_where(corner => corner.name == name)?.at
+    else panic("a door's wall is in its room")
+}
+
+fn are_in_same_wall(a: DoorPlan, b: DoorPlan) -> Bool {
+  (a.start == b.start and a.end == b.end) or (a.start == b.end and a.end == b.start)
+}
+
+fn door_overlap(
+  room: RoomPlan,
+  first: DoorPlan,
+  second: DoorPlan,
+  tolerance: Millimeters,
+) -> DoorOverlap? {
+  if room.status != :resolved or not are_in_same_wall(first, second) { return none }
+  (start, end) = (position_of(room, first.start), position_of(room, first.end))
+  mm = openings.shared_mm(try first.opening, try second.opening, start, end)
+  if mm <= most_shared_tolerances * tolerance { return none }
+  DoorOverlap { room: room.name, first: first.name, second: second.name, mm }
+}
+
+pub fn of_doors(room: RoomPlan, tolerance: Millimeters) -> List<DoorOverlap> {
+  var found = List<DoorOverlap>()
+  for i, first in room.doors {
+    later = room.doors[i + 1..]
+    found.append(later.filter_map(second => door_overlap(room, first, second, tolerance)))
   }
 
   found

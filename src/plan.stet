@@ -6,7 +6,7 @@ import ./geometry
 import ./house { DoorPlace, PlacedRoom, Problem }
 import ./notes { Door, Length, Millimeters, Notes, Room }
 import ./openings { Opening }
-import ./overlaps { RoomOverlap }
+import ./overlaps { DoorOverlap, RoomOverlap }
 import ./readings { Readings }
 import ./shapes { Doubt }
 import ./survey { Survey }
@@ -54,6 +54,7 @@ pub data Plan {
   resolved_area_mm2: Int,
   rooms: List<RoomPlan>,
   room_overlaps: List<RoomOverlap>,
+  door_overlaps: List<DoorOverlap>,
 }
 
 pub Plan is Json
@@ -325,7 +326,8 @@ pub fn Plan.of(notes: Notes, old_areas: Map<Text, Int> = Map()) -> Plan {
 
   resolved_area_mm2 = rooms.sum(room => if room.status == :resolved { room.area_mm2 } else { 0 })
   room_overlaps = overlaps.of_rooms(rooms)
-  Plan { tolerance_mm: notes.tolerance, resolved_area_mm2, rooms, room_overlaps }
+  door_overlaps = rooms.flat_map(room => overlaps.of_doors(room, notes.tolerance))
+  Plan { tolerance_mm: notes.tolerance, resolved_area_mm2, rooms, room_overlaps, door_overlaps }
 }
 
 pub fn DoorPlan.conflicts(self) -> Size {
@@ -339,7 +341,7 @@ pub fn RoomPlan.conflicts(self) -> Int {
 // Whether nothing overlaps, every room is resolved, and every length is matched, including those of
 // its doors.
 pub spec fn leaves_nothing_open(plan: Plan) -> Bool {
-  plan.room_overlaps.size == 0 and every room in plan.rooms {
+  plan.room_overlaps.size == 0 and plan.door_overlaps.size == 0 and every room in plan.rooms {
     room.status == :resolved
       and (every each in room.lengths { each.length.verdict == :matched })
       and every door in room.doors {
@@ -354,5 +356,6 @@ pub fn Plan.is_settled(self) -> Bool {
   claim result == leaves_nothing_open(self)
 
   @room_overlaps.is_empty()
+    and @door_overlaps.is_empty()
     and @rooms.all(room => room.status == :resolved and room.conflicts() == 0)
 }

@@ -2,7 +2,7 @@
 import json
 import ./columns { Row, has_row, joined, line_up, shows_row }
 import ./exact { Checked }
-import ./overlaps { RoomOverlap }
+import ./overlaps { DoorOverlap, RoomOverlap }
 import ./plan { DoorPlan, Plan, RoomPlan }
 
 // Whether the text has a row with the length as it was recorded and as it was calculated. That row
@@ -194,11 +194,17 @@ fn shared_floor_text(overlap: RoomOverlap) -> Text {
   "  Rooms {overlap.first} and {overlap.second} share {area} of floor.\n"
 }
 
+fn shared_wall_text(overlap: DoorOverlap) -> Text {
+  doors = "{overlap.first} and {overlap.second}"
+  "  Doors {doors}, in {overlap.room}, share {overlap.mm} mm of wall.\n"
+}
+
 const overlap_hint =
   "Check which corner each door was measured from, and that corners run counterclockwise."
 
 fn overlaps_text(plan: Plan) -> Text {
   lines = plan.room_overlaps.map(each => shared_floor_text(each))
+    + plan.door_overlaps.map(each => shared_wall_text(each))
   if lines.is_empty() {
     ""
   } else {

@@ -98,7 +98,7 @@ def check_overlaps(plan):
     """Checks that the plan lists just what overlaps, and returns the lines that the text should have for it."""
     rooms, doors = room_overlaps(plan), door_overlaps(plan)
     assert plan["room_overlaps"] == rooms, f"expected {rooms}"
-    assert plan.get("door_overlaps", []) == doors, f"expected {doors}"
+    assert plan["door_overlaps"] == doors, f"expected {doors}"
     lines = []
     for pair in rooms:
         m2 = (Decimal(pair["area_mm2"]) / 1_000_000).quantize(Decimal("0.01"), ROUND_HALF_UP)
