@@ -26,9 +26,14 @@ fn room_overlap(first: RoomPlan, second: RoomPlan) -> RoomOverlap? {
 fn is_fixed(room: RoomPlan) -> Bool { room.status == :resolved and room.is_position_firm }
 
 pub fn of_rooms(rooms: [RoomPlan]) -> List<RoomOverlap> {
+  // Notes may have very many rooms that aren't joined, so each is only tried against its own group.
+  var members_by_group = Map<Size, List<Size>>()
+  for i, room in rooms { members_by_group.get_or_insert(room.group, []).push(i) }
+
   var found = List<RoomOverlap>()
   for i, first in rooms {
-    found.append(rooms[i + 1..].filter_map(second => room_overlap(first, second)))
+    later = members_by_group[first.group].filter(j => j > i)
+    found.append(later.filter_map(j => room_overlap(first, rooms[j])))
   }
 
   found
