@@ -315,6 +315,12 @@ pub fn Plan.of(notes: Notes, old_areas: Map<Text, Int> = Map()) -> Plan {
       == result.rooms.filter(room => room.status != :unresolved).sum(room => room.area_mm2)
   }
 
+  claim if succeeds {
+    result.room_overlaps == overlaps.of_rooms(result.rooms)
+      and result.door_overlaps
+        == result.rooms.flat_map(room => overlaps.of_doors(room, notes.tolerance))
+  }
+
   surveys = notes.rooms.map(room => survey.survey(Readings.of(room, notes.tolerance)))
   var misplaced = Set<Text>()
   var rooms = room_plans(notes, surveys, misplaced, old_areas)

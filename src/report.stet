@@ -203,6 +203,10 @@ const overlap_hint =
   "Check which corner each door was measured from, and that corners run counterclockwise."
 
 fn overlaps_text(plan: Plan) -> Text {
+  claim every each in plan.room_overlaps { result.contains(shared_floor_text(each)) }
+  claim every each in plan.door_overlaps { result.contains(shared_wall_text(each)) }
+  claim (result == "") == (plan.room_overlaps.is_empty() and plan.door_overlaps.is_empty())
+
   lines = plan.room_overlaps.map(each => shared_floor_text(each))
     + plan.door_overlaps.map(each => shared_wall_text(each))
   if lines.is_empty() {
@@ -228,7 +232,7 @@ pub fn as_text(plan: Plan) -> Text {
     result.contains(room_text(room)) and shows_advice(result, room)
   }
 
-  claim result.contains(summary(plan))
+  claim result.contains(overlaps_text(plan)) and result.contains(summary(plan))
 
   joined(
     plan.rooms.map(room => room_text(room)) + [next_text(plan), overlaps_text(plan), summary(plan)]
