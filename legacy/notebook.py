@@ -39,13 +39,16 @@ class Comments:
         return [*self.above, f"{entry}  {self.beside}" if self.beside else entry]
 
 
+NO_COMMENTS = Comments()
+
+
 @dataclass
 class Length:
     start: str
     end: str
     mm: int
     line: int = field(default=0, compare=False)
-    comments: Comments = field(default=Comments(), compare=False)
+    comments: Comments = field(default=NO_COMMENTS, compare=False)
 
 
 @dataclass
@@ -57,7 +60,7 @@ class Door:
     width: int
     depth: int
     line: int = field(default=0, compare=False)
-    comments: Comments = field(default=Comments(), compare=False)
+    comments: Comments = field(default=NO_COMMENTS, compare=False)
 
 
 @dataclass
@@ -66,7 +69,7 @@ class Room:
     corners: list[str]
     lengths: list[Length] = field(default_factory=list)
     doors: list[Door] = field(default_factory=list)
-    comments: Comments = field(default=Comments(), compare=False)
+    comments: Comments = field(default=NO_COMMENTS, compare=False)
 
     def is_wall(self, start, end):
         gap = abs(self.corners.index(start) - self.corners.index(end))
@@ -77,7 +80,7 @@ class Room:
 class Notebook:
     rooms: list[Room] = field(default_factory=list)
     tolerance: int = DEFAULT_TOLERANCE
-    tolerance_comments: Comments = field(default=Comments(), compare=False)
+    tolerance_comments: Comments = field(default=NO_COMMENTS, compare=False)
     closing_comments: tuple[str, ...] = field(default=(), compare=False)  # No entry follows these.
 
 
@@ -154,7 +157,9 @@ class _Loader:
             if comment:
                 self.waiting_comments.append(comment)
             return
-        comments, self.waiting_comments = Comments(tuple(self.waiting_comments), comment), []
+        comments = NO_COMMENTS
+        if comment or self.waiting_comments:
+            comments, self.waiting_comments = Comments(tuple(self.waiting_comments), comment), []
         match words:
             case ["tolerance", mm]:
                 self.require(not self.has_tolerance, "the tolerance is given twice")
