@@ -1,6 +1,5 @@
 // Measures the floor that two outlines share. It works in exact fractions of the printed positions,
 // so walls that touch or coincide need no special care, and only the answer is rounded.
-import arrays
 import big { Integer }
 import ./exact { Coordinate, Position }
 
@@ -35,15 +34,17 @@ fn Wall.scaled_y(self, x: Int) -> i128 {
   i128(@left.y.units) * (@right.x.units - x) + i128(@right.y.units) * (x - @left.x.units)
 }
 
+// How far one wall is above another at this x, times both of their runs.
+fn scaled_gap(a: Wall, b: Wall, x: Int) -> Integer {
+  Integer.from_i128(a.scaled_y(x) * b.run() - b.scaled_y(x) * a.run())
+}
+
 // Twice the area between two walls, over the range of x that both cover, if there is one.
 fn doubled_area_between(a: Wall, b: Wall) -> Fraction? {
   (low, high) = (max(a.left.x, b.left.x).units, min(a.right.x, b.right.x).units)
   if low >= high { return none }
 
-  [first, last] = arrays.map([low, high], x => {
-    Integer.from_i128(a.scaled_y(x) * b.run() - b.scaled_y(x) * a.run())
-  })
-
+  (first, last) = (scaled_gap(a, b, low), scaled_gap(a, b, high))
   gaps = first.abs().add(last.abs())
   scale = Integer.from_int(a.run() * b.run())
 
