@@ -1,23 +1,31 @@
 # Notes
 
 ## Open questions about the spec
-- **Should `--help` exit with 0?** It does, though it prints no plan. We take rule 8 to be about runs
-  that ask for one.
+- **Should a door conflict if it only fits a shape that disagrees with the juts?** It does. We take
+  "the line never makes more lengths conflict" to be about a room's walls and diagonals.
+- **May the juts shift the blame from a diagonal that passes through a wall to another length?** Not
+  if that diagonal's length matches, since one more length would then be marked as conflicting. The
+  line conflicts instead, and both lengths are listed to be measured again.
 
 ## Rules that must always hold
 1. Every length that I wrote down is matched by the plan within the tolerance, or is listed as
    conflicting.
-2. If my measurements allow a room more than one shape, it's marked unresolved.
+2. If my lengths and juts allow a room more than one shape, it's marked unresolved.
 3. My measurements come back exactly as I wrote them, in whole millimeters, and my notes are never
    changed.
 4. If the old reader's rectangle matches all of a room's lengths, the room keeps that shape and
-   area, unless a door doesn't fit while every such room is kept.
+   area, unless a door doesn't fit while every such room is kept, or it gives way to a shape that
+   agrees with the room's juts.
 5. Rooms that share a door meet at that door, or the door is listed as conflicting.
-6. An unresolved room always tells me what to measure next, or says that nothing would help.
-7. Loading my notes and saving them loses no measurement and no comment.
+6. An unresolved room always tells me what to measure or look at next, or says that nothing would
+   help, or that nothing is left unless a blocked diagonal is cleared.
+7. Loading my notes and saving them loses no entry and no comment.
 8. The exit status is 0 exactly when a plan is printed with every room resolved, every length matched
-   and no overlap.
+   and no overlap. `--help` asks for no plan, and exits with 0.
 9. Every overlap, as README.md defines it, is listed once, and nothing else is.
+10. Every room is shown with the juts that I noted, or that line is listed as conflicting and the
+    room is unresolved.
+11. I'm never asked for a diagonal that I noted as blocked and haven't measured.
 
 ## Other rules
 - The tolerance is 5 mm unless the notes say otherwise.
@@ -60,7 +68,12 @@
   in its loop, or the whole group.
 - If doors only fit by bending a room, other shapes are compared with the bent one. Doors don't
   count toward ruling those out, so the room may then be unresolved.
-- A resolved room with no length to spare gets one optional diagonal as a check.
+- A corner's distance from the line through its neighbors is judged as shown, to the nearest
+  millimeter, as lengths are.
+- If a `juts` line conflicts, the reason given is always that one, even if the room has another.
+- A resolved room with no length to spare gets one optional diagonal as a check, unless all that are
+  in sight are blocked.
+- A blocked diagonal counts as measured even if its reading conflicts, so I may be asked for it again.
 - If no length would clearly tell an unresolved room's shapes apart, all that are left to take are
   listed, as ones that may help a little. Those are the ones in sight in the shape that's shown.
 - A suggested diagonal is clear of the walls in a shape that the room might have, which may not be
@@ -74,6 +87,7 @@
 - An exact half is rounded up, in the floor or the wall that's shared.
 - A plan that reaches over 100 km from its origin is refused.
 - Notes with no rooms are refused too, though the Python module loads and saves them.
-- Saving writes the tolerance first, and a room's doors after its lengths. Comments move with them.
+- Saving writes the tolerance first. A room's lengths are followed by its juts, its blocked diagonals
+  and then its doors. Comments move with them.
 - In Python, comments don't count when entries are compared. So of two equal readings, `list.remove`
   takes the first, with its comments. An entry that's built anew has none.
