@@ -6,6 +6,8 @@ The notes are text, with one entry on each line and every length in whole millim
     room kitchen A B C D         # its corners, counterclockwise as seen from above
     wall A B 4210
     diagonal A C 5230
+    juts C                       # these corners, and no others, jut into the room
+    blocked B D                  # something is in the way of this diagonal
     door back B C 600 820 300    # 600 from B toward C, 820 wide, in a wall 300 thick
 
 A comment belongs to the entry beside or below it, and is saved with that entry.
@@ -25,6 +27,8 @@ USAGE = {
     "wall": "wall CORNER CORNER MM",
     "diagonal": "diagonal CORNER CORNER MM",
     "door": "door NAME CORNER CORNER OFFSET WIDTH DEPTH",
+    "juts": "juts CORNER...",
+    "blocked": "blocked CORNER CORNER",
 }
 
 
@@ -64,12 +68,29 @@ class Door:
 
 
 @dataclass
+class Juts:
+    corners: list[str]
+    line: int = field(default=0, compare=False)
+    comments: Comments = field(default=NO_COMMENTS, compare=False)
+
+
+@dataclass
+class Blocked:
+    start: str
+    end: str
+    line: int = field(default=0, compare=False)
+    comments: Comments = field(default=NO_COMMENTS, compare=False)
+
+
+@dataclass
 class Room:
     name: str
     corners: list[str]
     lengths: list[Length] = field(default_factory=list)
     doors: list[Door] = field(default_factory=list)
     comments: Comments = field(default=NO_COMMENTS, compare=False)
+    juts: Juts | None = None  # None if they weren't noted, which doesn't say that no corner juts.
+    blocked: list[Blocked] = field(default_factory=list)
 
     def is_wall(self, start, end):
         gap = abs(self.corners.index(start) - self.corners.index(end))
@@ -97,6 +118,10 @@ def dumps(notebook):
         for length in room.lengths:
             kind = "wall" if room.is_wall(length.start, length.end) else "diagonal"
             lines += length.comments.around(f"{kind} {length.start} {length.end} {length.mm}")
+        if room.juts:
+            lines += room.juts.comments.around(" ".join(["juts", *room.juts.corners]))
+        for blocked in room.blocked:
+            lines += blocked.comments.around(f"blocked {blocked.start} {blocked.end}")
         for door in room.doors:
             sizes = f"{door.offset} {door.width} {door.depth}"
             lines += door.comments.around(f"door {door.name} {door.start} {door.end} {sizes}")
@@ -181,6 +206,15 @@ class _Loader:
                 rooms.append(room.name)
                 sizes = self.millimeters(offset, least=0), self.millimeters(width), self.millimeters(depth, least=0)
                 room.doors.append(Door(name, start, end, *sizes, self.line, comments))
+            case ["juts", *corners]:
+                room = self.current_room(corners)
+                self.require(not room.juts, f"{room.name} already has a juts line")
+                self.require(len(set(corners)) == len(corners), "a corner is named twice")
+                self.require(len(room.corners) - len(corners) >= 3, "a room needs three corners that don't jut")
+                room.juts = Juts(corners, self.line, comments)
+            case ["blocked", start, end]:
+                room = self.room_with(start, end, is_wall=False)
+                room.blocked.append(Blocked(start, end, self.line, comments))
             case [keyword, *_]:
                 raise NotesError(self.line, "expected " + USAGE.get(keyword, "one of " + ", ".join(USAGE)))
 
@@ -192,12 +226,17 @@ class _Loader:
         )
         return int(word)
 
-    def room_with(self, start, end, is_wall):
-        """Returns the room that's being described, if a wall or a diagonal runs between these corners."""
+    def current_room(self, corners):
+        """Returns the room that's being described, if it has these corners."""
         self.require(self.notebook.rooms, "a measurement has to follow its room")
         room = self.notebook.rooms[-1]
-        for corner in start, end:
+        for corner in corners:
             self.require(corner in room.corners, f"{room.name} has no corner named {corner}")
+        return room
+
+    def room_with(self, start, end, is_wall):
+        """Returns the room that's being described, if a wall or a diagonal runs between these corners."""
+        room = self.current_room((start, end))
         self.require(start != end, "expected two different corners")
         kind = "wall" if room.is_wall(start, end) else "diagonal"
         self.require(room.is_wall(start, end) == is_wall, f"{start} to {end} is a {kind}")

@@ -137,6 +137,27 @@ test "--compare shows what the old reader made of each room that it can read" wi
   })
 }
 
+// D may stand out or be pushed in, by 1800 either way.
+const folding = """
+  room snug A B C D E
+  wall A B 4800
+  wall B C 6400
+  wall C D 3000
+  wall D E 3000
+  wall E A 6400
+  diagonal A C 8000
+  diagonal B E 8000
+
+  """
+
+test "a second juts line is refused, and so is a blocked wall" with scenarios {
+  with_tool(() => {
+    expect run_command("", input: "{folding}juts D\njuts D\n")
+      == refusal("line 10: snug already has a juts line")
+    expect run_command("", input: "{folding}blocked E A\n") == refusal("line 9: E to A is a wall")
+  })
+}
+
 test "a plan that's too large to judge exactly is refused" with scenarios {
   var notes = ""
   for i in 0..102 {

@@ -1,7 +1,7 @@
 """The Python side of notes.stet. The notebook names its corners, and Stet numbers them."""
 
 import notebook
-from stet import BadLine, Door, Length, Notes, Room, SquareRoom
+from stet import BadLine, Door, Juts, Length, Notes, Room, SquareRoom
 
 
 def load(text):
@@ -19,7 +19,9 @@ def numbered(room):
         Door(each.name, number(each.start), number(each.end), each.offset, each.width, each.depth, each.line)
         for each in room.doors
     ]
-    return Room(room.name, room.corners, lengths, doors)
+    juts = room.juts and Juts(sorted(map(number, room.juts.corners)), room.juts.line)
+    blocked = [(number(each.start), number(each.end)) for each in room.blocked]
+    return Room(room.name, room.corners, lengths, doors, juts, blocked)
 
 
 def read_square(room):

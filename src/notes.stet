@@ -21,8 +21,19 @@ pub data Door {
   line: Int,
 } where start != end and width > 0
 
-// The corners run counterclockwise, as seen from above.
-pub data Room { name: Text, corners: List<Text>, lengths: List<Length>, doors: List<Door> }
+// These corners, and no others, jut into the room. They're in the room's order.
+pub data Juts { corners: List<Corner>, line: Int }
+
+// The corners run counterclockwise, as seen from above. Something is in the way of each `blocked`
+// diagonal.
+pub data Room {
+  name: Text,
+  corners: List<Text>,
+  lengths: List<Length>,
+  doors: List<Door>,
+  juts: Juts? = none,
+  blocked: List<(Corner, Corner)> = [],
+}
   where corners.size >= 3
     and lengths.all(length => length.start < corners.size and length.end < corners.size)
     and doors.all(door => door.start < corners.size and door.end < corners.size)

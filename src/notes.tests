@@ -13,6 +13,21 @@ test "the notes cross from Python as they were written" {
   ]
 }
 
+test "juts cross in the room's order, and blocked diagonals as they were written" {
+  rooms = Notebook.load("""
+    room snug A B C D E
+    blocked D A
+    juts E B
+    blocked A D
+    room attic A B C
+    juts
+    """).rooms
+
+  expect rooms[0].juts == Juts { corners: [1, 4], line: 3 }
+  expect rooms[0].blocked == [(3, 0), (0, 3)]
+  expect rooms[1].juts == Juts { corners: [], line: 6 }
+}
+
 test "a mistake comes back with its line" {
   expect Notebook.load("room hall A B C\nwall A Z 5") fails BadLine {
     line: 2,

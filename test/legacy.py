@@ -12,7 +12,7 @@ sys.dont_write_bytecode = True
 PROJECT = Path(__file__).resolve().parent.parent
 sys.path.insert(0, str(PROJECT / "legacy"))
 
-from notebook import Door, Length, Notebook, NotesError, Room, SquareRoom, load, loads, read_square, save
+from notebook import Blocked, Door, Juts, Length, Notebook, NotesError, Room, SquareRoom, load, loads, read_square, save
 
 HALL = "room hall A B C D\n"
 
@@ -23,6 +23,13 @@ class Saving(unittest.TestCase):
         notebook = Notebook([Room("küche", list("ABCD"), lengths, [Door("back", "C", "B", 0, 820, 300)])], 3)
         save(notebook, "saved")
         self.assertEqual(load("saved"), notebook)
+
+    def test_juts_and_blocked_diagonals_load_back(self):
+        blocked = [Blocked("C", "A"), Blocked("C", "A")]
+        for juts in None, Juts([]), Juts(["E", "B"]):
+            notebook = Notebook([Room("snug", list("ABCDE"), juts=juts, blocked=blocked)])
+            save(notebook, "saved")
+            self.assertEqual(load("saved"), notebook)
 
     def test_notes_that_would_change_are_not_saved(self):
         for room in Room("back hall", list("ABC")), Room("hall", list("ABC"), [Length("A", "B", 12.5)]):
@@ -65,9 +72,10 @@ def drawn_entry(rng, line):
 
 
 def drawn_room(rng, name):
-    """Lengths may be repeated exactly, and doors come before, between and after them."""
+    """Lengths may be repeated exactly, and the other entries come before, between and after them."""
     lines = rng.choices(["wall A B 4000", "wall C B 3000", "diagonal A C 5000"], k=rng.randrange(5))
     lines += [f"door {name}{i} A B 0 700 100" for i in range(rng.randrange(3))]
+    lines += rng.choice([[], ["juts"], ["juts C"]]) + rng.choices(["blocked A C", "blocked D B"], k=rng.randrange(3))
     return [drawn_entry(rng, line) for line in [f"room {name} A B C D", *rng.sample(lines, len(lines))]]
 
 
@@ -93,9 +101,13 @@ def entries_in(text):
 
 def revise(rng, room, drawn):
     """Edits, removes and adds some of a room's entries. Returns the ones that it should then have."""
-    heading, lengths, doors = drawn[0], [], []
+    heading, lengths, juts, blocked, doors = drawn[0], [], [], [], []
     for entry in drawn[1:]:
-        (doors if entry.words[0] == "door" else lengths).append(entry)
+        {"juts": juts, "blocked": blocked, "door": doors}.get(entry.words[0], lengths).append(entry)
+    if juts and rng.random() < 0.3:
+        room.juts.corners = juts[0].words[1:] = ["D"]
+    if blocked and rng.random() < 0.3:
+        del room.blocked[0], blocked[0]
     if rng.random() < 0.3:
         room.name = heading.words[1] = room.name.upper()
     for loaded, expected, last_field in (room.lengths, lengths, "mm"), (room.doors, doors, "depth"):
@@ -113,7 +125,7 @@ def revise(rng, room, drawn):
         at = rng.randint(0, len(lengths))
         room.lengths.insert(at, Length("B", "D", 5001))
         lengths.insert(at, Entry([], "diagonal B D 5001".split(), ""))
-    return [heading, *lengths, *doors]
+    return [heading, *lengths, *juts, *blocked, *doors]
 
 
 class KeepingComments(unittest.TestCase):
@@ -164,7 +176,7 @@ class Loading(unittest.TestCase):
     def test_each_mistake_is_reported_with_its_line(self):
         door = "door d A B 0 700 0\n"
         for text, message in [
-            ("window A B", "line 1: expected one of tolerance, room, wall, diagonal, door"),
+            ("window A B", "line 1: expected one of tolerance, room, wall, diagonal, door, juts, blocked"),
             ("room hall A B", "line 1: expected room NAME CORNER CORNER CORNER..."),
             ("room hall A B A", "line 1: two corners have the same name"),
             ("room h\x1b A B C", "line 1: there's a character that can't be printed"),
@@ -181,6 +193,16 @@ class Loading(unittest.TestCase):
             (HALL + "door d A C 0 700 0", "line 2: A to C is a diagonal"),
             (HALL + door + door, "line 3: hall already has a door named d"),
             ("".join(f"room {name} A B C\n{door}" for name in "xyz"), "line 6: the door d already joins two rooms"),
+            ("juts", "line 1: a measurement has to follow its room"),
+            (HALL + "juts E", "line 2: hall has no corner named E"),
+            (HALL + "juts C C", "line 2: a corner is named twice"),
+            (HALL + "juts\njuts", "line 3: hall already has a juts line"),
+            (HALL + "juts A C", "line 2: a room needs three corners that don't jut"),
+            ("blocked A C", "line 1: a measurement has to follow its room"),
+            (HALL + "blocked A E", "line 2: hall has no corner named E"),
+            (HALL + "blocked A A", "line 2: expected two different corners"),
+            (HALL + "blocked D A", "line 2: D to A is a wall"),
+            (HALL + "blocked A C 5000", "line 2: expected blocked CORNER CORNER"),
         ]:
             with self.assertRaises(NotesError) as raised:
                 loads(text)
