@@ -1,9 +1,10 @@
 // Chooses the next measurements that are worth taking in a room.
 import ./geometry { Point, can_pull_tape, distance, hair }
-import ./notes { Corner }
+import ./notes { Corner, Room }
 import ./readings { Readings, Tape }
 import ./shapes { Shape }
 import ./survey { Survey }
+import ./triangles
 
 pub table Purpose | text: Str {
   suspect         | "measure it again, as it may be the cause of a conflict"
@@ -19,6 +20,20 @@ pub table Purpose | text: Str {
 // The start is the lesser corner.
 pub data Suggestion { start: Corner, end: Corner, purpose: Purpose }
 
+// Diagonals that can't be taken, each with its lesser corner first.
+pub type Blocked = Set<(Corner, Corner)>
+
+// Returns the diagonals that were noted as blocked, and have no reading.
+pub fn blocked_in(room: Room) -> Blocked {
+  unmeasured = room.blocked.filter(((a, b)) => {
+    not room.lengths.any(
+      each => (each.start, each.end) == (a, b) or (each.end, each.start) == (a, b)
+    )
+  })
+
+  Set.of(unmeasured.map(((a, b)) => (min(a, b), max(a, b))))
+}
+
 fn all_pairs(corners: Size) -> List<(Corner, Corner)> {
   var pairs = List<(Corner, Corner)>()
   for start in 0..corners {
@@ -28,10 +43,12 @@ fn all_pairs(corners: Size) -> List<(Corner, Corner)> {
   pairs
 }
 
-// Returns the pairs of corners that haven't been measured, and that can see each other.
-fn open_pairs(readings: Readings, outline: [Point]) -> List<(Corner, Corner)> {
+// Returns the pairs of corners that aren't measured or blocked, and that can see each other.
+fn open_pairs(readings: Readings, blocked: Blocked, outline: [Point]) -> List<(Corner, Corner)> {
   all_pairs(readings.corners).filter(((start, end)) => {
-    not readings.is_measured(start, end) and can_pull_tape(outline, start, end, hair)
+    not readings.is_measured(start, end)
+      and not blocked.has((start, end))
+      and can_pull_tape(outline, start, end, hair)
   })
 }
 
@@ -45,11 +62,15 @@ fn thinness(a: Point, b: Point, c: Point) -> F64? {
 // One more measurement is as much trouble as a triangle that's this thin.
 const cost_of_measuring = 20.0
 
+// A division only has a blocked diagonal if there's no way around it. Its other sides still help.
+const cost_of_blocked = 1e9
+
 // The best way to divide the part of a room that lies between two corners.
 data Division { cost: F64, apex: Corner }
 
-// Returns the lengths that are missing from the best division of an outline into triangles.
-fn missing_sides(readings: Readings, outline: [Point]) -> List<(Corner, Corner)> {
+// Returns the lengths that are missing from the best division of an outline into triangles, apart
+// from any that are blocked.
+fn missing_sides(readings: Readings, blocked: Blocked, outline: [Point]) -> List<(Corner, Corner)> {
   count = readings.corners
   var best = List.filled(count, List.filled(count, Division { cost: F64.infinity(), apex: 0 }))
   for start in 0..count - 1 { best[start][start + 1].cost = 0.0 }
@@ -58,10 +79,11 @@ fn missing_sides(readings: Readings, outline: [Point]) -> List<(Corner, Corner)>
       end = start + span
       is_measured = readings.is_measured(start, end)
       if not is_measured and not can_pull_tape(outline, start, end, hair) { continue }
+      trouble = if blocked.has((start, end)) { cost_of_blocked } else { cost_of_measuring }
       for apex in start + 1..end {
         own = thinness(outline[start], outline[apex], outline[end]) else continue
         parts = best[start][apex].cost + best[apex][end].cost
-        cost = own + parts + if is_measured { 0.0 } else { cost_of_measuring }
+        cost = own + parts + if is_measured { 0.0 } else { trouble }
         if cost < best[start][end].cost { best[start][end] = Division { cost, apex } }
       }
     }
@@ -74,15 +96,29 @@ fn missing_sides(readings: Readings, outline: [Point]) -> List<(Corner, Corner)>
     if end - start > 1 and cost.is_finite() { waiting.extend([(start, apex), (apex, end)]) }
   }
 
-  missing.sorted()
+  missing.filter(pair => not blocked.has(pair)).sorted()
+}
+
+// Returns a length that holds a loose corner, though it may cross other diagonals to do so.
+fn bracing_pair(readings: Readings, blocked: Blocked, outline: [Point]) -> (Corner, Corner)? {
+  loose = triangles.best_order(readings).loose
+  open_pairs(readings, blocked, outline).first_where(((start, end)) => {
+    tape = Tape { start, end, mm: distance(outline[start], outline[end]) }
+    triangles.best_order((copy readings).and_also(tape)).loose < loose
+  })
 }
 
 // Returns the unmeasured length that differs most between two shapes, if a tape could tell. It
 // prefers one that can be measured whichever is the true shape.
-fn telling_pair(readings: Readings, outline: [Point], rival: [Point]) -> (Corner, Corner)? {
+fn telling_pair(
+  readings: Readings,
+  blocked: Blocked,
+  outline: [Point],
+  rival: [Point],
+) -> (Corner, Corner)? {
   var ranked = List<((Bool, F64), (Corner, Corner))>()
-  in_rival = Set.of(open_pairs(readings, rival))
-  in_outline = Set.of(open_pairs(readings, outline))
+  in_rival = Set.of(open_pairs(readings, blocked, rival))
+  in_outline = Set.of(open_pairs(readings, blocked, outline))
   for (start, end) in in_outline.union(in_rival) {
     change = (distance(outline[start], outline[end]) - distance(rival[start], rival[end])).abs()
     is_in_both = in_outline.has((start, end)) and in_rival.has((start, end))
@@ -93,10 +129,14 @@ fn telling_pair(readings: Readings, outline: [Point], rival: [Point]) -> (Corner
 }
 
 // Supposes each new length to be as in the shape that's shown, until that shape has no rival.
-fn telling_pairs(take readings: Readings, take shape: Shape) -> List<(Corner, Corner)> {
+fn telling_pairs(
+  take readings: Readings,
+  blocked: Blocked,
+  take shape: Shape,
+) -> List<(Corner, Corner)> {
   var pairs = List<(Corner, Corner)>(), supposed = readings, latest = shape
   while latest.doubt is some(:folds(rival) | :wobbles(rival)) {
-    (start, end) = telling_pair(supposed, latest.outline, rival) else break
+    (start, end) = telling_pair(supposed, blocked, latest.outline, rival) else break
     pairs.push((start, end))
     mm = distance(latest.outline[start], latest.outline[end])
     supposed = supposed.and_also(Tape { start, end, mm })
@@ -107,9 +147,10 @@ fn telling_pairs(take readings: Readings, take shape: Shape) -> List<(Corner, Co
 }
 
 // With just enough lengths to fix a shape, a misread one would go unnoticed.
-fn cross_check(readings: Readings, outline: [Point]) -> (Corner, Corner)? {
+fn cross_check(readings: Readings, blocked: Blocked, outline: [Point]) -> (Corner, Corner)? {
   if readings.tapes.size > 2 * readings.corners - 3 { return none }
-  open_pairs(readings, outline).max_by(((start, end)) => distance(outline[start], outline[end]))
+  open_pairs(readings, blocked, outline)
+    .max_by(((start, end)) => distance(outline[start], outline[end]))
 }
 
 // An unresolved room's walls are only a guess, so they can't show that a tape left the room.
@@ -118,7 +159,7 @@ fn why_suspect(found: Survey, start: Corner, end: Corner) -> Purpose {
   if found.shape.doubt is none { :through_wall } else { :maybe_blocked }
 }
 
-pub fn suggestions(found: Survey) -> List<Suggestion> {
+pub fn suggestions(found: Survey, blocked: Blocked = Set()) -> List<Suggestion> {
   var advice = List<Suggestion>()
   for tape in found.suspects {
     (start, end) = (min(tape.start, tape.end), max(tape.start, tape.end))
@@ -128,12 +169,17 @@ pub fn suggestions(found: Survey) -> List<Suggestion> {
   var fresh = List<Suggestion>(), shape = copy found.shape
   if found.shape.doubt is some(:bent(cause)) { shape.doubt = cause }
   match shape.doubt {
-    none => if cross_check(found.trusted, found.shape.outline) is some((start, end)) {
+    none => if cross_check(found.trusted, blocked, found.shape.outline) is some((start, end)) {
       if advice.is_empty() { fresh.push(Suggestion { start, end, purpose: :cross_check }) }
     }
     some(:conflict | :bent(_)) => {}
     some(:too_few_triangles | :too_many_to_try) => {
-      for (start, end) in missing_sides(found.trusted, found.shape.outline) {
+      var sides = missing_sides(found.trusted, blocked, shape.outline)
+      if sides.is_empty() and not blocked.is_empty() {
+        if bracing_pair(found.trusted, blocked, shape.outline) is some(pair) { sides.push(pair) }
+      }
+
+      for (start, end) in sides {
         is_wall = end - start == 1 or end - start == found.trusted.corners - 1
         fresh.push(Suggestion {
           start,
@@ -142,14 +188,16 @@ pub fn suggestions(found: Survey) -> List<Suggestion> {
         })
       }
     }
-    some(:folds(_) | :wobbles(_)) => for (start, end) in telling_pairs(found.trusted, shape) {
+    some(:folds(_) | :wobbles(_)) => for (start, end) in telling_pairs(
+      found.trusted, blocked, shape,
+    ) {
       fresh.push(Suggestion { start, end, purpose: :tells_apart })
     }
   }
 
   // Even a length that hardly differs between two shapes may be read so that only one matches it.
   if shape.doubt is not none and advice.is_empty() and fresh.is_empty() {
-    fresh = open_pairs(found.trusted, shape.outline)
+    fresh = open_pairs(found.trusted, blocked, shape.outline)
       .map(((start, end)) => { Suggestion { start, end, purpose: :long_shot } })
   }
 

@@ -1,8 +1,9 @@
 import random
 import ./samples { l_shape, measure, outline_of }
 
-fn advise(readings: Readings) -> Text {
-  suggestions(survey.survey(readings))
+fn advise(readings: Readings, blocked: Str = "") -> Text {
+  pairs = blocked.words().map(pair => (Size(pair[0] - 'A'), Size(pair[1] - 'A')))
+  suggestions(survey.survey(readings), Set.of(pairs))
     .map(each => {
       "{Char(u8(each.start) + 'A')}{Char(u8(each.end) + 'A')} {each.purpose.name}"
     })
@@ -59,6 +60,41 @@ test "advice doesn't run out while one more length would resolve the room" {
   expect survey.survey(taken).shape.doubt is not none
   expect survey.survey(taken.and_also(Tape { start: 2, end: 5, mm: 4578.0 })).shape.doubt is none
   expect advise(taken).contains("CF ")
+}
+
+test "another length is offered in place of a blocked one" {
+  expect advise(measure(kitchen(), "AB BC CD DA"), blocked: "AC") == "BD triangle"
+  expect advise(measure(kitchen(), "AB BC CD DA"), blocked: "BD") == "AC triangle"
+  expect advise(measure(kitchen(), "AB BC CD DA AC"), blocked: "BD") == ""
+
+  bay = outline_of([(0, 0), (4000, 0), (4000, 3000), (1500, 3500), (0, 3000)])
+  expect advise(measure(bay, "AB BC CD DE EA AC BE"), blocked: "AD") == "BD tells_apart"
+}
+
+test "if every division into triangles is blocked, the lengths that still help are offered" {
+  expect advise(measure(kitchen(), "AB BC DA"), blocked: "AC BD") == "CD missing_wall"
+
+  bay = outline_of([(0, 0), (4000, 0), (4000, 3000), (1500, 3500), (0, 3000)])
+  expect advise(measure(bay, "AB BC CD DE EA AC"), blocked: "AD CE BE") == "BD triangle"
+}
+
+test "blocked diagonals are never offered, and leave no other in sight unoffered" (seed: u32) {
+  var rng = random.new(seed)
+  taken = samples.random_readings(edit rng, samples.random_outline(edit rng))
+  unmeasured = all_pairs(taken.corners).filter(((start, end)) => not taken.is_measured(start, end))
+  var blocked = Blocked()
+  for (start, end) in unmeasured {
+    if 1 < end - start < taken.corners - 1 and rng.chance(0.6) { blocked.add((start, end)) }
+  }
+
+  found = survey.survey(taken)
+  advice = suggestions(found, blocked)
+  expect advice.all(each => not blocked.has((each.start, each.end)))
+  if found.shape.doubt is not none and advice.is_empty() {
+    expect unmeasured.all(((start, end)) => {
+      blocked.has((start, end)) or not can_pull_tape(found.shape.outline, start, end, hair)
+    })
+  }
 }
 
 type Ending = resolved | nothing_helps | blocked

@@ -332,3 +332,41 @@ test "doors that overlap on both sides of a wall are listed for each room" with 
       """)
   })
 }
+
+fn unbraced(name: Str, more: Str) -> Text { hall.replace("hall", name) + more }
+
+test "a blocked diagonal is never asked for, and changes only the advice" with scenarios {
+  with_tool(() => {
+    notes = unbraced("dairy", "blocked D B  # the stove\n")
+      + unbraced("cellar", "blocked A C\nblocked B D\n")
+      + unbraced("pantry", "blocked A C\ndiagonal A C 5000\n")
+      + unbraced("porch", "diagonal A C 5000\nblocked B D\n")
+
+    ran = run_command("", input: notes)
+    (rooms, advice) = ran.stdout.cut_text("Measure next:\n")
+    expect run_command("", input: notes.replace("blocked", "#")).stdout.starts_with(rooms)
+    expect ran.exit_code == 1 and advice == """
+        dairy   A-C  it makes a triangle; if a wall is in the way, take another diagonal
+        cellar  -    nothing is left to measure, unless a blocked diagonal can be cleared
+        pantry  B-D  optional; as yet, no length here is checked by another
+
+      Resolved: 2 of 4 rooms, with 24.00 m² of floor.
+      Conflicting: 0 lengths, at a tolerance of 5 mm.
+
+      """
+
+    expect not run_command("--json", input: notes).stdout.contains("blocked")
+  })
+}
+
+test "a blocked line has no effect once its diagonal has a reading" with scenarios {
+  with_tool(() => {
+    notes = each(
+      "{hall}diagonal A C 5000\ndiagonal B D 5000\ndiagonal C A 5400\n",
+      "tolerance 400\n{hall}diagonal A C 7000\ndiagonal B D 1000\n",
+    )
+
+    expect run_command("", input: "{notes}blocked A C\nblocked D B")
+      == run_command("", input: notes)
+  })
+}

@@ -31,6 +31,12 @@ pub data DoorPlan {
 
 pub data NextMeasurement { start: Text, end: Text, why: Text }
 
+// Why an unresolved room has no length to measure next.
+pub table DeadEnd | text: Str {
+  nothing_helps   | "no other length would help, unless the tolerance is smaller"
+  blocked         | "nothing is left to measure, unless a blocked diagonal can be cleared"
+}
+
 pub type Status = resolved | unresolved
 
 // An unresolved room's corners and area are those of one shape that it might have. Corners
@@ -47,7 +53,10 @@ pub data RoomPlan {
   lengths: List<LengthPlan>,
   doors: List<DoorPlan>,
   measure_next: List<NextMeasurement>,
+  dead_end: DeadEnd? = none,  // Only the text shows this.
 }
+
+pub RoomPlan is Json { skip dead_end }
 
 pub data Plan {
   tolerance_mm: Millimeters,
@@ -122,6 +131,11 @@ spec fn shows_room(shown: RoomPlan, room: Room, tolerance: Int) -> Bool {
 
 spec fn shows_area(shown: RoomPlan) -> Bool {
   exact.is_area_of(shown.area_mm2, shown.corners.map(corner => corner.at))
+}
+
+// An unresolved room has something to measure, or else says why it hasn't.
+spec fn shows_way_on(shown: RoomPlan) -> Bool {
+  (shown.dead_end is not none) == (shown.status == :unresolved and shown.measure_next.is_empty())
 }
 
 // A room that its own lengths leave in no doubt is only unresolved if its doors have bent it.
@@ -218,7 +232,7 @@ fn room_plan(
   old_area_mm2: Int?,
 ) -> RoomPlan {
   claim if succeeds { shows_room(result, room, notes.tolerance) }
-  claim if succeeds { shows_area(result) }
+  claim if succeeds { shows_area(result) and shows_way_on(result) }
   claim if succeeds { (result.status == :resolved) == (found.shape.doubt is none) }
   claim if succeeds and found.shape.doubt is some(:bent(_)) { result.reason == some(bent_reason) }
 
@@ -244,6 +258,9 @@ fn room_plan(
     shows_length(lengths[i], length, corners, notes.tolerance)
   }
 
+  blocked = advice.blocked_in(room)
+  suggestions = advice.suggestions(found, blocked)
+  is_stuck = found.shape.doubt is not none and suggestions.is_empty()
   unrounded_mm2 = geometry.area(placed.outline).round().to_int() else fail exact.TooFar {}
   RoomPlan {
     name: room.name,
@@ -256,11 +273,18 @@ fn room_plan(
     lengths,
     corners,
     doors,
-    measure_next: advice.suggestions(found).map(each => NextMeasurement {
+    measure_next: suggestions.map(each => NextMeasurement {
       start: room.corners[each.start],
       end: room.corners[each.end],
       why: each.purpose.text,
     }),
+    dead_end: if not is_stuck {
+      none
+    } else if blocked.is_empty() {
+      :nothing_helps
+    } else {
+      :blocked
+    },
   }
 }
 
@@ -279,7 +303,7 @@ fn room_plans(
   }
 
   claim if succeeds {
-    every room in result { shows_area(room) }
+    every room in result { shows_area(room) and shows_way_on(room) }
   }
 
   var rechecked = surveys, rooms = List<RoomPlan>()
@@ -307,7 +331,7 @@ pub fn Plan.of(notes: Notes, old_areas: Map<Text, Int> = Map()) -> Plan {
 
   claim if succeeds { openings.are_true(notes, result.rooms) }
   claim if succeeds {
-    every room in result.rooms { shows_area(room) }
+    every room in result.rooms { shows_area(room) and shows_way_on(room) }
   }
 
   claim if succeeds {

@@ -30,17 +30,12 @@ spec fn shows_corners(text: [u8], room: RoomPlan) -> Bool {
   }
 }
 
-// Whether the text has all of a room's advice. An unresolved room that has none has to say so.
+// Whether the text has all of a room's advice, or else says why there's none.
 spec fn shows_advice(text: [u8], room: RoomPlan) -> Bool {
   (every each in room.measure_next {
     has_row(text, room.name, "{each.start}-{each.end}", each.why)
-  })
-    and if room.status == :unresolved and room.measure_next.is_empty() {
-      has_row(text, room.name, "-", nothing_helps)
-    }
+  }) and if room.dead_end is some(why) { has_row(text, room.name, "-", why.text) }
 }
-
-const nothing_helps = "no other length would help, unless the tolerance is smaller"
 
 fn square_meters(mm2: Int) -> Text {
   hundredths = (mm2 + 5000) / 10_000
@@ -143,16 +138,14 @@ fn next_rows(room: RoomPlan) -> List<Row> {
     k < result.size and result[k].has_cells(room.name, "{each.start}-{each.end}", each.why)
   }
 
-  claim if room.status == :unresolved and room.measure_next.is_empty() {
-    result.size > 0 and result[0].has_cells(room.name, "-", nothing_helps)
-  }
+  claim if room.dead_end is some(why) { result.any(row => row.has_cells(room.name, "-", why.text)) }
 
   var rows = room.measure_next.map(each => {
     Row { first: room.name, second: "{each.start}-{each.end}", third: each.why }
   })
 
-  if room.status == :unresolved and rows.is_empty() {
-    rows.push(Row { first: room.name, second: "-", third: nothing_helps })
+  if room.dead_end is some(why) {
+    rows.push(Row { first: room.name, second: "-", third: why.text })
   }
 
   for door in room.doors {
@@ -180,10 +173,6 @@ fn next_text(plan: Plan) -> Text {
 
   prove every i, room in plan.rooms {
     every k, _ in room.measure_next { shows_row(text, by_room[i][k]) }
-  }
-
-  prove every i, room in plan.rooms {
-    if room.status == :unresolved { shows_row(text, by_room[i][0]) }
   }
 
   text
@@ -240,7 +229,8 @@ pub fn as_text(plan: Plan) -> Text {
 }
 
 pub fn as_json(plan: Plan) -> Text {
-  claim json.try_decode<Plan>(result) == plan
+  claim json.try_decode<Plan>(result)
+    == Plan { ..plan, rooms: plan.rooms.map(room => RoomPlan { ..room, dead_end: none }) }
 
   json.encode(plan)
 }
