@@ -72,6 +72,34 @@ pub fn unplaced(recorded_mm: Millimeters) -> Checked {
   Checked { recorded_mm, calculated_mm: none, verdict: :conflicting }
 }
 
+// Whether the corner `b`, between `a` and `c` in a room that runs counterclockwise, is as it was
+// noted. It juts if the walls turn right there. It agrees either way if its distance from the line
+// through `a` and `c` rounds to ten tolerances or less.
+pub spec fn is_as_noted(
+  a: Position,
+  b: Position,
+  c: Position,
+  is_jut: Bool,
+  tolerance: Int,
+) -> Bool {
+  turn = (b.x.units - a.x.units) * (c.y.units - b.y.units)
+    - (b.y.units - a.y.units) * (c.x.units - b.x.units)
+  dx = c.x.units - a.x.units
+  dy = c.y.units - a.y.units
+  (turn < 0) == is_jut
+    or turn * turn < (100 * tolerance + 5) * (100 * tolerance + 5) * (dx * dx + dy * dy)
+}
+
+pub fn agrees(a: Position, b: Position, c: Position, is_jut: Bool, tolerance: Millimeters) -> Bool {
+  claim result == is_as_noted(a, b, c, is_jut, tolerance)
+
+  dx = i128(c.x.units - a.x.units)
+  dy = i128(c.y.units - a.y.units)
+  inward = dx * i128(b.y.units - a.y.units) - dy * i128(b.x.units - a.x.units)
+  limit = i128(100 * tolerance + 5)
+  (inward > 0) == is_jut or inward * inward < limit * limit * (dx * dx + dy * dy)
+}
+
 // Twice the area of the triangle between the origin and the wall that starts at this corner.
 spec fn swept(corners: [Position], at: Int) -> Int {
   a = corners.get(at) else return 0
@@ -131,6 +159,20 @@ test "a length is judged to the nearest millimeter, on both sides" {
     (4005.5, :conflicting),
   ] {
     expect check(4000, origin, Position.near(geometry.point(0.0, -mm)), 5).verdict == verdict
+  }
+}
+
+test "a corner agrees either way within ten tolerances of straight, to the nearest millimeter" {
+  [a, c] = [0.0, 4000.0].map(x => Position.near(geometry.point(x, 0.0))) else panic("two corners")
+  for (y, if_jut, if_not) in [
+    (50.5, true, false),
+    (50.4, true, true),
+    (0.0, true, true),
+    (-50.4, true, true),
+    (-50.5, false, true),
+  ] {
+    b = Position.near(geometry.point(each(1000.0, 9e7), y))
+    expect agrees(a, b, c, true, 5) == if_jut and agrees(a, b, c, false, 5) == if_not
   }
 }
 

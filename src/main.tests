@@ -370,3 +370,94 @@ test "a blocked line has no effect once its diagonal has a reading" with scenari
       == run_command("", input: notes)
   })
 }
+
+// D is pushed in by 1000 if A-D is 5100, and stands out as far if it's 6929.
+const shallow = """
+  room snug A B C D E
+  wall A B 4800
+  wall B C 5500
+  wall C D 2600
+  wall D E 2600
+  wall E A 5500
+  diagonal A C 7300
+  diagonal B E 7300
+  diagonal A D 5100
+
+  """
+
+test "a room whose lengths disagree with its juts is unresolved" with scenarios {
+  with_tool(() => {
+    notes =
+      box("hall", 4000, 3000, ["d D C 500 800 200"]) + "{shallow}door d A B 500 800 200\njuts C\n"
+
+    ran = run_command("", input: notes)
+    expect ran.exit_code == 1 and ran.stdout.ends_with("""
+      snug: UNRESOLVED, as its lengths disagree with its juts
+        One possible shape: 24.00 m², in group 1 (position provisional)
+        corner       x       y
+        A          0.0  3200.0
+        B       4800.0  3200.0
+        C       4800.0  8700.0
+        D       2400.0  7700.0
+        E          0.0  8700.0
+        length    recorded  calculated
+        A-B           4800        4800
+        B-C           5500        5500
+        C-D           2600        2600
+        D-E           2600        2600
+        E-A           5500        5500
+        A-C           7300        7300
+        B-E           7300        7300
+        A-D           5100        5100
+        d from A       500         500
+        d width        800         800
+        d depth        200         200
+        Juts: C  CONFLICTING (line 19)
+        Door d, to hall: from (500.0, 3200.0) to (1300.0, 3200.0)
+
+      Measure next:
+        snug  juts  look again at C, D; if the line is right, measure the room again
+
+      Resolved: 1 of 2 rooms, with 12.00 m² of floor.
+      Conflicting: 0 lengths, at a tolerance of 5 mm.
+
+      """)
+  })
+}
+
+test "in the JSON, only a room that has a juts line ends with it" with scenarios {
+  with_tool(() => {
+    notes = "{shallow}juts\n{box("hall", 4000, 3000)}juts\n{box("dairy", 4000, 3000)}"
+    ran = run_command("--json", input: notes)
+    expect ran.exit_code == 1
+    for part in [
+      `"resolved_area_mm2":24000000,"rooms":[{"name":"snug","status":"unresolved",`,
+      `"reason":"its lengths disagree with its juts","area_mm2":24000000,`,
+      `"measure_next":[],"juts":{"line":10,"corners":[],"disagreeing":["D"]}},{"name":"hall",`,
+      `"measure_next":[],"juts":{"line":18,"corners":[],"disagreeing":[]}},{"name":"dairy",`,
+      `"measure_next":[]}],"room_overlaps"`,
+    ] {
+      expect ran.stdout.contains(part)
+    }
+  })
+}
+
+fn advice_for(notes: Str) -> List<Text> {
+  (_, some(rest)) = run_command("", input: notes).stdout.cut_text("Measure next:\n") else return []
+  rest.cut_text("\n\n").0.lines().map(row => row.words().list().join(" "))
+}
+
+test "a juts line that conflicts adds a row to the advice, and changes no other" with scenarios {
+  with_tool(() => {
+    notes = each(
+      "{hall}diagonal A C 5000\n",
+      "{hall}diagonal A C 5000\nblocked B D\n",
+      "{hall}diagonal A C 5000\ndiagonal B D 5200\n",
+      "room hall A B C D\nwall A B 4000\nwall B C 3000\nwall C D 2501\nwall D A 2501\n"
+        + "diagonal A C 5000\nblocked B D\n",
+    )
+
+    first: List<Text> = ["hall juts look again at B; if the line is right, measure the room again"]
+    expect advice_for("{notes}juts B") == first + advice_for(notes)
+  })
+}

@@ -4,7 +4,7 @@ import ./advice
 import ./exact { Checked, Position, is_truthful }
 import ./geometry
 import ./house { DoorPlace, PlacedRoom, Problem }
-import ./notes { Door, Length, Millimeters, Notes, Room }
+import ./notes { Door, Juts, Length, Millimeters, Notes, Room }
 import ./openings { Opening }
 import ./overlaps { DoorOverlap, RoomOverlap }
 import ./readings { Readings }
@@ -28,6 +28,9 @@ pub data DoorPlan {
   width: Checked,
   depth: Checked,
 }
+
+// The line conflicts if any corner disagrees with it as shown.
+pub data JutsPlan { line: Int, corners: List<Text>, disagreeing: List<Text> }
 
 pub data NextMeasurement { start: Text, end: Text, why: Text }
 
@@ -53,6 +56,7 @@ pub data RoomPlan {
   lengths: List<LengthPlan>,
   doors: List<DoorPlan>,
   measure_next: List<NextMeasurement>,
+  juts: JutsPlan? = none,
   dead_end: DeadEnd? = none,  // Only the text shows this.
 }
 
@@ -135,13 +139,18 @@ spec fn shows_area(shown: RoomPlan) -> Bool {
 
 // An unresolved room has something to measure, or else says why it hasn't.
 spec fn shows_way_on(shown: RoomPlan) -> Bool {
-  (shown.dead_end is not none) == (shown.status == :unresolved and shown.measure_next.is_empty())
+  if shown.status == :unresolved and shown.measure_next.is_empty() {
+    shown.dead_end is not none or shown.has_juts_conflict()
+  } else {
+    shown.dead_end is none
+  }
 }
 
-// A room that its own lengths leave in no doubt is only unresolved if its doors have bent it.
+// A room that its own lengths leave in no doubt is only unresolved if its doors have bent it, or
+// its juts conflict.
 spec fn shows_doubt(shown: RoomPlan, found: Survey) -> Bool {
   if found.shape.doubt is none {
-    shown.status == :resolved or shown.reason == some(bent_reason)
+    shown.status == :resolved or shown.reason == some(bent_reason) or shown.has_juts_conflict()
   } else {
     shown.status == :unresolved
   }
@@ -160,6 +169,24 @@ fn length_plan(length: Length, corners: [CornerPlan], tolerance: Millimeters) ->
   }
 }
 
+fn juts_plan(juts: Juts, corners: [CornerPlan], tolerance: Millimeters) -> JutsPlan {
+  var disagreeing = List<Text>()
+  for i, corner in corners {
+    before = corners[if i == 0 { corners.size - 1 } else { i - 1 }]
+    after = corners[if i + 1 == corners.size { 0 } else { i + 1 }]
+    if not exact.agrees(before.at, corner.at, after.at, juts.corners.has(i), tolerance) {
+      disagreeing.push(corner.name)
+    }
+  }
+
+  JutsPlan { line: juts.line, corners: juts.corners.map(i => corners[i].name), disagreeing }
+}
+
+pub fn JutsPlan.is_conflicting(self) -> Bool { not @disagreeing.is_empty() }
+
+pub fn RoomPlan.has_juts_conflict(self) -> Bool { @juts is some(juts) and juts.is_conflicting() }
+
+const juts_reason = "its lengths disagree with its juts"
 const bent_reason = "its doors only fit if it's bent, and its lengths allow another shape"
 
 table explain(doubt: Doubt) -> Str {
@@ -233,8 +260,13 @@ fn room_plan(
 ) -> RoomPlan {
   claim if succeeds { shows_room(result, room, notes.tolerance) }
   claim if succeeds { shows_area(result) and shows_way_on(result) }
-  claim if succeeds { (result.status == :resolved) == (found.shape.doubt is none) }
-  claim if succeeds and found.shape.doubt is some(:bent(_)) { result.reason == some(bent_reason) }
+  claim if succeeds {
+    (result.status == :resolved) == (found.shape.doubt is none and not result.has_juts_conflict())
+  }
+
+  claim if succeeds and found.shape.doubt is some(:bent(_)) {
+    result.reason == some(bent_reason) or result.has_juts_conflict()
+  }
 
   var corners = List<CornerPlan>(), doors = List<DoorPlan>()
   for i, name in room.corners {
@@ -258,18 +290,25 @@ fn room_plan(
     shows_length(lengths[i], length, corners, notes.tolerance)
   }
 
+  juts = room.juts.map(each => juts_plan(each, corners, notes.tolerance))
+  reason = if juts is some(shown) and shown.is_conflicting() {
+    some(copy juts_reason)
+  } else {
+    found.shape.doubt.map(doubt => copy explain(doubt))
+  }
+
   blocked = advice.blocked_in(room)
   suggestions = advice.suggestions(found, blocked)
   is_stuck = found.shape.doubt is not none and suggestions.is_empty()
   unrounded_mm2 = geometry.area(placed.outline).round().to_int() else fail exact.TooFar {}
   RoomPlan {
     name: room.name,
-    status: if found.shape.doubt is none { :resolved } else { :unresolved },
-    reason: found.shape.doubt.map(doubt => copy explain(doubt)),
+    status: if reason is none { :resolved } else { :unresolved },
+    reason,
     area_mm2: exact.area_mm2(corners.map(corner => corner.at), unrounded_mm2),
     old_area_mm2,
     group: placed.group,
-    is_position_firm: placed.is_firm,
+    is_position_firm: placed.is_firm and reason is none,
     lengths,
     corners,
     doors,
@@ -278,6 +317,7 @@ fn room_plan(
       end: room.corners[each.end],
       why: each.purpose.text,
     }),
+    juts,
     dead_end: if not is_stuck {
       none
     } else if blocked.is_empty() {

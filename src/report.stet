@@ -3,7 +3,7 @@ import json
 import ./columns { Row, has_row, joined, line_up, shows_row }
 import ./exact { Checked }
 import ./overlaps { DoorOverlap, RoomOverlap }
-import ./plan { DoorPlan, Plan, RoomPlan }
+import ./plan { DoorPlan, JutsPlan, Plan, RoomPlan }
 
 // Whether the text has a row with the length as it was recorded and as it was calculated. That row
 // says CONFLICTING just if the length is.
@@ -109,6 +109,12 @@ fn length_table(room: RoomPlan) -> Text {
   text
 }
 
+fn juts_text(juts: JutsPlan) -> Text {
+  corners = if juts.corners.is_empty() { "none" } else { juts.corners.join(", ") }
+  mark = if juts.is_conflicting() { "  CONFLICTING (line {juts.line})" } else { "" }
+  "  Juts: {corners}{mark}\n"
+}
+
 fn door_text(door: DoorPlan) -> Text {
   leads_to = door.leads_to.map(room => "to {room}") else "with no other side"
   place = match door.opening {
@@ -129,20 +135,29 @@ fn room_text(room: RoomPlan) -> Text {
   claim shows_corners(result, room) and shows_lengths(result, room)
 
   doors = joined(room.doors.map(door => door_text(door)))
-  joined([heading(room), corner_table(room), length_table(room), doors, "\n"])
+  juts = room.juts.map(each => juts_text(each)) else ""
+  joined([heading(room), corner_table(room), length_table(room), juts, doors, "\n"])
+}
+
+fn look_again(juts: JutsPlan) -> Text {
+  "look again at {juts.disagreeing.join(", ")}; if the line is right, measure the room again"
 }
 
 fn next_rows(room: RoomPlan) -> List<Row> {
-  claim result.size >= room.measure_next.size
-  claim every k, each in room.measure_next {
-    k < result.size and result[k].has_cells(room.name, "{each.start}-{each.end}", each.why)
+  claim every each in room.measure_next {
+    result.any(row => row.has_cells(room.name, "{each.start}-{each.end}", each.why))
   }
 
   claim if room.dead_end is some(why) { result.any(row => row.has_cells(room.name, "-", why.text)) }
 
-  var rows = room.measure_next.map(each => {
+  var rows = List<Row>()
+  if room.juts is some(juts) and juts.is_conflicting() {
+    rows.push(Row { first: room.name, second: "juts", third: look_again(juts) })
+  }
+
+  rows.append(room.measure_next.map(each => {
     Row { first: room.name, second: "{each.start}-{each.end}", third: each.why }
-  })
+  }))
 
   if room.dead_end is some(why) {
     rows.push(Row { first: room.name, second: "-", third: why.text })
@@ -169,10 +184,6 @@ fn next_text(plan: Plan) -> Text {
   prove every row in rows { shows_row(text, row) }
   prove every i, _ in plan.rooms {
     every row in by_room[i] { shows_row(text, row) }
-  }
-
-  prove every i, room in plan.rooms {
-    every k, _ in room.measure_next { shows_row(text, by_room[i][k]) }
   }
 
   text
