@@ -44,8 +44,19 @@ fn Rule.slopes(self, points: [Point]) -> List<(Size, Point)> {
   slopes
 }
 
-fn Rule.points(self) -> List<Size> {
+pub fn Rule.points(self) -> List<Size> {
   if @axis is :along(a, b) | :across(a, b) { [@start, @end, a, b] } else { [@start, @end] }
+}
+
+// Returns the same rule for points that come `offset` places later in a list.
+pub fn Rule.shifted(self, offset: Size) -> Rule {
+  axis: Axis = match @axis {
+    :direct => :direct
+    :along(a, b) => :along(a + offset, b + offset)
+    :across(a, b) => :across(a + offset, b + offset)
+  }
+
+  Rule { ..self, start: @start + offset, end: @end + offset, axis }
 }
 
 // Points that keep their shape. They all slide with `pivot`, and turn as `handle` swings about it.

@@ -85,9 +85,7 @@ fn House.new(notes: Notes, surveys: [Survey]) -> House {
       rooms: [room],
       rectangles: if is_rectangle { [room] } else { [] },
       points: List.filled_by(outline.size, corner => first + corner),
-      rules: found.trusted.rules().map(rule => {
-        Rule { ..rule, start: first + rule.start, end: first + rule.end }
-      }),
+      rules: found.trusted.rules().map(rule => rule.shifted(first)),
     })
   }
 
@@ -99,7 +97,7 @@ fn House.outline(self, points: [Point], room: Size) -> List<Point> {
   points[first..first + @surveys[room].trusted.corners]
 }
 
-fn House.is_resolved(self, room: Size) -> Bool { @surveys[room].shape.doubt is none }
+fn House.is_resolved(self, room: Size) -> Bool { @surveys[room].is_resolved() }
 
 fn House.are_still_rooms(self, points: [Point], rooms: [Size]) -> Bool {
   rooms.all(room => @surveys[room].trusted.could_be_taken_in(@outline(points, room)))
@@ -325,11 +323,12 @@ fn doubt_from_bending(found: Survey, placed: PlacedRoom) -> Doubt? {
 
 pub spec fn only_bending_adds_doubt(before: [Survey], after: [Survey]) -> Bool {
   after.size == before.size and every i, found in after {
-    if before[i].shape.doubt is none {
-      found.shape.doubt is none | some(:bent(_))
-    } else {
-      found.shape.doubt is not none
-    }
+    found.has_juts_conflict == before[i].has_juts_conflict
+      and if before[i].shape.doubt is none {
+        found.shape.doubt is none | some(:bent(_))
+      } else {
+        found.shape.doubt is not none
+      }
   }
 }
 

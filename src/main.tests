@@ -461,3 +461,99 @@ test "a juts line that conflicts adds a row to the advice, and changes no other"
     expect advice_for("{notes}juts B") == first + advice_for(notes)
   })
 }
+
+test "the juts settle which way a corner folds" with scenarios {
+  with_tool(() => {
+    expect run_command("", input: "{folding}juts D\nblocked A D\n") == CommandResult {
+      stdout: """
+        snug: 26.40 m², in group 1
+          corner       x       y
+          A          0.0     0.0
+          B       4800.0     0.0
+          C       4800.0  6400.0
+          D       2400.0  4600.0
+          E          0.0  6400.0
+          length  recorded  calculated
+          A-B         4800        4800
+          B-C         6400        6400
+          C-D         3000        3000
+          D-E         3000        3000
+          E-A         6400        6400
+          A-C         8000        8000
+          B-E         8000        8000
+          Juts: D
+
+        Measure next:
+          snug  B-D  optional; as yet, no length here is checked by another
+
+        Resolved: 1 of 1 room, with 26.40 m² of floor.
+        Conflicting: 0 lengths, at a tolerance of 5 mm.
+
+        """,
+    }
+  })
+}
+
+test "a bare juts line says that none does, and a straight corner agrees either way"
+    with scenarios {
+  with_tool(() => {
+    notes = folding.replace("E\nwall A B", "E\njuts\nwall A B") + """
+      blocked A D
+      blocked D B
+      room hall A B C D E
+      wall A B 4000
+      wall B C 2250
+      wall C D 3000
+      wall D E 6250
+      wall E A 3000
+      diagonal B D 3750
+      diagonal B E 5000
+      juts B  # barely, if at all
+      blocked D A
+      blocked D A
+      """
+
+    ran = run_command("", input: notes)
+    expect ran.exit_code == 0 and ran.stdout.starts_with("snug: 35.04 m², in group 1\n")
+    expect ran.stdout.contains("  Juts: none\n\nhall: 18.75 m², in group 2\n")
+    expect ran.stdout.ends_with("""
+        Juts: B
+
+      Measure next:
+        snug  C-E  optional; as yet, no length here is checked by another
+        hall  C-E  optional; as yet, no length here is checked by another
+
+      Resolved: 2 of 2 rooms, with 53.79 m² of floor.
+      Conflicting: 0 lengths, at a tolerance of 5 mm.
+
+      """)
+  })
+}
+
+test "the juts settle which reading is wrong" with scenarios {
+  with_tool(() => {
+    ran = run_command("", input: "{shallow}diagonal A D 6929\njuts D\n")
+    expect ran.exit_code == 1 and ran.stdout.starts_with("snug: 24.00 m², in group 1\n")
+    expect ran.stdout.ends_with("""
+        A-D         5100        5100
+        A-D         6929        5100  CONFLICTING (line 10)
+        Juts: D
+
+      Measure next:
+        snug  A-D  measure it again, as it may be the cause of a conflict
+
+      Resolved: 1 of 1 room, with 24.00 m² of floor.
+      Conflicting: 1 length, at a tolerance of 5 mm.
+
+      """)
+  })
+}
+
+test "the juts never make more lengths conflict" with scenarios {
+  with_tool(() => {
+    // Setting A-D aside would let D stand out. In the second, C-E matches but leaves the room.
+    ran = run_command("", input: "{shallow}{each("", "diagonal C E 4800\n")}juts\n")
+    expect ran.stdout.starts_with("snug: UNRESOLVED, as its lengths disagree with its juts\n")
+    expect ran.stdout.contains("Conflicting: 0 lengths")
+  })
+}

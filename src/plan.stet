@@ -149,7 +149,7 @@ spec fn shows_way_on(shown: RoomPlan) -> Bool {
 // A room that its own lengths leave in no doubt is only unresolved if its doors have bent it, or
 // its juts conflict.
 spec fn shows_doubt(shown: RoomPlan, found: Survey) -> Bool {
-  if found.shape.doubt is none {
+  if found.is_resolved() {
     shown.status == :resolved or shown.reason == some(bent_reason) or shown.has_juts_conflict()
   } else {
     shown.status == :unresolved
@@ -261,7 +261,7 @@ fn room_plan(
   claim if succeeds { shows_room(result, room, notes.tolerance) }
   claim if succeeds { shows_area(result) and shows_way_on(result) }
   claim if succeeds {
-    (result.status == :resolved) == (found.shape.doubt is none and not result.has_juts_conflict())
+    (result.status == :resolved) == (found.is_resolved() and not result.has_juts_conflict())
   }
 
   claim if succeeds and found.shape.doubt is some(:bent(_)) {
@@ -291,15 +291,20 @@ fn room_plan(
   }
 
   juts = room.juts.map(each => juts_plan(each, corners, notes.tolerance))
-  reason = if juts is some(shown) and shown.is_conflicting() {
+  is_conflicting = juts is some(shown) and shown.is_conflicting()
+
+  // If the doors bent the room into agreeing with its juts, the search had missed that shape.
+  is_missed = found.has_juts_conflict and not is_conflicting
+  doubt = (copy found.shape.doubt) else (if is_missed { some(Doubt.too_many_to_try) } else { none })
+  reason = if is_conflicting {
     some(copy juts_reason)
   } else {
-    found.shape.doubt.map(doubt => copy explain(doubt))
+    doubt.map(each => copy explain(each))
   }
 
   blocked = advice.blocked_in(room)
   suggestions = advice.suggestions(found, blocked)
-  is_stuck = found.shape.doubt is not none and suggestions.is_empty()
+  is_stuck = doubt is not none and suggestions.is_empty()
   unrounded_mm2 = geometry.area(placed.outline).round().to_int() else fail exact.TooFar {}
   RoomPlan {
     name: room.name,

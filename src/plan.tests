@@ -235,3 +235,80 @@ test "a door whose rooms would be turned away from each other is a conflict" {
   expect rejected.size == 2 and rejected[0].name == rejected[1].name
   expect rejected.all(door => door.conflict == some(describe(:out_of_line)))
 }
+
+fn plan_for(text: Str) -> Plan { Plan.of(Notebook.load(text)) }
+
+test "the old reader's rectangle gives way to a shape that agrees with the juts" {
+  walls = "room hall A B C D\nwall A B 4000\nwall B C 3000\n"
+  expect plan_for("{walls}juts").rooms[0].area_mm2 == 12_000_000
+
+  room = plan_for("{walls}juts {each("A", "B", "C", "D")}").rooms[0]
+  expect not room.has_juts_conflict() and room.conflicts() == 0 and room.area_mm2 < 12_000_000
+}
+
+// E is 50 from the line through D and F, and all of the lengths are exact.
+test "a corner that's ten tolerances from straight is left where it is, whichever was noted" {
+  notes = """
+    room hall A B C D E F G
+    wall A B 4800
+    wall B C 3200
+    wall C D 2280
+    wall D E 130
+    wall E F 130
+    wall F G 2280
+    wall G A 3200
+    diagonal A C 5769
+    diagonal B D 3929
+    diagonal A D 4073
+    diagonal A E 4040
+    diagonal B E 4040
+    diagonal A F 3929
+    diagonal B F 4073
+    diagonal B G 5769
+    """
+
+  plain = plan_for(notes).rooms[0]
+  room = plan_for("{notes}\njuts {each("D F", "D E F")}").rooms[0]
+  expect not room.has_juts_conflict() and room.status == plain.status
+  expect (room.area_mm2 - plain.area_mm2).abs() < 1000
+}
+
+// C-D has no length, so the door stretches it. The porch moves the hall's points along the list.
+test "a door never bends a room out of agreement with its juts" {
+  notes = """
+    room porch A B C
+    room hall A B C D
+    wall A B 3000
+    wall B C 3000
+    wall D A 1000
+    diagonal B D 2500
+    door d C D 3400 800 100
+    """
+
+  expect plan_for(notes).rooms[1].conflicts() == 0
+
+  // With D pushed in, it can't be this far from C.
+  room = plan_for("{notes}\njuts D").rooms[1]
+  expect not room.has_juts_conflict() and room.doors[0].opening is none
+
+  nearer = plan_for("{notes.replace("3400", "1900")}\njuts D").rooms[1]
+  expect not nearer.has_juts_conflict() and nearer.conflicts() == 0
+}
+
+test "a room that's reached through one whose juts conflict has no firm position" {
+  box = "wall A B 4000\nwall B C 3000\nwall C D 4000\nwall D A 3000\ndiagonal A C 5000\n"
+  plan = plan_for("""
+    room hall A B C D
+    {box}juts B
+    door east B C 0 800 100
+    door west A D 0 800 100
+    room snug A B C D
+    {box}door east A D 0 800 100
+    room dairy A B C D
+    {box}door west B C 0 800 100
+    """)
+
+  expect plan.rooms.map(room => room.is_position_firm) == [false, true, false]
+  expect plan.rooms[1].corners[0].at == Position.near(geometry.point(0.0, 0.0))
+  expect plan.resolved_area_mm2 == 24_000_000
+}

@@ -1,6 +1,6 @@
-// One room's walls and diagonals, and the outlines that they allow.
+// One room's walls, diagonals and juts, and the outlines that they allow.
 import ./fit { Rule }
-import ./geometry { Point }
+import ./geometry { Point, distance }
 import ./notes { Corner, Millimeters, Room }
 
 const max_clearings = 3
@@ -11,27 +11,33 @@ pub type Readings {
   pub readonly corners: Size,
   pub readonly tolerance: F64,
   pub readonly tapes: List<Tape>,
+  pub readonly juts: List<Corner>?,  // If they weren't noted, any corner may jut.
   // For each corner, the latest reading to each corner that it was measured to.
   pub readonly links: List<Map<Corner, F64>>,
 }
 
-pub fn Readings.new(corners: Size, tolerance: F64, tapes: [Tape]) -> Readings {
+pub fn Readings.new(
+  corners: Size,
+  tolerance: F64,
+  tapes: [Tape],
+  juts: List<Corner>? = none,
+) -> Readings {
   var links = List.filled(corners, Map<Corner, F64>())
   for tape in tapes {
     links[tape.start][tape.end] = tape.mm
     links[tape.end][tape.start] = tape.mm
   }
 
-  Readings { corners, tolerance, tapes, links }
+  Readings { corners, tolerance, tapes, juts, links }
 }
 
 pub fn Readings.of(room: Room, tolerance: Millimeters) -> Readings {
   tapes = room.lengths.map(each => Tape { start: each.start, end: each.end, mm: F64(each.mm) })
-  Readings(room.corners.size, F64(tolerance), tapes)
+  Readings(room.corners.size, F64(tolerance), tapes, room.juts?.corners)
 }
 
 pub fn Readings.and_also(take self, tape: Tape) -> Readings {
-  Readings(@corners, @tolerance, (take @tapes) + [tape])
+  Readings(@corners, @tolerance, (take @tapes) + [tape], @juts)
 }
 
 pub fn Readings.is_measured(self, a: Corner, b: Corner) -> Bool { @links[a].has(b) }
@@ -44,7 +50,7 @@ pub fn Readings.typical_mm(self) -> F64 {
   total / F64(@tapes.size)
 }
 
-pub fn Readings.rules(self) -> List<Rule> {
+pub fn Readings.length_rules(self) -> List<Rule> {
   @tapes.map(tape => Rule {
     start: tape.start,
     end: tape.end,
@@ -57,12 +63,41 @@ pub fn Readings.rules(self) -> List<Rule> {
 // How far the tape's errors may put a corner out of place in a well-measured room.
 pub fn Readings.blur(self) -> F64 { 10.0 * @tolerance }
 
+// Keeps each corner on its side of the line through its neighbors, or within the blur of that line.
+// The room is on the line's left.
+pub fn Readings.jut_rules(self) -> List<Rule> {
+  juts = @juts else return []
+  limit = @blur() - 0.8 * fit.overshoot  // So a corner that's exactly at the blur still passes.
+  List.filled_by(@corners, corner => {
+    (before, after) = ((corner + @corners - 1) % @corners, (corner + 1) % @corners)
+    (low, high) = if juts.has(corner) { (-limit, F64.infinity()) } else { (-F64.infinity(), limit) }
+    Rule { start: before, end: corner, axis: :across(before, after), low, high }
+  })
+}
+
+pub fn Readings.rules(self) -> List<Rule> { @length_rules() + @jut_rules() }
+
+// Rounding a corner to a tenth of a millimeter moves it by less than this.
+const rounding = 0.071
+
+// Whether the outline will agree with the juts once it's rounded. Rounding swings the line through
+// a corner's neighbors, and at the tip of a sliver that can outweigh all the rest.
+fn Readings.will_agree(self, outline: [Point]) -> Bool {
+  @jut_rules().all(rule => {
+    (a, b, c) = (outline[rule.start], outline[rule.end], outline[(rule.end + 1) % @corners])
+    swing = rounding * (1.0 + (distance(a, b) + distance(b, c)) / distance(a, c))
+    narrowed = Rule { ..rule, low: rule.low + swing, high: rule.high - swing }
+    narrowed.excess(outline).abs() < 0.5 + 0.8 * fit.overshoot
+  })
+}
+
 fn Readings.stay_within(self, outline: [Point], slack: F64) -> Bool {
   geometry.is_floor(outline)
+    and @will_agree(outline)
     and @tapes.all(tape => geometry.can_pull_tape(outline, tape.start, tape.end, slack))
 }
 
-// Whether the outline is a room in which every tape could have been pulled.
+// Whether the outline is a room with these juts, in which every tape could have been pulled.
 pub fn Readings.could_be_taken_in(self, outline: [Point]) -> Bool { @stay_within(outline, @blur()) }
 
 // Returns rules that push back the corners that jut a little way across a tape. Walking along a

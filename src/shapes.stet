@@ -70,7 +70,7 @@ fn wobble(readings: Readings, shown: [Point], start: [Point]) -> List<Point>? {
   for push in Comparison(readings, shown).pushes() {
     rules.push(push)
     if fit.satisfy(start, rules) is some(rival) { return rival }
-    rules.truncate(readings.tapes.size)
+    _ = rules.pop()
   }
 
   none

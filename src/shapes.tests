@@ -164,3 +164,29 @@ test "as a kink flattens, the doubt begins just where the model finds a second s
 
   expect answers.size == 2
 }
+
+// Each point of the saw is only measured along its own two walls, so there are 1,024 ways to fold.
+test "the juts settle more folds than could be tried" {
+  var corners: List<(Int, Int)> = [(0, 0), (20_000, 0)], juts = List<Size>()
+  var pairs = "AB BC"
+  for tooth in 0..10 {
+    if tooth % 3 == 0 {
+      juts.push(corners.size + 1)
+    } else if tooth > 0 and tooth % 3 == 2 {
+      juts.push(corners.size)
+    }
+
+    x = 20_000 - 2000 * tooth
+    corners.extend([(x, 20_000), (x - 1000, if tooth % 3 == 0 { 19_600 } else { 20_400 })])
+    [base, tip, next] = [2, 3, 4].map(i => Char(u8(2 * tooth + i) + 'A')) else panic("three")
+    pairs.add(" A{base} B{base} {base}{tip} {tip}{next}")
+  }
+
+  corners.push((0, 20_000))
+  saw = outline_of(corners)
+  taken = measure(saw, "{pairs} AW BW")
+  expect find(taken)?.doubt is not none
+
+  shape = find(Readings(taken.corners, 5.0, taken.tapes, juts)) else panic("no shape")
+  expect shape.doubt is none and samples.gap(shape.outline, saw) < 10.0
+}

@@ -5,13 +5,17 @@ import ./repeats
 import ./shapes { Doubt, Outcome, Shape }
 
 // The shape matches the `trusted` readings. The suspects are those that might be wrong, and each of
-// the alternatives has the readings that another explanation would trust.
+// the alternatives has the readings that another explanation would trust. If the room's juts
+// conflict, all of this is as it would be without them.
 pub data Survey {
   shape: Shape,
   trusted: Readings,
   suspects: List<Tape>,
   alternatives: List<Readings> = [],
+  has_juts_conflict: Bool = false,
 }
+
+pub fn Survey.is_resolved(self) -> Bool { @shape.doubt is none and not @has_juts_conflict }
 
 // Returns why the room may have a shape that differs from `shown`, whichever explanation is right.
 pub fn Survey.doubt_about(self, shown: [Point]) -> Doubt? {
@@ -21,7 +25,7 @@ pub fn Survey.doubt_about(self, shown: [Point]) -> Doubt? {
 }
 
 fn with_only(readings: Readings, tapes: [Tape]) -> Readings {
-  Readings(readings.corners, readings.tolerance, tapes)
+  Readings(readings.corners, readings.tolerance, tapes, readings.juts)
 }
 
 // The ways to explain a room's readings. An explanation is undecided if it gave no shape, but
@@ -85,9 +89,9 @@ fn Explanations.choose(self) -> Survey? {
 
 // Takes the readings in turn, and keeps each that fits with those before it. A wrong one may be
 // kept at the cost of several right ones, so all of them are suspects.
-fn salvage(readings: Readings) -> Survey {
+fn salvage(readings: Readings) -> Survey? {
   var trusted = with_only(readings, []), rejected = List<Tape>()
-  var outline = (shapes.find(trusted) else panic("a room with no readings has a sketch")).outline
+  var outline = (try shapes.find(trusted)).outline
   for tape in readings.tapes {
     more = trusted.and_also(tape)
     if (more.settle(outline) else shapes.find(more)?.outline) is some(found) {
@@ -110,7 +114,8 @@ fn salvage(readings: Readings) -> Survey {
 // Trying every pair of readings is too slow for a room that has more than this.
 const max_tapes_for_pairs = 40
 
-pub fn survey(readings: Readings) -> Survey {
+// Looks for the explanations that set aside the fewest readings, and stops looking past `most`.
+fn explain(readings: Readings, most: Size) -> Survey? {
   var explanations = Explanations {}
 
   // Usually this supposes just that no reading is wrong.
@@ -118,15 +123,54 @@ pub fn survey(readings: Readings) -> Survey {
     explanations.suppose(readings, wrong, shapes.search_hard)
   }
 
-  if explanations.found.is_empty() {
+  if explanations.found.is_empty() and most >= 1 {
     for i in 0..readings.tapes.size { explanations.suppose(readings, [i], shapes.search) }
   }
 
-  if explanations.found.is_empty() and readings.tapes.size <= max_tapes_for_pairs {
+  if explanations.found.is_empty() and most >= 2 and readings.tapes.size <= max_tapes_for_pairs {
     for j in 0..readings.tapes.size {
       for i in 0..j { explanations.suppose(readings, [i, j], shapes.search) }
     }
   }
 
-  explanations.choose() else salvage(readings)
+  explanations.choose()
+}
+
+// A reading that's set aside may still match, as one that passes through a wall can.
+fn Survey.mismatches(self, readings: Readings) -> Size {
+  readings.length_rules().count(rule => rule.excess(@shape.outline).abs() >= 0.5)
+}
+
+// Returns a survey that agrees with the juts, and is no harder on the lengths than `plain`, which
+// ignores them.
+fn heeding_juts(readings: Readings, plain: Survey) -> Survey? {
+  most = readings.tapes.size - plain.trusted.tapes.size
+  if explain(readings, most) is some(found) and found.is_as_kind_as(plain, readings) {
+    return found
+  }
+
+  // The search can miss a shape, so there are two more tries before the juts are blamed.
+  trusted = with_only(readings, plain.trusted.tapes)
+  if trusted.settle(plain.shape.outline) is some(outline) {
+    doubt = plain.shape.doubt else plain.doubt_about(outline)
+    found = Survey { ..plain, trusted, shape: Shape { outline, doubt } }
+    if found.is_as_kind_as(plain, readings) { return found }
+  }
+
+  found = try salvage(readings)
+  if found.is_as_kind_as(plain, readings) { found } else { none }
+}
+
+fn Survey.is_as_kind_as(self, other: Survey, readings: Readings) -> Bool {
+  @trusted.tapes.size >= other.trusted.tapes.size
+    and @mismatches(readings) <= other.mismatches(readings)
+}
+
+pub fn survey(readings: Readings) -> Survey {
+  lengths = Readings(readings.corners, readings.tolerance, readings.tapes)
+  plain = explain(lengths, most: lengths.tapes.size)
+    else salvage(lengths)
+    else panic("a room with no readings has a sketch")
+  if readings.juts is none { return plain }
+  heeding_juts(readings, plain) else Survey { ..plain, has_juts_conflict: true }
 }

@@ -116,11 +116,30 @@ fn extensions(
     var rough = copy partial
     rough[corner] = place
     outline = geometry.aligned(fit.center(rough, rules) else continue, placed[0], placed[1])
-    is_repeat = found.any(other => {
-      placed.all(each => distance(other[each], outline[each]) < readings.tolerance)
-    })
+    if not is_repeat(readings, outline, found, placed) { found.push(outline) }
+  }
 
-    if not is_repeat { found.push(outline) }
+  found
+}
+
+fn is_repeat(readings: Readings, outline: [Point], found: [List<Point>], placed: [Corner]) -> Bool {
+  found.any(other => placed.all(each => distance(other[each], outline[each]) < readings.tolerance))
+}
+
+// Keeps the unfinished outlines that agree with the juts so far, or can be adjusted to. Adjusting
+// one may only turn it into another, so those that already agree come first.
+fn agreeing(
+  readings: Readings,
+  take partials: List<List<Point>>,
+  placed: [Corner],
+) -> List<List<Point>> {
+  if readings.juts is none { return partials }
+  rules = readings.rules().filter(rule => rule.points().all(each => placed.has(each)))
+  var found = partials.filter(each => fit.all_hold(rules, each))
+  for each in partials {
+    if fit.all_hold(rules, each) { continue }
+    outline = geometry.aligned(fit.center(each, rules) else continue, placed[0], placed[1])
+    if not is_repeat(readings, outline, found, placed) { found.push(outline) }
   }
 
   found
@@ -155,13 +174,13 @@ fn rules_among(rules: [Rule], corners: Set<Corner>) -> List<Rule> {
   rules.filter(rule => corners.has(rule.start) and corners.has(rule.end))
 }
 
-// Places these corners in turn, by their lengths alone. The outlines needn't be rooms.
+// Places these corners in turn, by their lengths and juts alone. The outlines needn't be rooms.
 fn place_all(readings: Readings, corners: [Corner]) -> Built {
   var base = List.filled(readings.corners, point(0.0, 0.0))
   base[corners[1]].x = readings.links[corners[0]].get(corners[1]) else readings.typical_mm()
 
   var partials = List<List<Point>>(), is_complete = true
-  all_rules = readings.rules()
+  all_rules = readings.length_rules()
   if fit.satisfy(base, rules_among(all_rules, Set.of(corners[..2]))) is some(first) {
     partials.push(first)
   }
@@ -171,6 +190,7 @@ fn place_all(readings: Readings, corners: [Corner]) -> Built {
     is_placed = Set.of(placed)
     rules = rules_among(all_rules, is_placed)
     partials = partials.flat_map(partial => extensions(readings, partial, placed, rules))
+    partials = agreeing(readings, partials, placed)
     if partials.size > max_partials {
       is_complete = false
       var ranked = partials.map(each => (promise(readings, each, is_placed, rules), each))
