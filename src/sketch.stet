@@ -78,6 +78,19 @@ fn squared(walls: [F64]) -> List<Point>? {
   best
 }
 
+// Walks the walls with a right angle at each jut, and an equal turn at every other corner. The gap
+// that's left at the end is shared out along the way.
+fn jutted(walls: [F64], juts: [Corner]) -> List<Point> {
+  left_turn = (tau + F64(juts.size) * tau / 4.0) / F64(walls.size - juts.size)
+  var path: List<Point> = [point(0.0, 0.0)], angle = 0.0
+  for i, mm in walls {
+    path.push(path[i] + point(angle.cos(), angle.sin()).scale(mm))
+    angle += if juts.has(i + 1) { -tau / 4.0 } else { left_turn }
+  }
+
+  List.filled_by(walls.size, i => path[i] - path[walls.size].scale(F64(i) / F64(walls.size)))
+}
+
 // Spaces the corners around a circle.
 fn rounded(walls: [F64]) -> List<Point> {
   var perimeter = 0.0, angle = 0.0
@@ -95,6 +108,12 @@ pub fn rough(readings: Readings) -> List<Point> { rounded(wall_lengths(readings)
 // Returns an outline that matches every reading, if a plain guess leads to one.
 pub fn guess(readings: Readings) -> List<Point>? {
   walls = wall_lengths(readings)
+
+  // The other guesses would only flatten a jut until it agrees either way.
+  if readings.juts is some(juts) and not juts.is_empty() {
+    if readings.settle(jutted(walls, juts)) is some(outline) { return outline }
+  }
+
   if squared(walls) is some(square) and readings.settle(square) is some(outline) { return outline }
   readings.settle(rounded(walls))
 }

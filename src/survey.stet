@@ -88,8 +88,9 @@ fn Explanations.choose(self) -> Survey? {
 }
 
 // Takes the readings in turn, and keeps each that fits with those before it. A wrong one may be
-// kept at the cost of several right ones, so all of them are suspects.
-fn salvage(readings: Readings) -> Survey? {
+// kept at the cost of several right ones, so all of them are suspects. It gives up once it has
+// set aside more than `most`.
+fn salvage(readings: Readings, most: Size) -> Survey? {
   var trusted = with_only(readings, []), rejected = List<Tape>()
   var outline = (try shapes.find(trusted)).outline
   for tape in readings.tapes {
@@ -99,6 +100,7 @@ fn salvage(readings: Readings) -> Survey? {
       outline = found
     } else {
       rejected.push(tape)
+      if rejected.size > most { return none }
     }
   }
 
@@ -157,7 +159,7 @@ fn heeding_juts(readings: Readings, plain: Survey) -> Survey? {
     if found.is_as_kind_as(plain, readings) { return found }
   }
 
-  found = try salvage(readings)
+  found = try salvage(readings, most)
   if found.is_as_kind_as(plain, readings) { found } else { none }
 }
 
@@ -169,7 +171,7 @@ fn Survey.is_as_kind_as(self, other: Survey, readings: Readings) -> Bool {
 pub fn survey(readings: Readings) -> Survey {
   lengths = Readings(readings.corners, readings.tolerance, readings.tapes)
   plain = explain(lengths, most: lengths.tapes.size)
-    else salvage(lengths)
+    else salvage(lengths, most: lengths.tapes.size)
     else panic("a room with no readings has a sketch")
   if readings.juts is none { return plain }
   heeding_juts(readings, plain) else Survey { ..plain, has_juts_conflict: true }
