@@ -312,3 +312,37 @@ test "a room that's reached through one whose juts conflict has no firm position
   expect plan.rooms[1].corners[0].at == Position.near(geometry.point(0.0, 0.0))
   expect plan.resolved_area_mm2 == 24_000_000
 }
+
+// Gives each room a juts line and a blocked diagonal, if it has corners enough for them.
+fn with_wild_lines(edit rng: random.Rng, text: Str) -> Text {
+  var noted = ""
+  for line in text.lines() {
+    noted.add("{line}\n")
+    if not line.starts_with("room") { continue }
+    var corners = line.words().list()[2..].map(name => name)
+    if corners.size > 3 { noted.add("blocked {["0 2", "3 1"][rng.below(2)]}\n") }
+    rng.shuffle(edit corners)
+    noted.add("juts {corners[..rng.below(corners.size - 2)].join(" ")}\n")
+  }
+
+  noted
+}
+
+test "any juts have a plan, and make no more of a lone room's lengths conflict" (seed: u32) {
+  var rng = random.new(seed)
+  text = wild_notes(edit rng).replace("door", "#")
+  plain = plan_for(text)
+  for i, room in plan_for(with_wild_lines(edit rng, text)).rooms {
+    expect room.conflicts() <= plain.rooms[i].conflicts()
+    if room.has_juts_conflict() { expect room.corners == plain.rooms[i].corners }
+  }
+}
+
+test "doors only leave a room's juts conflicting if its own lengths do" (seed: u32) {
+  var rng = random.new(seed)
+  text = with_wild_lines(edit rng, wild_notes(edit rng))
+  without_doors = plan_for(text.replace("door", "#"))
+  for i, room in plan_for(text).rooms {
+    if room.has_juts_conflict() { expect without_doors.rooms[i].has_juts_conflict() }
+  }
+}

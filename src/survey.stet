@@ -1,4 +1,5 @@
 // Finds a shape for every room. If its readings conflict, it sets aside as few of them as it can.
+import ./fit
 import ./geometry { Point, distance }
 import ./readings { Readings, Tape }
 import ./repeats
@@ -146,13 +147,19 @@ fn Survey.mismatches(self, readings: Readings) -> Size {
 // Returns a survey that agrees with the juts, and is no harder on the lengths than `plain`, which
 // ignores them.
 fn heeding_juts(readings: Readings, plain: Survey) -> Survey? {
+  trusted = with_only(readings, plain.trusted.tapes)
+  does_agree = fit.all_hold(trusted.jut_rules(), plain.shape.outline)
+    and trusted.could_be_taken_in(plain.shape.outline)
+
+  // Juts only rule shapes out, so they can't unsettle a room that agrees with them.
+  if does_agree and plain.is_resolved() { return Survey { ..plain, trusted } }
+
   most = readings.tapes.size - plain.trusted.tapes.size
   if explain(readings, most) is some(found) and found.is_as_kind_as(plain, readings) {
     return found
   }
 
   // The search can miss a shape, so there are two more tries before the juts are blamed.
-  trusted = with_only(readings, plain.trusted.tapes)
   if trusted.settle(plain.shape.outline) is some(outline) {
     doubt = plain.shape.doubt else plain.doubt_about(outline)
     found = Survey { ..plain, trusted, shape: Shape { outline, doubt } }

@@ -221,3 +221,27 @@ test "honest readings of a room with many loose corners leave no suspects" {
   found = survey(taken)
   expect found.suspects.is_empty() and found.shape.doubt is some(:too_few_triangles)
 }
+
+fn with_juts(taken: Readings, juts: List<Size>) -> Readings {
+  Readings(taken.corners, taken.tolerance, taken.tapes, juts)
+}
+
+// A search that heeds the juts also comes upon a shape in which a tape is some way through a wall.
+test "juts that agree leave a resolved room as it is" {
+  taken = recorded(8, """
+    AF 1358, DF 3623, CD 1149, CF 3492, AE 2303, FG 209, AH 959, BF 3744, DH 3744,
+    CH 3496, GH 218, BC 1149, DE 3491, EF 954, AB 3486
+    """)
+
+  expect survey(taken).is_resolved()
+  expect survey(with_juts(taken, [2, 5, 7])).shape == survey(taken).shape
+}
+
+test "with too many mistakes to try, the juts are still judged" {
+  oast = outline_of([(0, 0), (3000, 0), (4400, 2500), (3100, 5000), (-100, 5100), (-1500, 2400)])
+  honest = measure(oast, "AB BC CD DE EF FA AC AD AE BD BE BF CE CF DF")
+  taken = misread(honest, [(12, 90.0), (13, 500.0), (14, -900.0)])
+  found = survey(with_juts(taken, []))
+  expect not found.has_juts_conflict and found.trusted.tapes.size == 12
+  expect survey(with_juts(taken, [1])).has_juts_conflict
+}
