@@ -1,0 +1,105 @@
+#!/usr/bin/env python3
+"""Draws rooms, notes their juts rightly or wrongly, and compares each plan with the drawing and with the plan
+that has no juts line.
+
+It shares no geometry with the program. To try more rooms than the gate does, give a number to multiply them by.
+"""
+
+import random
+import sys
+from collections import Counter
+
+sys.dont_write_bytecode = True
+
+from drawn_rooms import NAMES, TOLERANCE, check, cross, measure, plans, unit, with_doors
+from drawn_rooms import barely_measured_room, fussy_room, plain_room
+
+
+def inward(outline, i):
+    """How far a corner is inside the line through its neighbors."""
+    before, after = outline[i - 1], outline[(i + 1) % len(outline)]
+    return cross(unit(after - before), outline[i] - before)
+
+
+def true_juts(rng, outline):
+    """A corner that's nearly straight may be noted either way."""
+    depths = [inward(outline, i) for i in range(len(outline))]
+    juts = {i for i, mm in enumerate(depths) if (mm > 0) != (abs(mm) <= 10 * TOLERANCE and rng.random() < 0.5)}
+    return juts if len(outline) - len(juts) >= 3 else {i for i, mm in enumerate(depths) if mm > 0}
+
+
+def wrong_juts(rng, outline):
+    juts = true_juts(rng, outline) ^ set(rng.sample(range(len(outline)), rng.randint(1, 2)))
+    return set(sorted(juts)[: len(outline) - 3])
+
+
+def juts_line(juts):
+    return " ".join(["juts", *(NAMES[i] for i in sorted(juts))]) + "\n"
+
+
+def corners_of(room):
+    return [complex(corner["at"]["x"], corner["at"]["y"]) for corner in room["corners"]]
+
+
+def conflicts(room):
+    return sum(each["length"]["verdict"] == "conflicting" for each in room["lengths"])
+
+
+def check_line(notes, juts, room):
+    """Checks what has to hold for any line, and returns whether it conflicts."""
+    shown = corners_of(room)
+    depths = [inward(shown, i) for i in range(len(shown))]
+    limit = 10 * TOLERANCE + 0.5
+    disagreeing = [NAMES[i] for i, mm in enumerate(depths) if (mm > 0) != (i in juts) and abs(mm) >= limit]
+    assert room["juts"]["corners"] == [NAMES[i] for i in sorted(juts)], notes
+    assert room["juts"]["disagreeing"] == disagreeing, notes
+    assert (room.get("reason") == "its lengths disagree with its juts") == bool(disagreeing), notes
+    assert not disagreeing or (room["status"], room["is_position_firm"]) == ("unresolved", False), notes
+    return bool(disagreeing)
+
+
+def check_rooms(seeds, slips, kind, note):
+    drawings = [measure(seed, slips, kind) for seed in seeds]
+    lines = [note(random.Random(seed), drawing.outline) for seed, drawing in zip(seeds, drawings)]
+    plain_rooms = plans(each.notes for each in drawings)
+    for drawing, juts in zip(drawings, lines):
+        drawing.notes += juts_line(juts)
+
+    endings, rooms = Counter(), plans(each.notes for each in drawings)
+    for drawing, juts, plain, room in zip(drawings, lines, plain_rooms, rooms, strict=True):
+        assert conflicts(room) <= conflicts(plain), f"more lengths conflict for\n{drawing.notes}"
+        if check_line(drawing.notes, juts, room):
+            # A slip that passes for a good length can bend a room away from its true juts.
+            is_excused = note is wrong_juts or conflicts(plain) < len(drawing.misread)
+            assert is_excused, f"a good line is blamed in\n{drawing.notes}"
+            for key in "corners", "area_mm2", "measure_next":
+                assert room[key] == plain[key], f"the line changed {key} for\n{drawing.notes}"
+            endings["conflicting"] += 1
+        elif note is true_juts:
+            endings[check(drawing, room)] += 1
+            endings["settled by the line"] += (plain["status"], room["status"]) == ("unresolved", "resolved")
+    return endings
+
+
+def check_doors(seeds):
+    lines = [true_juts(random.Random(seed), measure(seed, 0, plain_room).outline) for seed in seeds]
+    rooms = [with_doors(seed) + juts_line(juts) for seed, juts in zip(seeds, lines)]
+    for notes, juts, room in zip(rooms, lines, plans(rooms), strict=True):
+        assert not check_line(notes, juts, room), f"a good line is blamed in\n{notes}"
+        assert not any("conflict" in door for door in room["doors"]), f"a good door is blamed in\n{notes}"
+
+
+if __name__ == "__main__":
+    scale = int(sys.argv[1]) if len(sys.argv) > 1 else 1
+    check_doors(range(500 * scale))
+    for kind, slips, note, count, ending, least in [
+        (plain_room, 0, true_juts, 800, "resolved", 0.5),
+        (plain_room, 1, true_juts, 300, "resolved", 0.12),
+        (fussy_room, 0, true_juts, 800, "settled by the line", 0.05),
+        (barely_measured_room, 0, true_juts, 150, "resolved", 0.03),
+        (plain_room, 0, wrong_juts, 120, "conflicting", 0.7),
+        (plain_room, 1, wrong_juts, 50, "conflicting", 0.7),
+    ]:
+        endings = check_rooms(range(count * scale), slips, kind, note)
+        print(f"{kind.__name__}, {slips} slips, {note.__name__}: {dict(endings)}")
+        assert endings[ending] / (count * scale) >= least and not endings["blamed a good length"]
