@@ -1,0 +1,103 @@
+#!/usr/bin/env python3
+"""Draws rooms with a chimney breast or a bay, and follows the advice in each until it's resolved or there's none.
+
+README.md gives what this prints. To try more rooms than the gate does, give a number to multiply them by.
+"""
+
+import math
+import random
+import sys
+from collections import Counter
+
+sys.dont_write_bytecode = True
+
+from drawn_rooms import NAMES, TOLERANCE, can_measure, draw, is_same_shape, is_wall, plans, unit
+from juts import check_line, corners_of, inward, juts_line
+
+
+def chimney_breast(rng, width):
+    depth = rng.uniform(200, 600) * 1j
+    return [0, depth, width + depth, width]
+
+
+def bay(rng, width):
+    depth, slant = rng.uniform(400, 1000) * -1j, rng.choice([0, 0.2, 0.3]) * width
+    return [0, slant + depth, width - slant + depth, width]
+
+
+def parlor(rng):
+    """A crooked rectangle with a chimney breast, a bay, or one of each."""
+    width, depth = rng.uniform(2800, 6500), rng.uniform(2800, 6500)
+    box, outline = [0, width, complex(width, depth), depth * 1j], []
+    features = rng.choice([[chimney_breast], [bay], [chimney_breast, bay]])
+    feature_by_wall = dict(zip(rng.sample(range(4), len(features)), features))
+    for i, corner in enumerate(box):
+        wall = box[(i + 1) % 4] - corner
+        outline.append(corner)
+        if i in feature_by_wall:
+            start, end = rng.uniform(0.15, 0.38) * abs(wall), rng.uniform(0.62, 0.85) * abs(wall)
+            outline += [corner + unit(wall) * (start + spot) for spot in feature_by_wall[i](rng, end - start)]
+    most, first = rng.choice([5, 30, 70]), rng.randrange(len(outline))
+    outline = outline[first:] + outline[:first]
+    return [corner + complex(rng.uniform(-most, most), rng.uniform(-most, most)) for corner in outline]
+
+
+class Visit:
+    """Starts with a room's walls and its juts. Any reading may be off by the whole tolerance.
+
+    `clutter` is the chance that furniture is in the way of a diagonal.
+    """
+
+    def __init__(self, seed, clutter):
+        self.rng, self.clutter = random.Random(seed), clutter
+        self.outline = draw(self.rng, parlor, 12)
+        corners = range(len(self.outline))
+        self.juts = {i for i in corners if inward(self.outline, i) > 0}
+        self.notes = f"room {seed} {' '.join(NAMES[: len(corners)])}\n" + juts_line(self.juts)
+        self.tried, self.was_blocked, self.rounds = set(), False, 0
+        for i in corners:
+            self.take(*sorted([i, (i + 1) % len(corners)]))
+
+    def take(self, start, end):
+        assert (start, end) not in self.tried, f"{NAMES[start]}-{NAMES[end]} is asked for again in\n{self.notes}"
+        self.tried.add((start, end))
+        kind = "wall" if is_wall(self.outline, start, end) else "diagonal"
+        if kind == "wall" or can_measure(self.outline, start, end) and self.rng.random() >= self.clutter:
+            mm = abs(self.outline[start] - self.outline[end])
+            reading = self.rng.randint(math.ceil(mm - TOLERANCE), math.floor(mm + TOLERANCE))
+            self.notes += f"{kind} {NAMES[start]} {NAMES[end]} {reading}\n"
+        else:
+            self.notes += f"blocked {NAMES[start]} {NAMES[end]}\n"
+            self.was_blocked = True
+
+    def follow(self, room):
+        """Takes one round of advice, or returns how the visit ends."""
+        assert not check_line(self.notes, self.juts, room), f"a good line is blamed in\n{self.notes}"
+        if room["status"] == "resolved":
+            assert is_same_shape(corners_of(room), self.outline), f"the wrong shape is resolved for\n{self.notes}"
+            return "resolved"
+        if not room["measure_next"]:
+            return "stalled"
+        self.rounds += 1
+        for each in room["measure_next"]:
+            self.take(NAMES.index(each["start"]), NAMES.index(each["end"]))
+
+
+def share_resolved(count, clutter):
+    visits = waiting = [Visit(seed, clutter) for seed in range(count)]
+    endings = Counter()
+    while waiting:
+        ends = [visit.follow(room) for visit, room in zip(waiting, plans(each.notes for each in waiting), strict=True)]
+        endings.update(filter(None, ends))
+        waiting = [visit for visit, end in zip(waiting, ends) if not end]
+
+    print(f"{count} rooms, with clutter {clutter}: {dict(endings)}")
+    print(f"  {sum(each.was_blocked for each in visits)} had a diagonal that proved blocked")
+    print(f"  rooms by rounds of advice: {dict(sorted(Counter(each.rounds for each in visits).items()))}")
+    return endings["resolved"] / count
+
+
+if __name__ == "__main__":
+    scale = int(sys.argv[1]) if len(sys.argv) > 1 else 1
+    assert share_resolved(500 * scale, clutter=0) == 1
+    assert share_resolved(100 * scale, clutter=0.25) >= 0.85
