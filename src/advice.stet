@@ -23,8 +23,16 @@ pub data Suggestion { start: Corner, end: Corner, purpose: Purpose }
 // Diagonals that can't be taken, each with its lesser corner first.
 pub type Blocked = Set<(Corner, Corner)>
 
-// Returns the diagonals that were noted as blocked, and have no reading.
+// Whether the diagonal between these corners was noted as blocked, and has no reading.
+pub spec fn is_blocked(room: Room, a: Corner, b: Corner) -> Bool {
+  (room.blocked.has((a, b)) or room.blocked.has((b, a))) and every each in room.lengths {
+    not (each.start == a and each.end == b) and not (each.start == b and each.end == a)
+  }
+}
+
 pub fn blocked_in(room: Room) -> Blocked {
+  claim every a: Corner, b: Corner { result.has((min(a, b), max(a, b))) == is_blocked(room, a, b) }
+
   unmeasured = room.blocked.filter(((a, b)) => {
     not room.lengths.any(
       each => (each.start, each.end) == (a, b) or (each.end, each.start) == (a, b)
@@ -160,6 +168,10 @@ fn why_suspect(found: Survey, start: Corner, end: Corner) -> Purpose {
 }
 
 pub fn suggestions(found: Survey, blocked: Blocked = Set()) -> List<Suggestion> {
+  claim every each in result {
+    not blocked.has((min(each.start, each.end), max(each.start, each.end)))
+  }
+
   var advice = List<Suggestion>()
   for tape in found.suspects {
     (start, end) = (min(tape.start, tape.end), max(tape.start, tape.end))
@@ -202,5 +214,8 @@ pub fn suggestions(found: Survey, blocked: Blocked = Set()) -> List<Suggestion> 
   }
 
   fresh.retain(new => not advice.any(each => each.start == new.start and each.end == new.end))
-  advice + fresh.sorted_by(each => Int(each.purpose))
+  advice.append(fresh.sorted_by(each => Int(each.purpose)))
+
+  // Each kind of advice has looked for another length, so this is only a last check.
+  advice.filter(each => not blocked.has((min(each.start, each.end), max(each.start, each.end))))
 }

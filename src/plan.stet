@@ -60,8 +60,6 @@ pub data RoomPlan {
   dead_end: DeadEnd? = none,  // Only the text shows this.
 }
 
-pub RoomPlan is Json { skip dead_end }
-
 pub data Plan {
   tolerance_mm: Millimeters,
   resolved_area_mm2: Int,
@@ -137,6 +135,57 @@ spec fn shows_area(shown: RoomPlan) -> Bool {
   exact.is_area_of(shown.area_mm2, shown.corners.map(corner => corner.at))
 }
 
+spec fn agrees_as_shown(corners: [CornerPlan], juts: Juts, at: Size, tolerance: Int) -> Bool {
+  at < corners.size
+    and exact.is_as_noted(
+      corners[if at == 0 { corners.size - 1 } else { at - 1 }].at,
+      corners[at].at,
+      corners[if at + 1 == corners.size { 0 } else { at + 1 }].at,
+      juts.corners.has(at),
+      tolerance,
+    )
+}
+
+// Whether the line is as it was noted, and names just the corners that disagree with it.
+spec fn shows_line(shown: JutsPlan, juts: Juts, corners: [CornerPlan], tolerance: Int) -> Bool {
+  shown.line == juts.line
+    and shown.corners.size == juts.corners.size
+    and (every i, at in juts.corners { at < corners.size and shown.corners[i] == corners[at].name })
+    and (every at, corner in corners {
+      agrees_as_shown(corners, juts, at, tolerance) or shown.disagreeing.has(corner.name)
+    })
+    and every name in shown.disagreeing {
+      any at, corner in corners {
+        corner.name == name and not agrees_as_shown(corners, juts, at, tolerance)
+      }
+    }
+}
+
+spec fn shows_juts(shown: RoomPlan, room: Room, tolerance: Int) -> Bool {
+  juts = room.juts else return shown.juts is none
+  line = shown.juts else return false
+  shows_line(line, juts, shown.corners, tolerance)
+    and if line.disagreeing.size > 0 {
+      shown.status == :unresolved
+        and shown.reason == some(juts_reason)
+        and not shown.is_position_firm
+    }
+}
+
+spec fn asks_for_nothing_blocked(shown: RoomPlan, room: Room) -> Bool {
+  every next in shown.measure_next {
+    any a, start in room.corners {
+      any b, end in room.corners {
+        next.start == start and next.end == end and not advice.is_blocked(room, a, b)
+      }
+    }
+  }
+}
+
+spec fn heeds_what_was_seen(shown: RoomPlan, room: Room, tolerance: Int) -> Bool {
+  shows_juts(shown, room, tolerance) and asks_for_nothing_blocked(shown, room)
+}
+
 // An unresolved room has something to measure, or else says why it hasn't.
 spec fn shows_way_on(shown: RoomPlan) -> Bool {
   if shown.status == :unresolved and shown.measure_next.is_empty() {
@@ -170,8 +219,20 @@ fn length_plan(length: Length, corners: [CornerPlan], tolerance: Millimeters) ->
 }
 
 fn juts_plan(juts: Juts, corners: [CornerPlan], tolerance: Millimeters) -> JutsPlan {
+  claim shows_line(result, juts, corners, tolerance)
+
   var disagreeing = List<Text>()
   for i, corner in corners {
+    invariant every at in 0..i {
+      agrees_as_shown(corners, juts, at, tolerance) or disagreeing.has(corners[at].name)
+    }
+
+    invariant every name in disagreeing {
+      any at in 0..i {
+        corners[at].name == name and not agrees_as_shown(corners, juts, at, tolerance)
+      }
+    }
+
     before = corners[if i == 0 { corners.size - 1 } else { i - 1 }]
     after = corners[if i + 1 == corners.size { 0 } else { i + 1 }]
     if not exact.agrees(before.at, corner.at, after.at, juts.corners.has(i), tolerance) {
@@ -259,6 +320,7 @@ fn room_plan(
   old_area_mm2: Int?,
 ) -> RoomPlan {
   claim if succeeds { shows_room(result, room, notes.tolerance) }
+  claim if succeeds { heeds_what_was_seen(result, room, notes.tolerance) }
   claim if succeeds { shows_area(result) and shows_way_on(result) }
   claim if succeeds {
     (result.status == :resolved) == (found.is_resolved() and not result.has_juts_conflict())
@@ -343,7 +405,9 @@ fn room_plans(
   require surveys.size == notes.rooms.size
   claim if succeeds {
     result.size == notes.rooms.size and every i, room in notes.rooms {
-      shows_room(result[i], room, notes.tolerance) and shows_doubt(result[i], (old surveys)[i])
+      shows_room(result[i], room, notes.tolerance)
+        and heeds_what_was_seen(result[i], room, notes.tolerance)
+        and shows_doubt(result[i], (old surveys)[i])
     }
   }
 
@@ -372,6 +436,10 @@ pub fn Plan.of(notes: Notes, old_areas: Map<Text, Int> = Map()) -> Plan {
     every i, room in notes.rooms {
       shows_doubt(result.rooms[i], survey.survey(Readings.of(room, notes.tolerance)))
     }
+  }
+
+  claim if succeeds {
+    every i, room in notes.rooms { heeds_what_was_seen(result.rooms[i], room, notes.tolerance) }
   }
 
   claim if succeeds { openings.are_true(notes, result.rooms) }

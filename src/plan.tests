@@ -346,3 +346,11 @@ test "doors only leave a room's juts conflicting if its own lengths do" (seed: u
     if room.has_juts_conflict() { expect without_doors.rooms[i].has_juts_conflict() }
   }
 }
+
+test "a room that the search failed stays unresolved, but its juts are judged as it's shown" {
+  notes = Notebook.load("room attic A B C\nwall A B 3000\nwall B C 4000\nwall C A 5000\njuts")
+  found = survey.survey(Readings.of(notes.rooms[0], notes.tolerance))
+  room = room_plans(notes, [Survey { ..found, has_juts_conflict: true }], Set(), Map())[0]
+  expect not room.has_juts_conflict() and room.dead_end == some(:nothing_helps)
+  expect room.reason == some(copy explain(:too_many_to_try))
+}

@@ -34,7 +34,11 @@ spec fn shows_corners(text: [u8], room: RoomPlan) -> Bool {
 spec fn shows_advice(text: [u8], room: RoomPlan) -> Bool {
   (every each in room.measure_next {
     has_row(text, room.name, "{each.start}-{each.end}", each.why)
-  }) and if room.dead_end is some(why) { has_row(text, room.name, "-", why.text) }
+  })
+    and (if room.dead_end is some(why) { has_row(text, room.name, "-", why.text) })
+    and if room.juts is some(juts) and juts.is_conflicting() {
+      has_row(text, room.name, "juts", look_again(juts))
+    }
 }
 
 fn square_meters(mm2: Int) -> Text {
@@ -110,6 +114,8 @@ fn length_table(room: RoomPlan) -> Text {
 }
 
 fn juts_text(juts: JutsPlan) -> Text {
+  claim if juts.disagreeing.size > 0 { result.ends_with("  CONFLICTING (line {juts.line})\n") }
+
   corners = if juts.corners.is_empty() { "none" } else { juts.corners.join(", ") }
   mark = if juts.is_conflicting() { "  CONFLICTING (line {juts.line})" } else { "" }
   "  Juts: {corners}{mark}\n"
@@ -133,6 +139,7 @@ fn room_text(room: RoomPlan) -> Text {
   }
 
   claim shows_corners(result, room) and shows_lengths(result, room)
+  claim if room.juts is some(line) { result.contains(juts_text(line)) }
 
   doors = joined(room.doors.map(door => door_text(door)))
   juts = room.juts.map(each => juts_text(each)) else ""
@@ -146,6 +153,10 @@ fn look_again(juts: JutsPlan) -> Text {
 fn next_rows(room: RoomPlan) -> List<Row> {
   claim every each in room.measure_next {
     result.any(row => row.has_cells(room.name, "{each.start}-{each.end}", each.why))
+  }
+
+  claim if room.juts is some(juts) and juts.is_conflicting() {
+    result.size > 0 and result[0].has_cells(room.name, "juts", look_again(juts))
   }
 
   claim if room.dead_end is some(why) { result.any(row => row.has_cells(room.name, "-", why.text)) }
@@ -184,6 +195,10 @@ fn next_text(plan: Plan) -> Text {
   prove every row in rows { shows_row(text, row) }
   prove every i, _ in plan.rooms {
     every row in by_room[i] { shows_row(text, row) }
+  }
+
+  prove every i, room in plan.rooms {
+    if room.has_juts_conflict() { shows_row(text, by_room[i][0]) }
   }
 
   text
@@ -243,5 +258,6 @@ pub fn as_json(plan: Plan) -> Text {
   claim json.try_decode<Plan>(result)
     == Plan { ..plan, rooms: plan.rooms.map(room => RoomPlan { ..room, dead_end: none }) }
 
-  json.encode(plan)
+  // A field that's none is left out.
+  json.encode(Plan { ..plan, rooms: plan.rooms.map(room => RoomPlan { ..room, dead_end: none }) })
 }
