@@ -6,6 +6,8 @@
 - **May the juts shift the blame from a diagonal that passes through a wall to another length?** Not
   if that diagonal's length matches, since one more length would then be marked as conflicting. The
   line conflicts instead, and both lengths are listed to be measured again.
+- **Should a mere sliver count as a shape that agrees?** It does. Four walls of a rectangle with
+  `juts C` are shown squashed until C is nearly straight. The line conflicts once a diagonal is taken.
 
 ## Rules that must always hold
 1. Every length that I wrote down is matched by the plan within the tolerance, or is listed as
@@ -71,9 +73,13 @@
 - A corner's distance from the line through its neighbors is judged as shown, to the nearest
   millimeter, as lengths are.
 - If a `juts` line conflicts, the reason given is always that one, even if the room has another.
+- A `juts` line also conflicts if the search misses every shape that agrees. If doors then bend the
+  room into one, the line doesn't conflict, but the room stays unresolved.
 - A resolved room with no length to spare gets one optional diagonal as a check, unless all that are
   in sight are blocked.
 - A blocked diagonal counts as measured even if its reading conflicts, so I may be asked for it again.
+- If every way to divide a room into triangles has a blocked diagonal, the other sides of the best
+  way are offered, and then a diagonal that crosses those, if it would hold a loose corner.
 - If no length would clearly tell an unresolved room's shapes apart, all that are left to take are
   listed, as ones that may help a little. Those are the ones in sight in the shape that's shown.
 - A suggested diagonal is clear of the walls in a shape that the room might have, which may not be
