@@ -1,13 +1,12 @@
 # Notes
 
 ## Open questions about the spec
-- **Should a door conflict if it only fits a shape that disagrees with the juts?** It does. We take
-  "the line never makes more lengths conflict" to be about a room's walls and diagonals.
-- **May the juts shift the blame from a diagonal that passes through a wall to another length?** Not
-  if that diagonal's length matches, since one more length would then be marked as conflicting. The
-  line conflicts instead, and both lengths are listed to be measured again.
-- **Should a mere sliver count as a shape that agrees?** It does. Four walls of a rectangle with
-  `juts C` are shown squashed until C is nearly straight. The line conflicts once a diagonal is taken.
+- **What should an unresolved room say if all that would help is beyond the tape?** The ticket doesn't
+  say, and rule 6 wants an answer. It says "no other length would help, unless the tape is longer",
+  and doesn't name the long diagonals.
+- **May the optional check be a wall?** Without `--tape` it is, if an unmeasured wall is longer than
+  every diagonal that's left. That wall stays, however short the tape. But a diagonal that's too long
+  only gives way to another diagonal, or to no check.
 
 ## Rules that must always hold
 1. Every length that I wrote down is matched by the plan within the tolerance, or is listed as
@@ -28,6 +27,10 @@
 10. Every room is shown with the juts that I noted, or that line is listed as conflicting and the
     room is unresolved.
 11. I'm never asked for a diagonal that I noted as blocked and haven't measured.
+12. With `--tape`, I'm never asked for a diagonal that I haven't measured and that's longer than the
+    tape in the plan as shown.
+13. The tape's length changes only the advice. Positions, areas, conflicts, overlaps, which rooms are
+    resolved and the exit status are as they are without it.
 
 ## Other rules
 - The tolerance is 5 mm unless the notes say otherwise.
@@ -75,11 +78,21 @@
 - If a `juts` line conflicts, the reason given is always that one, even if the room has another.
 - A `juts` line also conflicts if the search misses every shape that agrees. If doors then bend the
   room into one, the line doesn't conflict, but the room stays unresolved.
-- A resolved room with no length to spare gets one optional diagonal as a check, unless all that are
-  in sight are blocked.
+- A door that only fits a shape that disagrees with the juts conflicts.
+- The juts don't shift the blame from a diagonal that passes through a wall to another length, if that
+  diagonal's length matches. The line conflicts instead, and both lengths are listed to be measured
+  again.
+- A sliver counts as agreeing with the juts. Four walls of a rectangle with `juts C` are shown
+  squashed until C is nearly straight. The line conflicts once a diagonal is taken.
+- A resolved room with no length to spare gets one optional check, unless all the diagonals in sight
+  are blocked or beyond the tape. Which is longest goes by the room's own lengths, before any door
+  bends it.
 - A blocked diagonal counts as measured even if its reading conflicts, so I may be asked for it again.
-- If every way to divide a room into triangles has a blocked diagonal, the other sides of the best
-  way are offered, and then a diagonal that crosses those, if it would hold a loose corner.
+- If every way to divide a room into triangles has a diagonal that's blocked or beyond the tape, the
+  other sides of the best way are offered, and then a diagonal that crosses those, if it would hold a
+  loose corner.
+- A room with nothing to measure only blames the tape if it would have advice without `--tape`. If it
+  has blocked diagonals too, it names both.
 - If no length would clearly tell an unresolved room's shapes apart, all that are left to take are
   listed, as ones that may help a little. Those are the ones in sight in the shape that's shown.
 - A suggested diagonal is clear of the walls in a shape that the room might have, which may not be
