@@ -42,6 +42,11 @@ pub fn blocked_in(room: Room) -> Blocked {
   Set.of(unmeasured.map(((a, b)) => (min(a, b), max(a, b))))
 }
 
+// The start is the lesser corner.
+fn is_wall(corners: Size, start: Corner, end: Corner) -> Bool {
+  end - start == 1 or end - start == corners - 1
+}
+
 fn all_pairs(corners: Size) -> List<(Corner, Corner)> {
   var pairs = List<(Corner, Corner)>()
   for start in 0..corners {
@@ -154,11 +159,28 @@ fn telling_pairs(
   pairs
 }
 
+fn longest_pair(pairs: [(Corner, Corner)], outline: [Point]) -> (Corner, Corner)? {
+  pairs.max_by(((start, end)) => distance(outline[start], outline[end]))
+}
+
 // With just enough lengths to fix a shape, a misread one would go unnoticed.
-fn cross_check(readings: Readings, blocked: Blocked, outline: [Point]) -> (Corner, Corner)? {
+fn cross_check(
+  readings: Readings,
+  blocked: Blocked,
+  too_long: Blocked,
+  outline: [Point],
+) -> (Corner, Corner)? {
   if readings.tapes.size > 2 * readings.corners - 3 { return none }
-  open_pairs(readings, blocked, outline)
-    .max_by(((start, end)) => distance(outline[start], outline[end]))
+  open = open_pairs(readings, blocked, outline)
+  longest = try longest_pair(open, outline)
+  if not too_long.has(longest) { return longest }
+
+  // Only another diagonal takes the place of one that's too long.
+  within_reach = open.filter(((start, end)) => {
+    not too_long.has((start, end)) and not is_wall(readings.corners, start, end)
+  })
+
+  longest_pair(within_reach, outline)
 }
 
 // An unresolved room's walls are only a guess, so they can't show that a tape left the room.
@@ -167,11 +189,16 @@ fn why_suspect(found: Survey, start: Corner, end: Corner) -> Purpose {
   if found.shape.doubt is none { :through_wall } else { :maybe_blocked }
 }
 
-pub fn suggestions(found: Survey, blocked: Blocked = Set()) -> List<Suggestion> {
+pub fn suggestions(
+  found: Survey,
+  blocked: Blocked = Set(),
+  too_long: Blocked = Set(),
+) -> List<Suggestion> {
   claim every each in result {
     not blocked.has((min(each.start, each.end), max(each.start, each.end)))
   }
 
+  avoided = blocked.union(too_long)
   var advice = List<Suggestion>()
   for tape in found.suspects {
     (start, end) = (min(tape.start, tape.end), max(tape.start, tape.end))
@@ -181,27 +208,30 @@ pub fn suggestions(found: Survey, blocked: Blocked = Set()) -> List<Suggestion> 
   var fresh = List<Suggestion>(), shape = copy found.shape
   if found.shape.doubt is some(:bent(cause)) { shape.doubt = cause }
   match shape.doubt {
-    none => if cross_check(found.trusted, blocked, found.shape.outline) is some((start, end)) {
+    none => if cross_check(found.trusted, blocked, too_long, shape.outline) is some((start, end)) {
       if advice.is_empty() { fresh.push(Suggestion { start, end, purpose: :cross_check }) }
     }
     some(:conflict | :bent(_)) => {}
     some(:too_few_triangles | :too_many_to_try) => {
-      var sides = missing_sides(found.trusted, blocked, shape.outline)
-      if sides.is_empty() and not blocked.is_empty() {
-        if bracing_pair(found.trusted, blocked, shape.outline) is some(pair) { sides.push(pair) }
+      var sides = missing_sides(found.trusted, avoided, shape.outline)
+      if sides.is_empty() and not avoided.is_empty() {
+        if bracing_pair(found.trusted, avoided, shape.outline) is some(pair) { sides.push(pair) }
       }
 
       for (start, end) in sides {
-        is_wall = end - start == 1 or end - start == found.trusted.corners - 1
         fresh.push(Suggestion {
           start,
           end,
-          purpose: if is_wall { :missing_wall } else { :triangle },
+          purpose: if is_wall(found.trusted.corners, start, end) {
+            :missing_wall
+          } else {
+            :triangle
+          },
         })
       }
     }
     some(:folds(_) | :wobbles(_)) => for (start, end) in telling_pairs(
-      found.trusted, blocked, shape,
+      found.trusted, avoided, shape,
     ) {
       fresh.push(Suggestion { start, end, purpose: :tells_apart })
     }
@@ -209,7 +239,7 @@ pub fn suggestions(found: Survey, blocked: Blocked = Set()) -> List<Suggestion> 
 
   // Even a length that hardly differs between two shapes may be read so that only one matches it.
   if shape.doubt is not none and advice.is_empty() and fresh.is_empty() {
-    fresh = open_pairs(found.trusted, blocked, shape.outline)
+    fresh = open_pairs(found.trusted, avoided, shape.outline)
       .map(((start, end)) => { Suggestion { start, end, purpose: :long_shot } })
   }
 
@@ -217,5 +247,5 @@ pub fn suggestions(found: Survey, blocked: Blocked = Set()) -> List<Suggestion> 
   advice.append(fresh.sorted_by(each => Int(each.purpose)))
 
   // Each kind of advice has looked for another length, so this is only a last check.
-  advice.filter(each => not blocked.has((min(each.start, each.end), max(each.start, each.end))))
+  advice.filter(each => not avoided.has((min(each.start, each.end), max(each.start, each.end))))
 }

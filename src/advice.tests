@@ -1,9 +1,12 @@
 import random
 import ./samples { l_shape, measure, outline_of }
 
-fn advise(readings: Readings, blocked: Str = "") -> Text {
-  pairs = blocked.words().map(pair => (Size(pair[0] - 'A'), Size(pair[1] - 'A')))
-  suggestions(survey.survey(readings), Set.of(pairs))
+fn pairs_in(text: Str) -> Blocked {
+  Set.of(text.words().map(pair => (Size(pair[0] - 'A'), Size(pair[1] - 'A'))))
+}
+
+fn advise(readings: Readings, blocked: Str = "", too_long: Str = "") -> Text {
+  suggestions(survey.survey(readings), pairs_in(blocked), pairs_in(too_long))
     .map(each => {
       "{Char(u8(each.start) + 'A')}{Char(u8(each.end) + 'A')} {each.purpose.name}"
     })
@@ -95,6 +98,33 @@ test "blocked diagonals are never offered, and leave no other in sight unoffered
       blocked.has((start, end)) or not can_pull_tape(found.shape.outline, start, end, hair)
     })
   }
+}
+
+test "another length is offered in place of one that's too long" {
+  walls = measure(kitchen(), "AB BC CD DA")
+  expect advise(walls, too_long: "AC") == "BD triangle"
+  expect advise(walls, too_long: "BD") == "AC triangle"
+  expect advise(walls, blocked: "AC", too_long: "BD") == ""
+
+  bay = outline_of([(0, 0), (4000, 0), (4000, 3000), (1500, 3500), (0, 3000)])
+  expect advise(measure(bay, "AB BC CD DE EA AC BE"), too_long: "AD") == "BD tells_apart"
+  expect advise(measure(bay, "AB BC CD DE EA AC"), too_long: "AD CE BE") == "BD triangle"
+}
+
+test "the check is the longest diagonal that's neither too long nor blocked" {
+  taken = measure(l_shape(), "AB BC CD DE EF FA DA DB DF")
+  expect advise(taken) == "AC cross_check"
+  expect advise(taken, too_long: "AC") == "AE cross_check"
+  expect advise(taken, blocked: "AE", too_long: "AC") == ""
+  expect advise(taken, too_long: "AC AE") == ""
+}
+
+test "a wall may be the check, but not in place of a diagonal that's too long" {
+  expect advise(measure(kitchen(), "AB BC CD AC BD")) == "AD cross_check"
+
+  fan = measure(l_shape(), "AB CD DE EF FA DA DB DF AC")
+  expect advise(fan) == "AE cross_check"
+  expect advise(fan, too_long: "AE") == ""
 }
 
 type Ending = resolved | nothing_helps | blocked
