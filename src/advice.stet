@@ -1,4 +1,5 @@
 // Chooses the next measurements that are worth taking in a room.
+import ./exact { Position }
 import ./geometry { Point, can_pull_tape, distance, hair }
 import ./notes { Corner, Room }
 import ./readings { Readings, Tape }
@@ -23,6 +24,9 @@ pub data Suggestion { start: Corner, end: Corner, purpose: Purpose }
 // Diagonals that can't be taken, each with its lesser corner first.
 pub type Blocked = Set<(Corner, Corner)>
 
+// The length of the measuring tape, in millimeters.
+pub type Reach = Int where 1 <= it <= 1_000_000
+
 // Whether the diagonal between these corners was noted as blocked, and has no reading.
 pub spec fn is_blocked(room: Room, a: Corner, b: Corner) -> Bool {
   (room.blocked.has((a, b)) or room.blocked.has((b, a))) and every each in room.lengths {
@@ -30,15 +34,14 @@ pub spec fn is_blocked(room: Room, a: Corner, b: Corner) -> Bool {
   }
 }
 
+fn has_reading(room: Room, a: Corner, b: Corner) -> Bool {
+  room.lengths.any(each => (each.start, each.end) == (a, b) or (each.end, each.start) == (a, b))
+}
+
 pub fn blocked_in(room: Room) -> Blocked {
   claim every a: Corner, b: Corner { result.has((min(a, b), max(a, b))) == is_blocked(room, a, b) }
 
-  unmeasured = room.blocked.filter(((a, b)) => {
-    not room.lengths.any(
-      each => (each.start, each.end) == (a, b) or (each.end, each.start) == (a, b)
-    )
-  })
-
+  unmeasured = room.blocked.filter(((a, b)) => not has_reading(room, a, b))
   Set.of(unmeasured.map(((a, b)) => (min(a, b), max(a, b))))
 }
 
@@ -54,6 +57,15 @@ fn all_pairs(corners: Size) -> List<(Corner, Corner)> {
   }
 
   pairs
+}
+
+// Returns the diagonals that have no reading, and are longer than the tape as they're `shown`.
+pub fn too_long_in(room: Room, shown: [Position], reach: Reach) -> Blocked {
+  Set.of(all_pairs(shown.size).filter(((start, end)) => {
+    not is_wall(shown.size, start, end)
+      and exact.tape_mm(shown[start], shown[end]) > reach
+      and not has_reading(room, start, end)
+  }))
 }
 
 // Returns the pairs of corners that aren't measured or blocked, and that can see each other.

@@ -28,7 +28,7 @@ pub spec fn rounds_between(a: Position, b: Position, low: Int, high: Int) -> Boo
 }
 
 // Returns the distance as a perfect tape would give it, to the nearest millimeter.
-fn tape_mm(a: Position, b: Position) -> Size {
+pub fn tape_mm(a: Position, b: Position) -> Size {
   claim rounds_between(a, b, result, result)
 
   dx = a.x.units - b.x.units

@@ -39,7 +39,7 @@ fn run(options: Options) -> u8 {
   // It prints just the plan of the notes that were loaded, and returns 0 just if that's settled.
   claim if succeeds {
     any Notebook.load(_) returned loaded {
-      any Plan.of(notes, _) returned made {
+      any Plan.of(notes, _, _) returned made {
         notes == loaded
           and result == (if leaves_nothing_open(made) { 0 } else { 1 })
           and io.printed() == some(
@@ -55,7 +55,7 @@ fn run(options: Options) -> u8 {
 
   // Nothing is printed, and so nothing is called settled, unless there's a room to show.
   claim before io.with_stdout(_) {
-    any Plan.of(_, _) returned made { made.rooms.size > 0 }
+    any Plan.of(_, _, _) returned made { made.rooms.size > 0 }
   }
 
   notes = read_notes(options.notes)

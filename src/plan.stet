@@ -1,6 +1,6 @@
 // The answer: each room's corners and area, and every recorded length beside its calculated one.
 import json { Json }
-import ./advice
+import ./advice { Blocked, Reach }
 import ./exact { Checked, Position, is_truthful }
 import ./geometry
 import ./house { DoorPlace, PlacedRoom, Problem }
@@ -35,9 +35,11 @@ pub data JutsPlan { line: Int, corners: List<Text>, disagreeing: List<Text> }
 pub data NextMeasurement { start: Text, end: Text, why: Text }
 
 // Why an unresolved room has no length to measure next.
-pub table DeadEnd | text: Str {
-  nothing_helps   | "no other length would help, unless the tolerance is smaller"
-  blocked         | "nothing is left to measure, unless a blocked diagonal can be cleared"
+pub table DeadEnd  | text: Str {
+  nothing_helps    | "no other length would help, unless the tolerance is smaller"
+  blocked          | "nothing is left to measure, unless a blocked diagonal can be cleared"
+  short_tape       | "no other length would help, unless the tape is longer"
+  blocked_or_short | "nothing is left to measure, unless a blocked diagonal can be cleared or the tape is longer"
 }
 
 pub type Status = resolved | unresolved
@@ -312,12 +314,23 @@ fn room_beyond(notes: Notes, room: Room, door: Door) -> Text? {
   })?.name
 }
 
+// For a room that has no advice. The tape is only blamed if a longer one would bring some.
+fn dead_end(found: Survey, blocked: Blocked, too_long: Blocked) -> DeadEnd {
+  is_tape_short = not too_long.is_empty() and not advice.suggestions(found, blocked).is_empty()
+  if is_tape_short {
+    if blocked.is_empty() { :short_tape } else { :blocked_or_short }
+  } else {
+    if blocked.is_empty() { :nothing_helps } else { :blocked }
+  }
+}
+
 fn room_plan(
   notes: Notes,
   room: Room,
   found: Survey,
   placed: PlacedRoom,
   old_area_mm2: Int?,
+  reach: Reach?,
 ) -> RoomPlan {
   claim if succeeds { shows_room(result, room, notes.tolerance) }
   claim if succeeds { heeds_what_was_seen(result, room, notes.tolerance) }
@@ -365,14 +378,16 @@ fn room_plan(
   }
 
   blocked = advice.blocked_in(room)
-  suggestions = advice.suggestions(found, blocked)
+  positions = corners.map(corner => corner.at)
+  too_long = reach.map(mm => advice.too_long_in(room, positions, mm)) else Blocked()
+  suggestions = advice.suggestions(found, blocked, too_long)
   is_stuck = doubt is not none and suggestions.is_empty()
   unrounded_mm2 = geometry.area(placed.outline).round().to_int() else fail exact.TooFar {}
   RoomPlan {
     name: room.name,
     status: if reason is none { :resolved } else { :unresolved },
     reason,
-    area_mm2: exact.area_mm2(corners.map(corner => corner.at), unrounded_mm2),
+    area_mm2: exact.area_mm2(positions, unrounded_mm2),
     old_area_mm2,
     group: placed.group,
     is_position_firm: placed.is_firm and reason is none,
@@ -385,13 +400,7 @@ fn room_plan(
       why: each.purpose.text,
     }),
     juts,
-    dead_end: if not is_stuck {
-      none
-    } else if blocked.is_empty() {
-      :nothing_helps
-    } else {
-      :blocked
-    },
+    dead_end: if is_stuck { dead_end(found, blocked, too_long) } else { none },
   }
 }
 
@@ -401,6 +410,7 @@ fn room_plans(
   take surveys: List<Survey>,
   misplaced: Set<Text>,
   old_areas: Map<Text, Int>,
+  reach: Reach?,
 ) -> List<RoomPlan> {
   require surveys.size == notes.rooms.size
   claim if succeeds {
@@ -418,14 +428,15 @@ fn room_plans(
   var rechecked = surveys, rooms = List<RoomPlan>()
   placed = house.lay_out(notes, edit rechecked, misplaced)
   for i, room in notes.rooms {
-    rooms.push(room_plan(notes, room, rechecked[i], placed[i], old_areas.get(room.name)))
+    rooms.push(room_plan(notes, room, rechecked[i], placed[i], old_areas.get(room.name), reach))
   }
 
   rooms
 }
 
-// `old_areas` is by room name, and is only there to be shown.
-pub fn Plan.of(notes: Notes, old_areas: Map<Text, Int> = Map()) -> Plan {
+// `old_areas` is by room name, and is only there to be shown. The tape's `reach` is only for the
+// advice.
+pub fn Plan.of(notes: Notes, old_areas: Map<Text, Int> = Map(), reach: Reach? = none) -> Plan {
   claim if succeeds {
     result.tolerance_mm == notes.tolerance
       and result.rooms.size == notes.rooms.size
@@ -460,11 +471,11 @@ pub fn Plan.of(notes: Notes, old_areas: Map<Text, Int> = Map()) -> Plan {
 
   surveys = notes.rooms.map(room => survey.survey(Readings.of(room, notes.tolerance)))
   var misplaced = Set<Text>()
-  var rooms = room_plans(notes, surveys, misplaced, old_areas)
+  var rooms = room_plans(notes, surveys, misplaced, old_areas, reach)
   while openings.find_misplaced(notes, rooms) is some(door) {
     if misplaced.has(door) { panic("a door that's left out has no opening") }
     misplaced.add(door)
-    rooms = room_plans(notes, surveys, misplaced, old_areas)
+    rooms = room_plans(notes, surveys, misplaced, old_areas, reach)
   }
 
   resolved_area_mm2 = rooms.sum(room => if room.status == :resolved { room.area_mm2 } else { 0 })
