@@ -1,10 +1,11 @@
-// crooked [--json] [--compare] [NOTES]
+// crooked [--json] [--compare] [--tape MM] [NOTES]
 //
 // Exits with 1 if a room is unresolved, a length conflicts or anything overlaps, and with 2 if
 // there's no plan.
 import cli
 import io
 import system
+import ./advice { Reach }
 import ./notes { Notebook, Notes }
 import ./plan { Plan, leaves_nothing_open }
 import ./report
@@ -14,9 +15,10 @@ data Options {
   notes: cli.File?,  // the notes, which are otherwise read from standard input
   json: Bool,        // print the plan as JSON
   compare: Bool,     // also show the old reader's areas, which assume right angles
+  tape: Reach?,      // don't ask for new diagonals that are longer than this, in millimeters
 }
 
-Options is cli.Cli { notes as "NOTES" }
+Options is cli.Cli { notes as "NOTES", tape as "--tape MM" }
 
 type Failure { message: Text }
 
@@ -39,8 +41,9 @@ fn run(options: Options) -> u8 {
   // It prints just the plan of the notes that were loaded, and returns 0 just if that's settled.
   claim if succeeds {
     any Notebook.load(_) returned loaded {
-      any Plan.of(notes, _, _) returned made {
+      any Plan.of(notes, _, reach) returned made {
         notes == loaded
+          and reach == options.tape
           and result == (if leaves_nothing_open(made) { 0 } else { 1 })
           and io.printed() == some(
             if options.json {
@@ -61,7 +64,7 @@ fn run(options: Options) -> u8 {
   notes = read_notes(options.notes)
   if notes.rooms.is_empty() { fail Failure { message: "the notes have no rooms" } }
   compared = if options.compare { old_areas(notes) } else { Map<Text, Int>() }
-  plan = Plan.of(notes, compared) catch _ {
+  plan = Plan.of(notes, compared, options.tape) catch _ {
     fail Failure { message: "the plan is over 100 km across" }
   }
 

@@ -557,3 +557,92 @@ test "the juts never make more lengths conflict" with scenarios {
     expect ran.stdout.contains("Conflicting: 0 lengths")
   })
 }
+
+const check = "optional; as yet, no length here is checked by another"
+
+test "a diagonal that's exactly as long as the tape is within reach" with scenarios {
+  with_tool(() => {
+    notes = "{hall}diagonal A C 5000\n"
+    plain = run_command("", input: notes)
+    advice = "Measure next:\n  hall  B-D  {check}\n\n"
+    expect plain.exit_code == 0 and plain.stdout.contains(advice)
+    expect run_command("--tape {each(5000, 1_000_000)}", input: notes) == plain
+    expect run_command("--tape {each(1, 4999)}", input: notes)
+      == CommandResult { stdout: plain.stdout.replace(advice, "") }
+  })
+}
+
+const parlor = """
+  room parlor A B C D E F
+  wall A B 5200
+  wall B C 2101
+  wall C D 2152
+  wall D E 2301
+  wall E F 3142
+  wall F A 4200
+  diagonal D A 3606
+  diagonal D B 2973
+  diagonal D F 3769
+  """
+
+test "the check is the longest diagonal within reach, in the text and the JSON" with scenarios {
+  with_tool(() => {
+    text = run_command("", input: parlor).stdout
+    expect text.contains("  parlor  B-F  {check}\n")
+    expect run_command("--tape 6000", input: parlor)
+      == CommandResult { stdout: text.replace("B-F", "A-C") }
+
+    json = run_command("--json", input: parlor).stdout
+    expect run_command("--json --tape 5400", input: parlor)
+      == CommandResult { stdout: json.replace(`"start":"B","end":"F"`, `"start":"A","end":"E"`) }
+  })
+}
+
+test "a shorter diagonal is offered in place of one that the tape can't reach" with scenarios {
+  with_tool(() => {
+    notes = "room dairy A B C D\nwall A B 2500\nwall B C 2000\nwall C D 5600\nwall D A 4500\n"
+    plain = run_command("", input: notes).stdout
+    expect plain.contains("Measure next:\n  dairy  B-D  it makes a triangle;")
+    expect run_command("--tape 5000", input: notes)
+      == CommandResult { exit_code: 1, stdout: plain.replace("B-D", "A-C") }
+  })
+}
+
+test "walls, and lengths to measure again, are asked for however long they are" with scenarios {
+  with_tool(() => {
+    notes = "room nook A B C\nwall B C 6000\nwall C A 6000\n"
+      + "{box("barn", 6000, 4500)}diagonal B D 7050\n"
+
+    ran = run_command("--tape 5000", input: notes)
+    expect ran == run_command("", input: notes) and ran.exit_code == 1
+    expect ran.stdout.contains("""
+      Measure next:
+        nook  A-B  this wall has no length yet
+        barn  B-D  measure it again, as it may be the cause of a conflict
+
+      """)
+  })
+}
+
+test "a room that the tape is too short for says so" with scenarios {
+  with_tool(() => {
+    ran = run_command("--tape 4999", input: hall + unbraced("dairy", "blocked A C\n"))
+    expect ran.exit_code == 1 and ran.stdout.contains("""
+      Measure next:
+        hall   -  no other length would help, unless the tape is longer
+        dairy  -  nothing is left to measure, unless a blocked diagonal can be cleared or the tape is longer
+
+      """)
+
+    expect run_command("--json --tape 4999", input: hall).stdout.contains(`"measure_next":[]}`)
+  })
+}
+
+test "a tape that isn't whole millimeters from 1 to 1,000,000 is refused" with scenarios {
+  with_tool(() => {
+    for value in ["0", "1000001", "-5", "5m", "5000.0", "99999999999999999999", "", "--json"] {
+      ran = run_command("--tape {value}", input: hall)
+      expect ran.exit_code == 2 and ran.stdout == "" and ran.stderr.contains("--tape")
+    }
+  })
+}

@@ -36,3 +36,4 @@ expect_exit 2 "$PROGRAM" notes notes
 
 expect_exit 0 "$PROGRAM" --help
 expect_text out usage
+expect_text out '--tape MM'
