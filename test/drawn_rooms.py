@@ -196,9 +196,10 @@ def check(drawing, room):
     return "blamed a good length" if conflicts > len(drawing.misread) or has_false_suspects else room["status"]
 
 
-def plans(rooms):
+def plans(rooms, tape=None):
     notes = f"tolerance {TOLERANCE}\n" + "".join(rooms)
-    ran = subprocess.run([os.environ["PROGRAM"], "--json"], input=notes, capture_output=True, text=True)
+    options = ["--json", "--tape", str(tape)] if tape else ["--json"]
+    ran = subprocess.run([os.environ["PROGRAM"], *options], input=notes, capture_output=True, text=True)
     assert ran.returncode in (0, 1), ran.stderr
     return json.loads(ran.stdout)["rooms"]
 

@@ -4,6 +4,7 @@
 README.md gives what this prints. To try more rooms than the gate does, give a number to multiply them by.
 """
 
+import itertools
 import math
 import random
 import sys
@@ -45,11 +46,12 @@ def parlor(rng):
 class Visit:
     """Starts with a room's walls and its juts. Any reading may be off by the whole tolerance.
 
-    `clutter` is the chance that furniture is in the way of a diagonal.
+    `clutter` is the chance that furniture is in the way of a diagonal. One that proves longer than the `tape` is
+    noted as blocked too.
     """
 
-    def __init__(self, seed, clutter):
-        self.rng, self.clutter = random.Random(seed), clutter
+    def __init__(self, seed, clutter, tape):
+        self.rng, self.clutter, self.tape = random.Random(seed), clutter, tape or math.inf
         self.outline = draw(self.rng, parlor, 12)
         corners = range(len(self.outline))
         self.juts = {i for i in corners if inward(self.outline, i) > 0}
@@ -62,8 +64,9 @@ class Visit:
         assert (start, end) not in self.tried, f"{NAMES[start]}-{NAMES[end]} is asked for again in\n{self.notes}"
         self.tried.add((start, end))
         kind = "wall" if is_wall(self.outline, start, end) else "diagonal"
-        if kind == "wall" or can_measure(self.outline, start, end) and self.rng.random() >= self.clutter:
-            mm = abs(self.outline[start] - self.outline[end])
+        mm = abs(self.outline[start] - self.outline[end])
+        is_possible = can_measure(self.outline, start, end) and mm <= self.tape
+        if kind == "wall" or is_possible and self.rng.random() >= self.clutter:
             reading = self.rng.randint(math.ceil(mm - TOLERANCE), math.floor(mm + TOLERANCE))
             self.notes += f"{kind} {NAMES[start]} {NAMES[end]} {reading}\n"
         else:
@@ -83,21 +86,36 @@ class Visit:
             self.take(NAMES.index(each["start"]), NAMES.index(each["end"]))
 
 
-def share_resolved(count, clutter):
-    visits = waiting = [Visit(seed, clutter) for seed in range(count)]
+def share_resolved(count, clutter, tape=None):
+    visits = waiting = [Visit(seed, clutter, tape) for seed in range(count)]
     endings = Counter()
     while waiting:
-        ends = [visit.follow(room) for visit, room in zip(waiting, plans(each.notes for each in waiting), strict=True)]
+        rooms = plans((each.notes for each in waiting), tape)
+        ends = [visit.follow(room) for visit, room in zip(waiting, rooms, strict=True)]
         endings.update(filter(None, ends))
         waiting = [visit for visit, end in zip(waiting, ends) if not end]
 
-    print(f"{count} rooms, with clutter {clutter}: {dict(endings)}")
+    print(f"{count} rooms, with clutter {clutter} and tape {tape}: {dict(endings)}")
     print(f"  {sum(each.was_blocked for each in visits)} had a diagonal that proved blocked")
     print(f"  rooms by rounds of advice: {dict(sorted(Counter(each.rounds for each in visits).items()))}")
     return endings["resolved"] / count
+
+
+def share_within_reach(count, tape):
+    """Many rooms are too large for a tape, so this takes every diagonal that it can, to see how many are not."""
+    visits = [Visit(seed, 0, tape) for seed in range(count)]
+    for visit in visits:
+        for pair in itertools.combinations(range(len(visit.outline)), 2):
+            if pair not in visit.tried:
+                visit.take(*pair)
+
+    resolved = sum(room["status"] == "resolved" for room in plans(each.notes for each in visits))
+    print(f"  taking every diagonal within reach resolved {resolved}")
+    return resolved / count
 
 
 if __name__ == "__main__":
     scale = int(sys.argv[1]) if len(sys.argv) > 1 else 1
     assert share_resolved(500 * scale, clutter=0) == 1
     assert share_resolved(100 * scale, clutter=0.25) >= 0.85
+    assert share_resolved(100 * scale, clutter=0, tape=5000) >= 0.95 * share_within_reach(100 * scale, tape=5000)
