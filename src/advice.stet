@@ -27,11 +27,23 @@ pub type Blocked = Set<(Corner, Corner)>
 // The length of the measuring tape, in millimeters.
 pub type Reach = Int where 1 <= it <= 1_000_000
 
-// Whether the diagonal between these corners was noted as blocked, and has no reading.
-pub spec fn is_blocked(room: Room, a: Corner, b: Corner) -> Bool {
-  (room.blocked.has((a, b)) or room.blocked.has((b, a))) and every each in room.lengths {
+spec fn is_unmeasured(room: Room, a: Corner, b: Corner) -> Bool {
+  every each in room.lengths {
     not (each.start == a and each.end == b) and not (each.start == b and each.end == a)
   }
+}
+
+// Whether the diagonal between these corners was noted as blocked, and has no reading.
+pub spec fn is_blocked(room: Room, a: Corner, b: Corner) -> Bool {
+  (room.blocked.has((a, b)) or room.blocked.has((b, a))) and is_unmeasured(room, a, b)
+}
+
+// Whether a diagonal joins these corners that has no reading, and is longer than the tape as shown.
+pub spec fn is_too_long(room: Room, shown: [Position], reach: Int, a: Corner, b: Corner) -> Bool {
+  max(a, b) < shown.size
+    and 1 < (a - b).abs() < shown.size - 1
+    and is_unmeasured(room, a, b)
+    and not exact.rounds_between(shown[min(a, b)], shown[max(a, b)], 0, reach)
 }
 
 fn has_reading(room: Room, a: Corner, b: Corner) -> Bool {
@@ -51,9 +63,19 @@ fn is_wall(corners: Size, start: Corner, end: Corner) -> Bool {
 }
 
 fn all_pairs(corners: Size) -> List<(Corner, Corner)> {
+  claim every a: Corner, b: Corner { result.has((a, b)) == (a < b < corners) }
+
   var pairs = List<(Corner, Corner)>()
   for start in 0..corners {
-    for end in start + 1..corners { pairs.push((start, end)) }
+    invariant every a: Corner, b: Corner { pairs.has((a, b)) == (a < start and a < b < corners) }
+
+    for end in start + 1..corners {
+      invariant every a: Corner, b: Corner {
+        pairs.has((a, b)) == ((a < start and a < b < corners) or (a == start and a < b < end))
+      }
+
+      pairs.push((start, end))
+    }
   }
 
   pairs
@@ -61,6 +83,10 @@ fn all_pairs(corners: Size) -> List<(Corner, Corner)> {
 
 // Returns the diagonals that have no reading, and are longer than the tape as they're `shown`.
 pub fn too_long_in(room: Room, shown: [Position], reach: Reach) -> Blocked {
+  claim every a: Corner, b: Corner {
+    result.has((min(a, b), max(a, b))) == is_too_long(room, shown, reach, a, b)
+  }
+
   Set.of(all_pairs(shown.size).filter(((start, end)) => {
     not is_wall(shown.size, start, end)
       and exact.tape_mm(shown[start], shown[end]) > reach
@@ -208,6 +234,7 @@ pub fn suggestions(
 ) -> List<Suggestion> {
   claim every each in result {
     not blocked.has((min(each.start, each.end), max(each.start, each.end)))
+      and not too_long.has((min(each.start, each.end), max(each.start, each.end)))
   }
 
   avoided = blocked.union(too_long)

@@ -184,6 +184,20 @@ spec fn asks_for_nothing_blocked(shown: RoomPlan, room: Room) -> Bool {
   }
 }
 
+spec fn asks_within_reach(shown: RoomPlan, room: Room, reach: Reach?) -> Bool {
+  mm = reach else return true
+  positions = shown.corners.map(corner => corner.at)
+  every next in shown.measure_next {
+    any a, start in room.corners {
+      any b, end in room.corners {
+        next.start == start
+          and next.end == end
+          and not advice.is_too_long(room, positions, mm, a, b)
+      }
+    }
+  }
+}
+
 spec fn heeds_what_was_seen(shown: RoomPlan, room: Room, tolerance: Int) -> Bool {
   shows_juts(shown, room, tolerance) and asks_for_nothing_blocked(shown, room)
 }
@@ -334,6 +348,7 @@ fn room_plan(
 ) -> RoomPlan {
   claim if succeeds { shows_room(result, room, notes.tolerance) }
   claim if succeeds { heeds_what_was_seen(result, room, notes.tolerance) }
+  claim if succeeds { asks_within_reach(result, room, reach) }
   claim if succeeds { shows_area(result) and shows_way_on(result) }
   claim if succeeds {
     (result.status == :resolved) == (found.is_resolved() and not result.has_juts_conflict())
@@ -345,6 +360,8 @@ fn room_plan(
 
   var corners = List<CornerPlan>(), doors = List<DoorPlan>()
   for i, name in room.corners {
+    invariant corners.size == i and every j in 0..i { corners[j].name == room.corners[j] }
+
     corners.push(CornerPlan { name, at: Position.near(placed.outline[i]) })
   }
 
@@ -417,6 +434,7 @@ fn room_plans(
     result.size == notes.rooms.size and every i, room in notes.rooms {
       shows_room(result[i], room, notes.tolerance)
         and heeds_what_was_seen(result[i], room, notes.tolerance)
+        and asks_within_reach(result[i], room, reach)
         and shows_doubt(result[i], (old surveys)[i])
     }
   }
@@ -451,6 +469,10 @@ pub fn Plan.of(notes: Notes, old_areas: Map<Text, Int> = Map(), reach: Reach? = 
 
   claim if succeeds {
     every i, room in notes.rooms { heeds_what_was_seen(result.rooms[i], room, notes.tolerance) }
+  }
+
+  claim if succeeds {
+    every i, room in notes.rooms { asks_within_reach(result.rooms[i], room, reach) }
   }
 
   claim if succeeds { openings.are_true(notes, result.rooms) }

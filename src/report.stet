@@ -200,6 +200,10 @@ fn next_text(plan: Plan) -> Text {
     if room.has_juts_conflict() { shows_row(text, by_room[i][0]) }
   }
 
+  prove every room in plan.rooms {
+    if room.dead_end is some(why) { has_row(text, room.name, "-", why.text) }
+  }
+
   text
 }
 
