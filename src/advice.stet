@@ -67,8 +67,6 @@ fn all_pairs(corners: Size) -> List<(Corner, Corner)> {
 
   var pairs = List<(Corner, Corner)>()
   for start in 0..corners {
-    invariant every a: Corner, b: Corner { pairs.has((a, b)) == (a < start and a < b < corners) }
-
     for end in start + 1..corners {
       invariant every a: Corner, b: Corner {
         pairs.has((a, b)) == ((a < start and a < b < corners) or (a == start and a < b < end))

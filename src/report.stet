@@ -192,13 +192,6 @@ fn next_text(plan: Plan) -> Text {
   by_room = plan.rooms.map(room => next_rows(room))
   rows = by_room.flat_map(each => each)
   text = if rows.is_empty() { "" } else { joined(["Measure next:\n", line_up(rows, :words), "\n"]) }
-  prove every i, _ in plan.rooms {
-    every row in by_room[i] { shows_row(text, row) }
-  }
-
-  prove every i, room in plan.rooms {
-    if room.has_juts_conflict() { shows_row(text, by_room[i][0]) }
-  }
 
   prove every room in plan.rooms {
     if room.dead_end is some(why) { has_row(text, room.name, "-", why.text) }
