@@ -93,6 +93,7 @@
   loose corner.
 - A room with nothing to measure only blames the tape if it would have advice without `--tape`. If it
   has blocked diagonals too, it names both.
+- If `--tape` is given twice, only the last is read.
 - If no length would clearly tell an unresolved room's shapes apart, all that are left to take are
   listed, as ones that may help a little. Those are the ones in sight in the shape that's shown.
 - A suggested diagonal is clear of the walls in a shape that the room might have, which may not be
