@@ -14,6 +14,7 @@ import random
 import subprocess
 import sys
 from collections import Counter
+from concurrent.futures import ThreadPoolExecutor
 from dataclasses import dataclass
 
 TOLERANCE = 5
@@ -234,14 +235,18 @@ if __name__ == "__main__":
     scale = int(sys.argv[1]) if len(sys.argv) > 1 else 1
     assert "blamed a good length" not in check_rooms(HARD_SEEDS, 0, fussy_room)
     check_doors(range(1000 * scale))
-    for kind, slips, count, least_resolved in [
+    batches = [
         (plain_room, 0, 2000, 0.5),
         (plain_room, 1, 3000, 0.12),
         (plain_room, 2, 400, 0.07),
         (fussy_room, 0, 3000, 0.4),
         (barely_measured_room, 0, 600, 0.03),
-    ]:
-        endings = check_rooms(range(count * scale), slips, kind)
+    ]
+    with ThreadPoolExecutor() as pool:
+        runs = [pool.submit(check_rooms, range(count * scale), slips, kind) for kind, slips, count, _ in batches]
+
+    for (kind, slips, count, least_resolved), run in zip(batches, runs):
+        endings = run.result()
         print(f"{kind.__name__}, {slips} slips: {dict(endings)}")
 
         # Doubting every room wouldn't pass. README.md says how often the search misses a shape.
