@@ -73,3 +73,95 @@ this L-shaped room with `--tape 5000`:
    of 300 crooked four-walled rooms with sides of about 2.5 to 4.5 m.
 3. **Should `--tape 5m --tape 5000` be refused?** It's accepted, as NOTES.md says, but the ticket
    calls any bad value a wrong option.
+
+## 2027-01-09, second look, at 376bd0d
+The first review mostly tried lone rooms and honest houses, so this one tried houses with slips. Three
+more bugs, each in what's said about a loop of doors with one misread offset. All three exit with 1.
+The code is the same, so the bugs above are still open. Again, `;` stands for a new line.
+
+**Tried, with nothing else found:**
+- 2,100 drawn houses with one misread door, and 3,000 honest ones, with L, T and U shapes, juts,
+  missing walls, and rooms in any order. No good door was said to run past its wall. No honest house
+  had an overlap, or a firm room out of place. The rates below come from 7,500 more.
+- 200 houses of up to 30 rooms, most with many slips, clockwise rooms or doors taken from the wrong
+  corner. Each took under a second.
+- A separate search for a second shape in 8,077 resolved rooms, some with a slip. It found none, though
+  it did for 66 of 81 rooms that were marked as folding or loose.
+- Walls with an extra zero, diagonals in centimeters, round rooms of up to 60 corners, 2,000 readings
+  of one wall, and 20,000 rooms. The slowest took 17 s.
+- Running it through a link, with an empty or hostile Python environment, and beside another
+  notebook.py.
+
+### Bugs, worst first
+**4. It says that good doors don't line up, and never names the misread one.**
+
+    room hall A B C D; wall A B 1300; wall B C 3400; wall C D 1300; wall D A 3400;
+    diagonal A C 3640; diagonal B D 3640; door a B C 1000 800 200; door b B C 2300 800 200;
+    room parlor A B C D; wall A B 3400; wall B C 3800; wall C D 3400; wall D A 3800;
+    diagonal A C 5099; diagonal B D 5099; door c B A 400 800 200; door d A B 200 800 200;
+    room larder A B C D; wall A B 1200; wall B C 1500; wall C D 1200; wall D A 1500;
+    diagonal A C 1921; diagonal B D 1921; door e C B 200 800 200; door b A B 300 800 200;
+    door d D C 250 800 200;
+    room dairy A B C D; wall A B 1500; wall B C 2000; wall C D 1500; wall D A 2000;
+    diagonal A C 2500; diagonal B D 2500; door c D A 400 800 200; door e A B 200 800 200;
+    door a B C 200 800 200
+
+The only slip is the larder's `door d D C 250`, which should be 200.
+- *Right:* advice that names d, since putting it right gives exit status 0. Doors a, b and e do line
+  up: with c and d left out, all three are placed and it exits with 0.
+- *It did:* "door e  measure it again, as it doesn't line up with b, a, or with the rooms between",
+  and nothing else. Those doors and rooms are all exact, so measuring them again gets the family
+  nowhere.
+- With one offset out by 50 to 100 mm, this befell 39 of the 1,394 fully measured houses that got a
+  conflict. If a room has only its walls, I saw it with a slip of 500 mm.
+
+**5. It says that no length would help, when measuring a door again would.**
+
+    room barn A B C D; wall A B 5700; wall B C 4500; wall C D 5700; wall D A 4500;
+    diagonal A C 7262; diagonal B D 7262; door a D C 3300 800 200; door b B C 200 800 200;
+    room hall A B C D E F; wall A B 1200; wall B C 5100; wall C D 7100; wall D E 2100; wall E F 5900;
+    wall F A 3000; diagonal A C 5239; diagonal B F 3231; diagonal C E 7404; diagonal C F 2419;
+    diagonal D F 6263; door a F E 1800 800 200; door c A B 400 800 200;
+    room larder A B C D; wall A B 1500; wall B C 1200; wall C D 1500; wall D A 1200;
+    diagonal A C 1921; diagonal B D 1921; door b D C 200 800 200; door c B C 100 800 200
+
+The only slip is the hall's `door c A B 400`, which should be 300.
+- *Right:* advice to measure the loop's doors again. With c put right, all three rooms are resolved
+  and it exits with 0. SPEC.md promises the next measurements worth taking.
+- *It did:* the hall is unresolved, "as its doors only fit if it's bent", no length conflicts, and the
+  only advice is "no other length would help, unless the tolerance is smaller". Taking that hint with
+  `tolerance 4` gives exit status 0 with the slip still in.
+- This befell 18 of 3,000 fully measured houses with one offset out by 50 to 100 mm.
+
+**6. A position that depends on a loop that doesn't close isn't marked provisional.**
+
+    room hall A B C D; wall A B 6200; wall B C 1500; wall C D 6200; wall D A 1500;
+    door a A B 1000 800 200; door b A B 4200 800 200;
+    room kitchen A B C D; wall A B 3000; wall B C 4000; wall C D 3000; wall D A 4000;
+    diagonal A C 5000; diagonal B D 5000; door a D C 1000 800 200; door c B C 1500 800 200;
+    room parlor A B C D; wall A B 3000; wall B C 4000; wall C D 3000; wall D A 4000;
+    diagonal A C 5000; diagonal B D 5000; door b D C 1000 800 200; door c A D 1000 800 200
+
+The only slip is the kitchen's `door c B C 1500`, which should be 1000.
+- *Right:* the parlor is provisional. README.md says that a position is, if it depends "on a loop of
+  doors that doesn't close". Both of the hall's doors are in one wall, so no shape of the hall could
+  close this loop.
+- *It did:* it says that b doesn't line up with a and c, yet places the parlor by c, 500 mm out, with
+  no mark and `"is_position_firm":true`. Giving the hall `diagonal B D 6379` makes it provisional.
+
+### For the owner to decide
+4. **Should an outvoted reading stay outvoted when a room has a third slip?** README.md invites adding
+   a line and keeping the old one. In this 4000 by 3000 room, two slips were settled that way, and then
+   B-D is misread. Both old slips are shown as matched, and the four good readings as CONFLICTING.
+   NOTES.md allows it, as lengths are then kept in the order of the notes.
+
+       room k A B C D; wall A B 4100; wall B C 3090; wall C D 4000; wall D A 3000; wall A B 4000;
+       wall A B 4000; wall B C 3000; wall B C 3000; diagonal A C 5000; diagonal B D 5090
+
+5. **Should it say when a door's conflict rests on a guessed shape?** NOTES.md says that such a conflict
+   may go away, but the text flatly says "measure it again". Good doors were blamed in 5 of 1,500 honest
+   houses in which most rooms had only their walls, and no `juts` line.
+6. **Should it point out door names that nearly match?** `Hall` in one room and `hall` in the next
+   leave two groups, with no advice and exit status 0. Each door is only shown "with no other side".
+7. **Should `notebook.save` notice that the file has changed since it was loaded?** A measurement that
+   someone adds by hand in between is lost without a word.
