@@ -598,6 +598,31 @@ test "the check is the longest diagonal within reach, in the text and the JSON" 
   })
 }
 
+const further_check = "optional; it would check a length that no other does"
+
+test "checks are offered until a misread wall shows, and end when all is checked" with scenarios {
+  with_tool(() => {
+    misread = "{parlor.replace("3142", "3412")}\ndiagonal B F 6731\n"
+    ran = run_command("", input: misread)
+    expect ran.exit_code == 0 and ran.stdout.starts_with("parlor: 17.69 m², in group 1\n")
+    expect advice_for(misread) == ["parlor A-C {further_check}"]
+    expect run_command("--json", input: misread).stdout
+      .contains(`"measure_next":[{"start":"A","end":"C","why":"` + further_check + `"}]`)
+    expect advice_for("{misread}diagonal A C 5562") == ["parlor A-E {further_check}"]
+
+    checked = "{misread}diagonal A C 5562\ndiagonal A E 5289"
+    expect run_command("", input: checked).exit_code == 1
+    expect advice_for(checked).any(row => row.starts_with("parlor E-F measure it again"))
+    expect advice_for(checked.replace("3412", "3142")) == []
+  })
+}
+
+test "measuring a wall twice doesn't end the offer of a check" with scenarios {
+  with_tool(() => {
+    expect advice_for("{hall}wall A B 4000\ndiagonal A C 5400") == ["hall B-D {further_check}"]
+  })
+}
+
 test "a shorter diagonal is offered in place of one that the tape can't reach" with scenarios {
   with_tool(() => {
     notes = "room dairy A B C D\nwall A B 2500\nwall B C 2000\nwall C D 5600\nwall D A 4500\n"
