@@ -4,9 +4,6 @@
 - **What should an unresolved room say if all that would help is beyond the tape?** The ticket doesn't
   say, and rule 6 wants an answer. It says "no other length would help, unless the tape is longer",
   and doesn't name the long diagonals.
-- **May the optional check be a wall?** Without `--tape` it is, if an unmeasured wall is longer than
-  every diagonal that's left. That wall stays, however short the tape. But a diagonal that's too long
-  only gives way to another diagonal, or to no check.
 
 ## Rules that must always hold
 1. Every length that I wrote down is matched by the plan within the tolerance, or is listed as
@@ -84,9 +81,13 @@
   again.
 - A sliver counts as agreeing with the juts. Four walls of a rectangle with `juts C` are shown
   squashed until C is nearly straight. The line conflicts once a diagonal is taken.
-- A resolved room with no length to spare gets one optional check, unless all the diagonals in sight
-  are blocked or beyond the tape. Which is longest goes by the room's own lengths, before any door
-  bends it.
+- Whether a room could flex without a reading goes by which corners its readings join, and not by
+  their lengths. Doors and juts check nothing, and a length that's read twice is checked.
+- The optional check is never a length that has a reading, so a room of three corners gets none. It's
+  offered even if one of the room's doors is to be measured again. Which is longest goes by the room's
+  own lengths, before any door bends it.
+- The optional check may be a wall that has no length, however short the tape. But a diagonal that's
+  too long only gives way to another diagonal, or to no check.
 - A blocked diagonal counts as measured even if its reading conflicts, so I may be asked for it again.
 - If every way to divide a room into triangles has a diagonal that's blocked or beyond the tape, the
   other sides of the best way are offered, and then a diagonal that crosses those, if it would hold a

@@ -1,4 +1,5 @@
 // Chooses the next measurements that are worth taking in a room.
+import ./bracing { Bracing }
 import ./exact { Position }
 import ./geometry { Point, can_pull_tape, distance, hair }
 import ./notes { Corner, Room }
@@ -16,6 +17,7 @@ pub table Purpose | text: Str {
   tells_apart     | "it differs between the possible shapes"
   long_shot       | "it may help a little; if not, only a smaller tolerance would"
   cross_check     | "optional; as yet, no length here is checked by another"
+  further_check   | "optional; it would check a length that no other does"
 }
 
 // The start is the lesser corner.
@@ -199,24 +201,36 @@ fn longest_pair(pairs: [(Corner, Corner)], outline: [Point]) -> (Corner, Corner)
   pairs.max_by(((start, end)) => distance(outline[start], outline[end]))
 }
 
-// With just enough lengths to fix a shape, a misread one would go unnoticed.
-fn cross_check(
+// Returns the longest of some lengths. Only a diagonal takes the place of one that's too long.
+fn longest_in_reach(
+  pairs: [(Corner, Corner)],
+  too_long: Blocked,
+  outline: [Point],
+) -> (Corner, Corner)? {
+  longest = try longest_pair(pairs, outline)
+  if not too_long.has(longest) { return longest }
+  within_reach = pairs.filter(((start, end)) => {
+    not too_long.has((start, end)) and not is_wall(outline.size, start, end)
+  })
+
+  longest_pair(within_reach, outline)
+}
+
+// A slip in a reading that the room could flex without would go unnoticed.
+fn optional_check(
   readings: Readings,
   blocked: Blocked,
   too_long: Blocked,
   outline: [Point],
-) -> (Corner, Corner)? {
-  if readings.tapes.size > 2 * readings.corners - 3 { return none }
-  open = open_pairs(readings, blocked, outline)
-  longest = try longest_pair(open, outline)
-  if not too_long.has(longest) { return longest }
+) -> Suggestion? {
+  var bracing = Bracing.of(readings)
+  if bracing.unchecked.is_empty() { return none }
+  useful =
+    open_pairs(readings, blocked, outline).filter(((start, end)) => bracing.would_check(start, end))
 
-  // Only another diagonal takes the place of one that's too long.
-  within_reach = open.filter(((start, end)) => {
-    not too_long.has((start, end)) and not is_wall(readings.corners, start, end)
-  })
-
-  longest_pair(within_reach, outline)
+  (start, end) = try longest_in_reach(useful, too_long, outline)
+  is_first = bracing.unchecked.size == readings.tapes.size
+  Suggestion { start, end, purpose: if is_first { :cross_check } else { :further_check } }
 }
 
 // An unresolved room's walls are only a guess, so they can't show that a tape left the room.
@@ -245,8 +259,8 @@ pub fn suggestions(
   var fresh = List<Suggestion>(), shape = copy found.shape
   if found.shape.doubt is some(:bent(cause)) { shape.doubt = cause }
   match shape.doubt {
-    none => if cross_check(found.trusted, blocked, too_long, shape.outline) is some((start, end)) {
-      if advice.is_empty() { fresh.push(Suggestion { start, end, purpose: :cross_check }) }
+    none => if optional_check(found.trusted, blocked, too_long, shape.outline) is some(check) {
+      if advice.is_empty() { fresh.push(check) }
     }
     some(:conflict | :bent(_)) => {}
     some(:too_few_triangles | :too_many_to_try) => {

@@ -16,6 +16,7 @@ sys.dont_write_bytecode = True
 from drawn_rooms import NAMES, can_measure, is_wall, measure, plans, with_doors
 from drawn_rooms import barely_measured_room, fussy_room, plain_room
 from farmhouse import farmhouse, save
+from flexing import checking
 from juts import corners_of
 
 TAPES = [1, 2000, 3500, 5000, 1_000_000]
@@ -55,6 +56,8 @@ def check_room(plain, room, tape):
             assert each in room["measure_next"], f"{each} is left out {context}"
 
     in_sight = [pair for pair in diagonals if pair not in too_long and can_measure(shown, *pair)]
+    if is_check(plain):
+        in_sight = checking(len(shown), measured, in_sight)
     assert asked or not in_sight, f"{in_sight} could be taken {context}"
     if is_check(plain) and asked:
         assert is_check(room) and len(asked) == 1 and asked[0] in diagonals, context
