@@ -96,8 +96,38 @@ test "a loop of doors is closed if the tolerance allows" {
   expect is_at(rooms[2], [(4200, 3200), (8200, 3200), (8200, 6200), (4200, 6200)], within: 40.0)
 }
 
-test "a loop that can't close names all of its doors" {
+test "a loop that can't close names all of its doors, in the order of the notes" {
   rooms = laid_out(ring(400))
-  expect rooms[3].doors[1] == :conflicting(:open_loop(["east", "south", "west"]))
+  expect rooms[3].doors[1] == :conflicting(:open_loop(["south", "west", "east"]))
   expect rooms.all(room => room.group == 1 and not room.is_firm)
+}
+
+// Door b is 41 out. The passage's long walls have no lengths, and are only guessed.
+test "a door that can't close its loop isn't said to run past a wall that it could fit in" {
+  rooms = laid_out("""
+    room hall A B C D
+    wall A B 5329
+    wall A D 3232
+    wall B C 3232
+    diagonal B D 6233
+    wall C D 5329
+    door a B C 0 800 200
+    door b B A 3291 800 200
+    room snug A B C D
+    wall A B 3086
+    diagonal A C 4469
+    wall A D 3232
+    wall B C 3232
+    wall C D 3086
+    door a D A 2432 800 200
+    door c A B 2080 800 200
+    room passage A B C D
+    wall A D 1276
+    wall B C 1276
+    door c D C 7609 800 200
+    door b D C 1279 800 200
+    door d A B 1638 800 200
+    """)
+
+  expect rooms[1].doors[1] == :conflicting(:open_loop(["a", "b"]))
 }

@@ -671,3 +671,18 @@ test "a tape that isn't whole millimeters from 1 to 1,000,000 is refused" with s
     }
   })
 }
+
+// Door d is 50 out, and closes its loop by bending the rooms. Then e doesn't fit.
+test "the doors that are named include the misread one, and not those that line up" with scenarios {
+  with_tool(() => {
+    notes = box("hall", 1300, 3400, ["a B C 1000 800 200", "b B C 2300 800 200"])
+      + box("parlor", 3400, 3800, ["c B A 400 800 200", "d A B 200 800 200"])
+      + box("larder", 1200, 1500, ["e C B 200 800 200", "b A B 300 800 200", "d D C 250 800 200"])
+      + box("dairy", 1500, 2000, ["c D A 400 800 200", "e A B 200 800 200", "a B C 200 800 200"])
+
+    row = "door e measure it again, as it doesn't line up with c, d, or with the rooms between"
+    expect advice_for(notes).filter(each => each.contains("door"))
+      == ["larder {row}", "dairy {row}"]
+    expect run_command("", input: notes.replace("D C 250", "D C 200")).exit_code == 0
+  })
+}
