@@ -4,6 +4,10 @@
 - **What should an unresolved room say if all that would help is beyond the tape?** The ticket doesn't
   say, and rule 6 wants an answer. It says "no other length would help, unless the tape is longer",
   and doesn't name the long diagonals.
+- **What if a good door is blamed only because a room's shape was guessed wrongly?** Its loop then
+  fails to close with or without the misread door, which may go unnamed, against rule 14. Mending that
+  would change which doors conflict, so it's left. It befell 7 of 60,000 drawn houses with one slip,
+  and none whose rooms were all resolved.
 
 ## Rules that must always hold
 1. Every length that I wrote down is matched by the plan within the tolerance, or is listed as
@@ -28,6 +32,9 @@
     tape in the plan as shown.
 13. The tape's length changes only the advice. Positions, areas, conflicts, overlaps, which rooms are
     resolved and the exit status are as they are without it.
+14. If one misread door is a house's only slip, and a loop doesn't close, that door is named.
+15. The doors that a door "doesn't line up with" fail to fit with it, even if every other door is left
+    out.
 
 ## Other rules
 - The tolerance is 5 mm unless the notes say otherwise.
@@ -58,7 +65,12 @@
   length matches. If the room is unresolved, that's only given as a possibility.
 - A door that runs past its wall, whose sides disagree, or that can't close a loop, joins nothing,
   and all of its lengths conflict. Doors are placed in the order of the notes, with those of
-  unresolved rooms last, so a loop's last door takes the blame. Its message names the others.
+  unresolved rooms last, so a loop's last door takes the blame.
+- That door's message names the others on the shortest way round, if it doesn't fit with those alone.
+  If it does, more are taken, nearest first, and then any that aren't needed are dropped, unless there
+  are over 40. So a door that isn't on the loop may be named, if it bent a room that is.
+- A door that would close a loop isn't said to run past its wall if it would fit there by itself.
+- Doors are named in the order that the notes first mention them.
 - A door also joins nothing, and conflicts, if its opening comes out off its wall or turned away
   from the room beyond. That can happen if the tolerance is near the door's width, so that rooms
   swivel.

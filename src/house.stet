@@ -2,6 +2,7 @@
 import ./doors { Jambs, Range, Side }
 import ./fit { Body, Rule }
 import ./geometry { Frame, Point, point }
+import ./joins { Joins }
 import ./notes { Notes, Room }
 import ./shake
 import ./shapes { Doubt }
@@ -12,7 +13,7 @@ pub type Problem =
   | past_end_of_wall
   | sides_disagree
   | out_of_line                         // It was hung before, and its opening came out askew.
-  | open_loop(other_doors: List<Text>)  // The rooms are already joined by these, in another way.
+  | open_loop(other_doors: List<Text>)  // It doesn't fit with these, even if there are no others.
 
 // `near` is the jamb that the door's offset was measured to, and `beyond` faces it through the
 // wall.
@@ -45,6 +46,8 @@ data Hung { sides: List<Side>, jambs: [Jambs; 2] }
 type House {
   tolerance: F64,
   surveys: List<Survey>,
+  joins: Joins,
+  sides_by_door: Map<Text, List<Side>> = Map(),  // in the order of the notes
   points: List<Point> = [],
   first_point_by_room: List<Size> = [],
   group_by_room: List<Size> = [],
@@ -73,7 +76,7 @@ fn outline_for_doors(room: Room, found: Survey) -> List<Point> {
 
 // Starts with each room in a group of its own.
 fn House.new(notes: Notes, surveys: [Survey]) -> House {
-  var house = House { tolerance: F64(notes.tolerance), surveys }
+  var house = House { tolerance: F64(notes.tolerance), surveys, joins: Joins(surveys.size) }
   for room, found in surveys {
     first = house.points.size
     outline = outline_for_doors(notes.rooms[room], found)
@@ -87,6 +90,10 @@ fn House.new(notes: Notes, surveys: [Survey]) -> House {
       points: List.filled_by(outline.size, corner => first + corner),
       rules: found.trusted.rules().map(rule => rule.shifted(first)),
     })
+
+    for door in notes.rooms[room].doors {
+      house.sides_by_door.get_or_insert(door.name, []).push(Side(room, door, first, outline.size))
+    }
   }
 
   house
@@ -101,25 +108,6 @@ fn House.is_resolved(self, room: Size) -> Bool { @surveys[room].is_resolved() }
 
 fn House.are_still_rooms(self, points: [Point], rooms: [Size]) -> Bool {
   rooms.all(room => @surveys[room].trusted.could_be_taken_in(@outline(points, room)))
-}
-
-// Returns the doors on a shortest way between two rooms of a group.
-fn House.doors_between(self, from: Size, to: Size) -> List<Text> {
-  var way_by_room = Map<Size, List<Text>>(), waiting = Deque<Size>()
-  way_by_room[from] = []
-  waiting.push_back(from)
-  while waiting.pop_front() is some(room) and room != to {
-    for name, door in @hung {
-      if not door.sides.any(side => side.room == room) { continue }
-      for side in door.sides {
-        if way_by_room.has(side.room) { continue }
-        way_by_room[side.room] = (copy way_by_room[room]) + [name]
-        waiting.push_back(side.room)
-      }
-    }
-  }
-
-  way_by_room[to]
 }
 
 fn House.bodies(self, rectangles: [Size]) -> List<Body> {
@@ -146,7 +134,7 @@ fn House.bend(self, points: [Point], group: Group, near: Size, far: Size) -> Ben
 
   var involved: List<Size> = [near, far]
   if @group_by_room[near] == @group_by_room[far] {
-    for name in @doors_between(near, far) {
+    for name in @joins.doors_between(near, far) {
       involved.extend(@hung[name].sides.map(side => side.room))
     }
   }
@@ -165,13 +153,15 @@ fn House.bend(self, points: [Point], group: Group, near: Size, far: Size) -> Ben
   last_resort
 }
 
+type Snag = sides_disagree | cannot_fit
+
 // Puts a door in its one or two walls. It moves the second room's group to meet the first, and if
 // that isn't enough, it bends the rooms within their tolerance. If it fails, nothing has changed.
-fn House.hang(edit self, sides: [Side]) fails Problem {
+fn House.hang(edit self, sides: [Side]) fails Snag {
   widths = sides.map(side => Int(side.door.width))
   depths = sides.map(side => Int(side.door.depth))
-  width = Range.common(widths, @tolerance) else fail Problem.sides_disagree
-  depth = Range.common(depths, @tolerance) else fail Problem.sides_disagree
+  width = Range.common(widths, @tolerance) else fail Snag.sides_disagree
+  depth = Range.common(depths, @tolerance) else fail Snag.sides_disagree
   width_mm = F64(widths.sum()) / F64(sides.size)
   depth_mm = F64(depths.sum()) / F64(sides.size)
 
@@ -200,17 +190,10 @@ fn House.hang(edit self, sides: [Side]) fails Problem {
   group.points.extend([here.first, here.second, beyond.first, beyond.second])
   group.rules.extend(rules)
   if not fit.all_hold(rules, points) {
-    if @bend(points, group, near.room, far.room) is some(bent) {
-      points = bent.points
-      group.rectangles = bent.rectangles
-      group.was_bent = true
-    } else if far_id == id
-        and sides.all(side => side.fits(@points, @tolerance))
-        and sides.size == 2 {
-      fail Problem.open_loop(@doors_between(near.room, far.room))
-    } else {
-      fail Problem.past_end_of_wall
-    }
+    bent = @bend(points, group, near.room, far.room) else fail Snag.cannot_fit
+    points = bent.points
+    group.rectangles = bent.rectangles
+    group.was_bent = true
   }
 
   for room in group.rooms { @group_by_room[room] = id }
@@ -218,6 +201,7 @@ fn House.hang(edit self, sides: [Side]) fails Problem {
   @groups[id] = group
   @points = points
   @hung[near.door.name] = Hung { sides, jambs: [here, beyond] }
+  @joins.add(near.door.name, near.room, far.room)
 }
 
 fn Group.absorb(edit self, other: Group) {
@@ -228,8 +212,81 @@ fn Group.absorb(edit self, other: Group) {
   @was_bent = @was_bent or other.was_bent
 }
 
-fn House.hang_or_reject(edit self, sides: [Side]) {
-  @hang(sides) catch problem { @problems[sides[0].door.name] = problem }
+// Resolved rooms are joined first, so that a guess at another room can't put them out of place.
+fn House.doors_in_turn(self) -> (List<Text>, List<Text>) {
+  var first = List<Text>(), later = List<Text>()
+  for name, sides in @sides_by_door {
+    if sides.all(side => @is_resolved(side.room)) { first.push(name) } else { later.push(name) }
+  }
+
+  (first, later)
+}
+
+// Whether a door would be placed, if the notes had no doors but it and these `others`.
+fn House.fits_with(self, notes: Notes, name: Str, others: [Text]) -> Bool {
+  kept = Set.of(others + [name])
+  rooms = Set.of(kept.keys().flat_map(each => @sides_by_door[each].map(side => side.room)))
+    .keys()
+    .sorted()
+  fewer = rooms.map(i => {
+    Room { ..notes.rooms[i], doors: notes.rooms[i].doors.filter(door => kept.has(door.name)) }
+  })
+
+  var house = House(Notes { tolerance: notes.tolerance, rooms: fewer }, rooms.map(i => @surveys[i]))
+  (first, later) = house.doors_in_turn()
+  for each in first + later {
+    house.hang(copy house.sides_by_door[each]) catch _ {}
+    if each == name { break }
+  }
+
+  house.hung.has(name)
+}
+
+// Trying without each door in turn is too slow for more than this.
+const max_doors_to_sift = 40
+
+// Returns some doors that are enough to keep this one from closing its loop. Those on the shortest
+// way round may not be, if another loop has bent the rooms.
+fn House.doors_at_odds(self, notes: Notes, name: Str, near: Size, far: Size) -> List<Text> {
+  way = @joins.doors_between(near, far)
+  if not @fits_with(notes, name, way) { return way }
+
+  // A door that isn't placed may still have changed the guess at its room's shape.
+  var nearby = Set.of(@joins.doors_around([near, far]))
+  for room in @groups[@group_by_room[near]].rooms {
+    nearby.extend(notes.rooms[room].doors.map(door => door.name))
+  }
+
+  candidates = nearby.keys().filter(each => each != name)
+  var count = 2 * way.size
+  while count < candidates.size and @fits_with(notes, name, candidates[..count]) { count *= 2 }
+  var others = copy candidates.first_items(count)
+  if others.size > max_doors_to_sift { return others }
+  for i in reverse 0..others.size {
+    fewer = others[..i] + others[i + 1..]
+    if not fewer.is_empty() and not @fits_with(notes, name, fewer) { others = fewer }
+  }
+
+  others
+}
+
+// A door's wall may only be too short because the other doors of its loop have bent the room.
+fn House.why_no_fit(self, notes: Notes, name: Str) -> Problem {
+  [near, far] = @sides_by_door[name] else return :past_end_of_wall
+  is_loop_at_fault = @group_by_room[near.room] == @group_by_room[far.room]
+    and ([near, far].all(side => side.fits(@points, @tolerance)) or @fits_with(notes, name, []))
+  if not is_loop_at_fault { return :past_end_of_wall }
+  others = @doors_at_odds(notes, name, near.room, far.room)
+  :open_loop(@sides_by_door.keys().filter(each => others.has(each)))
+}
+
+fn House.hang_or_reject(edit self, notes: Notes, name: Str) {
+  @hang(copy @sides_by_door[name]) catch snag {
+    @problems[name] = match snag {
+      :sides_disagree => :sides_disagree
+      :cannot_fit => @why_no_fit(notes, name)
+    }
+  }
 }
 
 // Bending leaves some lengths at the very edge of their tolerance, so this shares the error out.
@@ -266,30 +323,26 @@ fn House.door_place(self, room: Size, name: Str, frame: Frame) -> DoorPlace {
 }
 
 fn place_rooms(notes: Notes, surveys: [Survey], misplaced: Set<Text>) -> List<PlacedRoom> {
-  var house = House(notes, surveys), sides_by_door = Map<Text, List<Side>>()
-  for i, room in notes.rooms {
-    for door in room.doors {
-      side = Side(i, door, house.first_point_by_room[i], room.corners.size)
-      sides_by_door.get_or_insert(door.name, []).push(side)
-    }
+  var house = House(notes, surveys), in_open_loops = List<Size>()
+  (first, later) = house.doors_in_turn()
+  for name in misplaced {
+    house.problems[name] = :out_of_line
+    in_open_loops.push(house.sides_by_door[name][0].room)
   }
 
-  // Resolved rooms are joined first, so that a guess at another room can't put them out of place.
-  var later = List<List<Side>>(), in_open_loops = List<Size>()
-  for name, sides in sides_by_door {
-    if misplaced.has(name) {
-      house.problems[name] = :out_of_line
-      in_open_loops.push(sides[0].room)
-    } else if sides.all(side => house.is_resolved(side.room)) {
-      house.hang_or_reject(sides)
-      if house.problems.get(name) is some(:open_loop(_)) { in_open_loops.push(sides[0].room) }
-    } else {
-      later.push(sides)
+  for name in first {
+    if misplaced.has(name) { continue }
+    house.hang_or_reject(notes, name)
+    if house.problems.get(name) is some(:open_loop(_)) {
+      in_open_loops.push(house.sides_by_door[name][0].room)
     }
   }
 
   firm_group = copy house.group_by_room
-  for sides in later { house.hang_or_reject(sides) }
+  for name in later {
+    if not misplaced.has(name) { house.hang_or_reject(notes, name) }
+  }
+
   house.relax()
 
   var placed = List<PlacedRoom>(), number_by_anchor = Map<Size, Size>()
