@@ -686,3 +686,22 @@ test "the doors that are named include the misread one, and not those that line 
     expect run_command("", input: notes.replace("D C 250", "D C 200")).exit_code == 0
   })
 }
+
+// Both of the hall's doors are in one wall, so no shape of it could close this loop.
+test "rooms on a loop that doesn't close are provisional, even if one is unresolved"
+    with scenarios {
+  with_tool(() => {
+    notes = "room hall A B C D\nwall A B 6200\nwall B C 1500\nwall C D 6200\nwall D A 1500\n"
+      + "door a A B 1000 800 200\ndoor b A B 4200 800 200\n"
+      + box("kitchen", 3000, 4000, ["a D C 1000 800 200", "c B C 1500 800 200"])
+      + box("parlor", 3000, 4000, ["b D C 1000 800 200", "c A D 1000 800 200"])
+
+    text = run_command("", input: notes).stdout
+    expect text.contains("kitchen: 12.00 m², in group 1 (position provisional)\n")
+    expect text.contains("parlor: 12.00 m², in group 1 (position provisional)\n")
+    expect run_command("--json", input: notes).stdout.count(`"is_position_firm":false`) == 3
+
+    mended = notes.replace("c B C 1500", "c B C 1000")
+    expect run_command("--json", input: mended).stdout.count(`"is_position_firm":true`) == 2
+  })
+}
