@@ -15,7 +15,7 @@ from dataclasses import dataclass
 sys.dont_write_bytecode = True
 
 from drawn_rooms import NAMES, can_measure, is_wall, unit
-from juts import inward, juts_line
+from juts import corners_of, inward, juts_line
 from overlaps import run
 
 DEPTH, WIDTH, LEAST_SIDE = 200, 800, 1200
@@ -157,6 +157,47 @@ def check_named_alone(houses, plan):
         assert blamed_doors(alone[f"{i}_{name}"] for name in house.outlines), f"{doors} do line up in\n{house.notes}"
 
 
+def placed_doors(house, rooms):
+    return {door: ends for door, ends in house.rooms_by_door.items() if door not in blamed_doors(rooms)}
+
+
+def ways(doors, visited):
+    """Yields the rooms and the doors of every way on from the last room visited, that enters no room twice."""
+    yield visited, []
+    for door, ends in doors.items():
+        for here, there in ends, ends[::-1]:
+            if here == visited[-1] and there not in visited:
+                yield from ((rooms, [door, *rest]) for rooms, rest in ways(doors, [*visited, there]))
+
+
+def check_firmness(house, rooms):
+    """Returns whether the house has both a firm room and a loop that doesn't close."""
+    placed, on_open_loops, is_slip_named = placed_doors(house, rooms), set(), False
+    for door, message in blamed_doors(rooms).items():
+        if named := named_in(message):
+            near, far = house.rooms_by_door[door]
+            on_open_loops.update(*(way for way, _ in ways(placed, [near]) if way[-1] == far))
+            on_open_loops.update(*(house.rooms_by_door[each] for each in named))
+            is_slip_named |= house.misread in [door, *named]
+
+    resolved = [room["name"] for room in rooms if room["status"] == "resolved"]
+    between_resolved = {door: ends for door, ends in placed.items() if set(ends) <= set(resolved)}
+    for room in rooms:
+        name, context = room["name"], f"{room['name']} in\n{house.notes}"
+        group = [each["name"] for each in rooms if each["group"] == room["group"]]
+        anchor = next((each for each in group if each in resolved), None)
+        if room["is_position_firm"] and is_slip_named:
+            origin, toward = house.outlines[anchor][:2]
+            true = [(corner - origin) / unit(toward - origin) for corner in house.outlines[name]]
+            gap = max(abs(a - b) for a, b in zip(corners_of(room), true))
+            assert gap < 100, f"a firm room is {gap:.0f} mm out: {context}"
+
+        joined = {way[-1] for way, _ in ways(between_resolved, [name])}
+        should_be_firm = name in resolved and anchor in joined and not joined & on_open_loops
+        assert room["is_position_firm"] == should_be_firm, f"firm should be {should_be_firm} for {context}"
+    return bool(on_open_loops) and any(room["is_position_firm"] for room in rooms)
+
+
 def check_houses(seeds):
     houses, endings = [draw_house(seed) for seed in seeds], Counter()
     plan = planned("".join(house.notes for house in houses))
@@ -164,6 +205,7 @@ def check_houses(seeds):
     for house in houses:
         rooms = [plan[name] for name in house.outlines]
         endings.update(check_names(house, rooms))
+        endings["firm beside an open loop"] += check_firmness(house, rooms)
     return endings
 
 
@@ -176,3 +218,4 @@ if __name__ == "__main__":
     endings = sum((check_houses(range(50 * i, 50 * i + 50)) for i in range(20 * scale)), check_houses(HARD_SEEDS))
     print(dict(endings))
     assert endings["misread door named"] >= 200 * scale and endings["blamed for a guess"] <= 2 * scale
+    assert endings["firm beside an open loop"] >= 30 * scale
