@@ -35,6 +35,7 @@
 14. If one misread door is a house's only slip, and a loop doesn't close, that door is named.
 15. The doors that a door "doesn't line up with" fail to fit with it, even if every other door is left
     out.
+16. No position that depends on a loop that doesn't close is shown as firm.
 
 ## Other rules
 - The tolerance is 5 mm unless the notes say otherwise.
@@ -70,6 +71,9 @@
   If it does, more are taken, nearest first, and then any that aren't needed are dropped, unless there
   are over 40. So a door that isn't on the loop may be named, if it bent a room that is.
 - A door that would close a loop isn't said to run past its wall if it would fit there by itself.
+- A room depends on a loop that doesn't close if it's on any loop with the door that's blamed, or has
+  a door that's named, or is joined to such a room through resolved rooms alone. That goes for the room
+  that gives the group its origin too.
 - Doors are named in the order that the notes first mention them.
 - A door also joins nothing, and conflicts, if its opening comes out off its wall or turned away
   from the room beyond. That can happen if the tolerance is near the door's width, so that rooms

@@ -222,12 +222,15 @@ fn House.doors_in_turn(self) -> (List<Text>, List<Text>) {
   (first, later)
 }
 
+// Returns the rooms that have any of these doors, in the order of the notes.
+fn House.rooms_at(self, names: [Text]) -> List<Size> {
+  Set.of(names.flat_map(name => @sides_by_door[name].map(side => side.room))).keys().sorted()
+}
+
 // Whether a door would be placed, if the notes had no doors but it and these `others`.
 fn House.fits_with(self, notes: Notes, name: Str, others: [Text]) -> Bool {
-  kept = Set.of(others + [name])
-  rooms = Set.of(kept.keys().flat_map(each => @sides_by_door[each].map(side => side.room)))
-    .keys()
-    .sorted()
+  kept = others + [name]
+  rooms = @rooms_at(kept)
   fewer = rooms.map(i => {
     Room { ..notes.rooms[i], doors: notes.rooms[i].doors.filter(door => kept.has(door.name)) }
   })
@@ -281,12 +284,30 @@ fn House.why_no_fit(self, notes: Notes, name: Str) -> Problem {
 }
 
 fn House.hang_or_reject(edit self, notes: Notes, name: Str) {
+  if @problems.has(name) { return }
   @hang(copy @sides_by_door[name]) catch snag {
     @problems[name] = match snag {
       :sides_disagree => :sides_disagree
       :cannot_fit => @why_no_fit(notes, name)
     }
   }
+}
+
+// The slip may be in any door of a loop that doesn't close, or in one that bent its rooms.
+fn House.rooms_in_open_loops(self) -> Set<Size> {
+  var rooms = Set<Size>()
+  for name, problem in @problems {
+    sides = @sides_by_door[name]
+    match problem {
+      :past_end_of_wall | :sides_disagree => continue
+      :out_of_line => rooms.add(sides[0].room)
+      :open_loop(others) => rooms.extend(@rooms_at(others))
+    }
+
+    rooms.extend(@joins.rooms_between(sides[0].room, sides[sides.size - 1].room))
+  }
+
+  rooms
 }
 
 // Bending leaves some lengths at the very edge of their tolerance, so this shares the error out.
@@ -323,26 +344,13 @@ fn House.door_place(self, room: Size, name: Str, frame: Frame) -> DoorPlace {
 }
 
 fn place_rooms(notes: Notes, surveys: [Survey], misplaced: Set<Text>) -> List<PlacedRoom> {
-  var house = House(notes, surveys), in_open_loops = List<Size>()
+  var house = House(notes, surveys)
+  for name in misplaced { house.problems[name] = :out_of_line }
   (first, later) = house.doors_in_turn()
-  for name in misplaced {
-    house.problems[name] = :out_of_line
-    in_open_loops.push(house.sides_by_door[name][0].room)
-  }
-
-  for name in first {
-    if misplaced.has(name) { continue }
-    house.hang_or_reject(notes, name)
-    if house.problems.get(name) is some(:open_loop(_)) {
-      in_open_loops.push(house.sides_by_door[name][0].room)
-    }
-  }
-
+  for name in first { house.hang_or_reject(notes, name) }
   firm_group = copy house.group_by_room
-  for name in later {
-    if not misplaced.has(name) { house.hang_or_reject(notes, name) }
-  }
-
+  for name in later { house.hang_or_reject(notes, name) }
+  in_open_loops = house.rooms_in_open_loops()
   house.relax()
 
   var placed = List<PlacedRoom>(), number_by_anchor = Map<Size, Size>()

@@ -43,3 +43,31 @@ pub fn Joins.doors_around(self, rooms: [Size]) -> List<Text> {
 
   doors.keys()
 }
+
+// Returns the rooms on all the ways from one room to another that enter no room twice. A door
+// between those two is on a loop with just these rooms.
+pub fn Joins.rooms_between(self, from: Size, to: Size) -> List<Size> {
+  if from == to { return [] }
+  var walk = Walk { turn_by_room: Map.of_pairs([(from, Size(0))]), kept: [from] }
+  if walk.enter(self, to) == 0 { walk.kept } else { [] }
+}
+
+// A depth-first walk, as in Tarjan's search for the parts of a graph that no one node divides.
+type Walk { turn_by_room: Map<Size, Size>, kept: List<Size> }
+
+// Walks on from a room, and drops the rooms that have no way back but through it. Returns the
+// earliest turn at which the walk was in a room that these lead back to.
+fn Walk.enter(edit self, joins: Joins, room: Size) -> Size {
+  turn = @turn_by_room.size
+  @turn_by_room[room] = turn
+  @kept.push(room)
+  var earliest = turn
+  for exit in joins.exits_by_room[room] {
+    count = @kept.size
+    back = (copy @turn_by_room.get(exit.to)) else @enter(joins, exit.to)
+    if back >= turn { @kept.truncate(count) }
+    earliest = min(earliest, back)
+  }
+
+  earliest
+}
