@@ -705,3 +705,49 @@ test "rooms on a loop that doesn't close are provisional, even if one is unresol
     expect run_command("--json", input: mended).stdout.count(`"is_position_firm":true`) == 2
   })
 }
+
+// The hall's door c is 100 out, and the loop only closes if the hall is bent.
+const bent_house = """
+  {box("barn", 5700, 4500, ["a D C 3300 800 200", "b B C 200 800 200"])}
+  room hall A B C D E F
+  wall A B 1200
+  wall B C 5100
+  wall C D 7100
+  wall D E 2100
+  wall E F 5900
+  wall F A 3000
+  diagonal A C 5239
+  diagonal B F 3231
+  diagonal C E 7404
+  diagonal C F 2419
+  diagonal D F 6263
+  door a F E 1800 800 200
+  door c A B 400 800 200
+  {box("larder", 1500, 1200, ["b D C 200 800 200", "c B C 100 800 200"])}
+  """
+
+test "a room that its doors bent is told to measure its loop's doors again" with scenarios {
+  with_tool(() => {
+    ran = run_command("", input: bent_house)
+    expect ran.exit_code == 1 and ran.stdout.contains("hall: UNRESOLVED, as its doors only fit if")
+    expect advice_for(bent_house).filter(row => row.starts_with("hall"))
+      == ["hall doors measure a, b, c again, as they only fit if it's bent"]
+    expect run_command("--json", input: bent_house).stdout
+      .contains(`"measure_next":[]},{"name":"larder"`)
+    expect run_command("", input: bent_house.replace("c A B 400", "c A B 300")).exit_code == 0
+  })
+}
+
+test "a bent room's doors come after its other advice, with no door that's off its loops"
+    with scenarios {
+  with_tool(() => {
+    notes = bent_house
+      .replace("door a D C", "door yard A B 0 800 200\ndoor a D C")
+      .replace("door a F E", "door far C D 7000 800 200\ndoor a F E")
+
+    expect advice_for(notes).filter(row => row.starts_with("hall")) == [
+      "hall door far measure it again, as it runs past the end of a wall",
+      "hall doors measure a, b, far, c again, as they only fit if it's bent",
+    ]
+  })
+}
