@@ -198,6 +198,29 @@ def check_firmness(house, rooms):
     return bool(on_open_loops) and any(room["is_position_firm"] for room in rooms)
 
 
+def check_bent_rooms(house, rooms):
+    """Returns how many rooms their doors have bent. Only the text has their advice."""
+    bent = [room for room in rooms if "if it's bent" in room.get("reason", "")]
+    if not bent:
+        return 0
+
+    placed, advice = placed_doors(house, rooms), run(house.notes).stdout.split("Measure next:\n")[1].split("\n\n")[0]
+    rows = [row.split(maxsplit=2) for row in advice.splitlines()]
+    told = [row[0] for row in rows if row[1] == "doors"]
+    assert told == [room["name"] for room in bent], f"only {told} are told to measure their doors in\n{house.notes}"
+    for room in bent:
+        name = room["name"]
+        doors = {door["name"] for door in room["doors"]}
+        for way, passed in ways(placed, [name]):
+            if any({name, way[-1]} == set(ends) and door not in passed for door, ends in placed.items()):
+                doors.update(passed)
+        listed = ", ".join(door for door in house.rooms_by_door if door in doors)
+        own = [row[1:] for row in rows if row[0] == name]
+        assert own[-1] == ["doors", f"measure {listed} again, as they only fit if it's bent"], house.notes
+        assert all(row[0] != "-" for row in own), house.notes
+    return len(bent)
+
+
 def check_houses(seeds):
     houses, endings = [draw_house(seed) for seed in seeds], Counter()
     plan = planned("".join(house.notes for house in houses))
@@ -206,6 +229,7 @@ def check_houses(seeds):
         rooms = [plan[name] for name in house.outlines]
         endings.update(check_names(house, rooms))
         endings["firm beside an open loop"] += check_firmness(house, rooms)
+        endings["bent"] += check_bent_rooms(house, rooms)
     return endings
 
 
@@ -213,9 +237,13 @@ def check_houses(seeds):
 # because of the shape that's guessed for a later one. Each is rarer than 1 house in 3,000.
 HARD_SEEDS = [1886, 2395, 4344, 10914, 12208, 7194]
 
+# Only 1 house in 300 has a room that its doors have bent.
+BENT_SEEDS = [2289, 2450, 2594, 2639, 2784, 3368, 3476, 3561, 3845, 3866, 3867, 4007, 4822, 5513, 5844, 8070]
+
 if __name__ == "__main__":
     scale = int(sys.argv[1]) if len(sys.argv) > 1 else 1
-    endings = sum((check_houses(range(50 * i, 50 * i + 50)) for i in range(20 * scale)), check_houses(HARD_SEEDS))
+    batches = [HARD_SEEDS, BENT_SEEDS, *(range(50 * i, 50 * i + 50) for i in range(20 * scale))]
+    endings = sum(map(check_houses, batches), Counter())
     print(dict(endings))
     assert endings["misread door named"] >= 200 * scale and endings["blamed for a guess"] <= 2 * scale
-    assert endings["firm beside an open loop"] >= 30 * scale
+    assert endings["firm beside an open loop"] >= 30 * scale and endings["bent"] >= len(BENT_SEEDS)
