@@ -86,6 +86,9 @@
   in its loop, or the whole group.
 - If doors only fit by bending a room, other shapes are compared with the bent one. Doors don't
   count toward ruling those out, so the room may then be unresolved.
+- Such a room is told to measure all of its own doors again, even one that has one side or isn't
+  placed. A loop through it has only placed doors, and enters no room twice. It gets that row even if
+  its juts conflict too.
 - A corner's distance from the line through its neighbors is judged as shown, to the nearest
   millimeter, as lengths are.
 - If a `juts` line conflicts, the reason given is always that one, even if the room has another.

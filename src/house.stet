@@ -29,6 +29,7 @@ pub data PlacedRoom {
   was_bent: Bool,
   outline: List<Point>,
   doors: List<DoorPlace>,
+  bending_doors: List<Text>,  // These are only listed if bending has left the room in doubt.
 }
 
 // The `rectangles` are the rooms that are still just as the old reader has them.
@@ -222,6 +223,10 @@ fn House.doors_in_turn(self) -> (List<Text>, List<Text>) {
   (first, later)
 }
 
+fn House.in_order(self, names: Set<Text>) -> List<Text> {
+  @sides_by_door.keys().filter(name => names.has(name))
+}
+
 // Returns the rooms that have any of these doors, in the order of the notes.
 fn House.rooms_at(self, names: [Text]) -> List<Size> {
   Set.of(names.flat_map(name => @sides_by_door[name].map(side => side.room))).keys().sorted()
@@ -279,8 +284,7 @@ fn House.why_no_fit(self, notes: Notes, name: Str) -> Problem {
   is_loop_at_fault = @group_by_room[near.room] == @group_by_room[far.room]
     and ([near, far].all(side => side.fits(@points, @tolerance)) or @fits_with(notes, name, []))
   if not is_loop_at_fault { return :past_end_of_wall }
-  others = @doors_at_odds(notes, name, near.room, far.room)
-  :open_loop(@sides_by_door.keys().filter(each => others.has(each)))
+  :open_loop(@in_order(Set.of(@doors_at_odds(notes, name, near.room, far.room))))
 }
 
 fn House.hang_or_reject(edit self, notes: Notes, name: Str) {
@@ -343,6 +347,13 @@ fn House.door_place(self, room: Size, name: Str, frame: Frame) -> DoorPlace {
   })
 }
 
+// Returns the doors that may be why a room had to be bent.
+fn House.bending_doors(self, notes: Notes, room: Size) -> List<Text> {
+  if @surveys[room].shape.doubt is not some(:bent(_)) { return [] }
+  own = Set.of(notes.rooms[room].doors.map(door => door.name))
+  @in_order(own.union(@joins.doors_on_loops(room)))
+}
+
 fn place_rooms(notes: Notes, surveys: [Survey], misplaced: Set<Text>) -> List<PlacedRoom> {
   var house = House(notes, surveys)
   for name in misplaced { house.problems[name] = :out_of_line }
@@ -367,6 +378,7 @@ fn place_rooms(notes: Notes, surveys: [Survey], misplaced: Set<Text>) -> List<Pl
       was_bent: house.groups[house.group_by_room[i]].was_bent,
       outline: house.outline(house.points, i).map(corner => frame.to_local(corner)),
       doors: room.doors.map(door => house.door_place(i, door.name, frame)),
+      bending_doors: house.bending_doors(notes, i),
     })
   }
 

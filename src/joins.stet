@@ -52,6 +52,20 @@ pub fn Joins.rooms_between(self, from: Size, to: Size) -> List<Size> {
   if walk.enter(self, to) == 0 { walk.kept } else { [] }
 }
 
+// Returns the doors that lead from a room to another, and all the rest of their loops.
+pub fn Joins.doors_on_loops(self, room: Size) -> Set<Text> {
+  var doors = Set<Text>()
+  for first in @exits_by_room[room] {
+    rooms = Set.of(@rooms_between(room, first.to))
+    for each in rooms {
+      exits = @exits_by_room[each].filter(exit => exit.to != each and rooms.has(exit.to))
+      doors.extend(exits.map(exit => exit.door))
+    }
+  }
+
+  doors
+}
+
 // A depth-first walk, as in Tarjan's search for the parts of a graph that no one node divides.
 type Walk { turn_by_room: Map<Size, Size>, kept: List<Size> }
 

@@ -59,7 +59,9 @@ pub data RoomPlan {
   doors: List<DoorPlan>,
   measure_next: List<NextMeasurement>,
   juts: JutsPlan? = none,
-  dead_end: DeadEnd? = none,  // Only the text shows this.
+  // Only the text shows these two. The doors are those to measure again, if they've bent the room.
+  dead_end: DeadEnd? = none,
+  bending_doors: List<Text>? = none,
 }
 
 pub data Plan {
@@ -202,13 +204,16 @@ spec fn heeds_what_was_seen(shown: RoomPlan, room: Room, tolerance: Int) -> Bool
   shows_juts(shown, room, tolerance) and asks_for_nothing_blocked(shown, room)
 }
 
-// An unresolved room has something to measure, or else says why it hasn't.
+// An unresolved room has something to measure, or else says why it hasn't. One that its doors have
+// bent always has them to measure.
 spec fn shows_way_on(shown: RoomPlan) -> Bool {
-  if shown.status == :unresolved and shown.measure_next.is_empty() {
-    shown.dead_end is not none or shown.has_juts_conflict()
-  } else {
-    shown.dead_end is none
-  }
+  has_advice = not shown.measure_next.is_empty() or shown.bending_doors is not none
+  (if shown.reason == some(bent_reason) { shown.bending_doors is not none })
+    and if shown.status == :unresolved and not has_advice {
+      shown.dead_end is not none or shown.has_juts_conflict()
+    } else {
+      shown.dead_end is none
+    }
 }
 
 // A room that its own lengths leave in no doubt is only unresolved if its doors have bent it, or
@@ -398,7 +403,8 @@ fn room_plan(
   positions = corners.map(corner => corner.at)
   too_long = reach.map(mm => advice.too_long_in(room, positions, mm)) else Blocked()
   suggestions = advice.suggestions(found, blocked, too_long)
-  is_stuck = doubt is not none and suggestions.is_empty()
+  is_bent = doubt is some(:bent(_))
+  is_stuck = doubt is not none and suggestions.is_empty() and not is_bent
   unrounded_mm2 = geometry.area(placed.outline).round().to_int() else fail exact.TooFar {}
   RoomPlan {
     name: room.name,
@@ -418,6 +424,7 @@ fn room_plan(
     }),
     juts,
     dead_end: if is_stuck { dead_end(found, blocked, too_long) } else { none },
+    bending_doors: if is_bent { placed.bending_doors } else { none },
   }
 }
 

@@ -36,6 +36,9 @@ spec fn shows_advice(text: [u8], room: RoomPlan) -> Bool {
     has_row(text, room.name, "{each.start}-{each.end}", each.why)
   })
     and (if room.dead_end is some(why) { has_row(text, room.name, "-", why.text) })
+    and (if room.bending_doors is some(doors) {
+      has_row(text, room.name, "doors", measure_again(doors))
+    })
     and if room.juts is some(juts) and juts.is_conflicting() {
       has_row(text, room.name, "juts", look_again(juts))
     }
@@ -150,6 +153,10 @@ fn look_again(juts: JutsPlan) -> Text {
   "look again at {juts.disagreeing.join(", ")}; if the line is right, measure the room again"
 }
 
+fn measure_again(doors: [Text]) -> Text {
+  "measure {doors.join(", ")} again, as they only fit if it's bent"
+}
+
 fn next_rows(room: RoomPlan) -> List<Row> {
   claim every each in room.measure_next {
     result.any(row => row.has_cells(room.name, "{each.start}-{each.end}", each.why))
@@ -160,6 +167,9 @@ fn next_rows(room: RoomPlan) -> List<Row> {
   }
 
   claim if room.dead_end is some(why) { result.any(row => row.has_cells(room.name, "-", why.text)) }
+  claim if room.bending_doors is some(doors) {
+    result.size > 0 and result[result.size - 1].has_cells(room.name, "doors", measure_again(doors))
+  }
 
   var rows = List<Row>()
   if room.juts is some(juts) and juts.is_conflicting() {
@@ -181,6 +191,10 @@ fn next_rows(room: RoomPlan) -> List<Row> {
       second: "door {door.name}",
       third: "measure it again, as {why}",
     })
+  }
+
+  if room.bending_doors is some(doors) {
+    rows.push(Row { first: room.name, second: "doors", third: measure_again(doors) })
   }
 
   rows
@@ -251,9 +265,14 @@ pub fn as_text(plan: Plan) -> Text {
 }
 
 pub fn as_json(plan: Plan) -> Text {
-  claim json.try_decode<Plan>(result)
-    == Plan { ..plan, rooms: plan.rooms.map(room => RoomPlan { ..room, dead_end: none }) }
+  claim json.try_decode<Plan>(result) == Plan {
+    ..plan,
+    rooms: plan.rooms.map(room => RoomPlan { ..room, dead_end: none, bending_doors: none }),
+  }
 
   // A field that's none is left out.
-  json.encode(Plan { ..plan, rooms: plan.rooms.map(room => RoomPlan { ..room, dead_end: none }) })
+  json.encode(Plan {
+    ..plan,
+    rooms: plan.rooms.map(room => RoomPlan { ..room, dead_end: none, bending_doors: none }),
+  })
 }
