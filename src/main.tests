@@ -649,13 +649,16 @@ test "walls, and lengths to measure again, are asked for however long they are" 
   })
 }
 
-test "a room that the tape is too short for says so" with scenarios {
+const look_too_long =
+  "the other diagonals look too long, but the shape is a guess; run without --tape to see them"
+
+test "a room that the tape looks too short for says so" with scenarios {
   with_tool(() => {
     ran = run_command("--tape 4999", input: hall + unbraced("dairy", "blocked A C\n"))
     expect ran.exit_code == 1 and ran.stdout.contains("""
       Measure next:
-        hall   -  no other length would help, unless the tape is longer
-        dairy  -  nothing is left to measure, unless a blocked diagonal can be cleared or the tape is longer
+        hall   -  {look_too_long}
+        dairy  -  {look_too_long}
 
       """)
 
@@ -749,5 +752,77 @@ test "a bent room's doors come after its other advice, with no door that's off i
       "hall door far measure it again, as it runs past the end of a wall",
       "hall doors measure a, b, far, c again, as they only fit if it's bent",
     ]
+  })
+}
+
+test "a guessed shape isn't taken to show that nothing is left to measure" with scenarios {
+  with_tool(() => {
+    notes = """
+      room t A B C D E F G H
+      wall A B 1250
+      wall B C 1000
+      wall C D 1250
+      wall D E 2500
+      wall E F 2750
+      wall F G 6000
+      wall G H 2750
+      wall A H 2500
+      diagonal A G 3717
+      diagonal D F 3717
+      blocked B G
+      blocked B H
+      blocked C E
+      blocked C F
+      blocked C G
+      blocked B F
+
+      """
+
+    expect advice_for(notes) == [
+      "t - the other diagonals look hidden, but the shape is a guess; note its juts, or try any that's clear",
+    ]
+
+    clear = "diagonal A D 1000\ndiagonal A C 1601\ndiagonal A F 4451"
+    expect run_command("", input: notes + clear).stdout.starts_with("t: 17.75 m²")
+  })
+}
+
+test "a guessed shape isn't taken to show that only the tape or the tolerance is at fault"
+    with scenarios {
+  with_tool(() => {
+    notes = """
+      room kitchen A B C D
+      wall A B 3392
+      wall B C 3855
+      wall C D 3345
+      wall D A 3886
+      room L A B C D E F
+      wall A B 2000
+      wall B C 1500
+      wall C D 4500
+      wall D E 6000
+      wall E F 2500
+      wall F A 4500
+      juts A
+      diagonal A C 2500
+      diagonal A D 2915
+      room barn A B C D
+      wall A B 6000
+      wall B C 4500
+      wall C D 6000
+      wall D A 4500
+      blocked A C
+      """
+
+    expect run_command("--tape 5000", input: notes).stdout.contains("""
+      Measure next:
+        kitchen  -    {look_too_long}
+        L        B-D  it may help a little
+        barn     -    {look_too_long}
+
+      """)
+
+    expect run_command("--json --tape 5000", input: notes).stdout
+      .contains(`"why":"it may help a little"`)
   })
 }
