@@ -48,6 +48,15 @@ pub spec fn is_too_long(room: Room, shown: [Position], reach: Int, a: Corner, b:
     and not exact.rounds_between(shown[min(a, b)], shown[max(a, b)], 0, reach)
 }
 
+// Whether every diagonal has a reading, or was noted as blocked.
+pub spec fn has_no_diagonal_left(room: Room) -> Bool {
+  every a: Corner, b: Corner {
+    if a < b < room.corners.size and 1 < b - a < room.corners.size - 1 {
+      not is_unmeasured(room, a, b) or is_blocked(room, a, b)
+    }
+  }
+}
+
 fn has_reading(room: Room, a: Corner, b: Corner) -> Bool {
   room.lengths.any(each => (each.start, each.end) == (a, b) or (each.end, each.start) == (a, b))
 }

@@ -200,8 +200,15 @@ spec fn asks_within_reach(shown: RoomPlan, room: Room, reach: Reach?) -> Bool {
   }
 }
 
+// Whether the notes alone bear out a row that says that nothing is left to measure.
+spec fn gives_up_truly(shown: RoomPlan, room: Room) -> Bool {
+  if shown.dead_end == some(:blocked) { advice.has_no_diagonal_left(room) }
+}
+
 spec fn heeds_what_was_seen(shown: RoomPlan, room: Room, tolerance: Int) -> Bool {
-  shows_juts(shown, room, tolerance) and asks_for_nothing_blocked(shown, room)
+  shows_juts(shown, room, tolerance)
+    and asks_for_nothing_blocked(shown, room)
+    and gives_up_truly(shown, room)
 }
 
 // An unresolved room has something to measure, or else says why it hasn't. One that its doors have
