@@ -1,9 +1,6 @@
 # Notes
 
 ## Open questions about the spec
-- **What should an unresolved room say if all that would help is beyond the tape?** The ticket doesn't
-  say, and rule 6 wants an answer. It says "no other length would help, unless the tape is longer",
-  and doesn't name the long diagonals.
 - **What if a good door is blamed only because a room's shape was guessed wrongly?** Its loop then
   fails to close with or without the misread door, which may go unnamed, against rule 14. Mending that
   would change which doors conflict, so it's left. It befell 7 of 60,000 drawn houses with one slip,
@@ -20,7 +17,8 @@
    agrees with the room's juts.
 5. Rooms that share a door meet at that door, or the door is listed as conflicting.
 6. An unresolved room always tells me what to measure or look at next, or says that nothing would
-   help, or that nothing is left unless a blocked diagonal is cleared.
+   help, or that the other diagonals look hidden or too long. It only says that nothing is left,
+   unless a blocked diagonal is cleared, if every diagonal is measured or blocked.
 7. Loading my notes and saving them loses no entry and no comment.
 8. The exit status is 0 exactly when a plan is printed with every room resolved, every length matched
    and no overlap. `--help` asks for no plan, and exits with 0.
@@ -111,8 +109,10 @@
 - If every way to divide a room into triangles has a diagonal that's blocked or beyond the tape, the
   other sides of the best way are offered, and then a diagonal that crosses those, if it would hold a
   loose corner.
-- A room with nothing to measure only blames the tape if it would have advice without `--tape`. If it
-  has blocked diagonals too, it names both.
+- A room with nothing to measure only blames the tape if it would have advice without `--tape`. It says
+  the same whether or not it has blocked diagonals.
+- Otherwise, if it has no blocked diagonal, it says that no other length would help, even if some
+  unmeasured ones are out of sight in the shape that's shown.
 - If `--tape` is given twice, only the last is read.
 - If no length would clearly tell an unresolved room's shapes apart, all that are left to take are
   listed, as ones that may help a little. Those are the ones in sight in the shape that's shown.

@@ -15,7 +15,7 @@ pub table Purpose | text: Str {
   missing_wall    | "this wall has no length yet"
   triangle        | "it makes a triangle; if a wall is in the way, take another diagonal"
   tells_apart     | "it differs between the possible shapes"
-  long_shot       | "it may help a little; if not, only a smaller tolerance would"
+  long_shot       | "it may help a little"
   cross_check     | "optional; as yet, no length here is checked by another"
   further_check   | "optional; it would check a length that no other does"
 }
@@ -88,6 +88,17 @@ fn all_pairs(corners: Size) -> List<(Corner, Corner)> {
   }
 
   pairs
+}
+
+pub fn has_diagonal_left(room: Room) -> Bool {
+  claim result == not has_no_diagonal_left(room)
+
+  blocked = blocked_in(room)
+  all_pairs(room.corners.size).any(((start, end)) => {
+    not is_wall(room.corners.size, start, end)
+      and not has_reading(room, start, end)
+      and not blocked.has((start, end))
+  })
 }
 
 // Returns the diagonals that have no reading, and are longer than the tape as they're `shown`.

@@ -35,11 +35,11 @@ pub data JutsPlan { line: Int, corners: List<Text>, disagreeing: List<Text> }
 pub data NextMeasurement { start: Text, end: Text, why: Text }
 
 // Why an unresolved room has no length to measure next.
-pub table DeadEnd  | text: Str {
-  nothing_helps    | "no other length would help, unless the tolerance is smaller"
-  blocked          | "nothing is left to measure, unless a blocked diagonal can be cleared"
-  short_tape       | "no other length would help, unless the tape is longer"
-  blocked_or_short | "nothing is left to measure, unless a blocked diagonal can be cleared or the tape is longer"
+pub table DeadEnd | text: Str {
+  nothing_helps   | "no other length would help, unless the tolerance is smaller"
+  blocked         | "nothing is left to measure, unless a blocked diagonal can be cleared"
+  out_of_sight    | "the other diagonals look hidden, but the shape is a guess; note its juts, or try any that's clear"
+  short_tape      | "the other diagonals look too long, but the shape is a guess; run without --tape to see them"
 }
 
 pub type Status = resolved | unresolved
@@ -341,13 +341,13 @@ fn room_beyond(notes: Notes, room: Room, door: Door) -> Text? {
 }
 
 // For a room that has no advice. The tape is only blamed if a longer one would bring some.
-fn dead_end(found: Survey, blocked: Blocked, too_long: Blocked) -> DeadEnd {
-  is_tape_short = not too_long.is_empty() and not advice.suggestions(found, blocked).is_empty()
-  if is_tape_short {
-    if blocked.is_empty() { :short_tape } else { :blocked_or_short }
-  } else {
-    if blocked.is_empty() { :nothing_helps } else { :blocked }
+fn dead_end(room: Room, found: Survey, blocked: Blocked, too_long: Blocked) -> DeadEnd {
+  if not too_long.is_empty() and not advice.suggestions(found, blocked).is_empty() {
+    return :short_tape
   }
+
+  if blocked.is_empty() { return :nothing_helps }
+  if advice.has_diagonal_left(room) { :out_of_sight } else { :blocked }
 }
 
 fn room_plan(
@@ -430,7 +430,7 @@ fn room_plan(
       why: each.purpose.text,
     }),
     juts,
-    dead_end: if is_stuck { dead_end(found, blocked, too_long) } else { none },
+    dead_end: if is_stuck { dead_end(room, found, blocked, too_long) } else { none },
     bending_doors: if is_bent { placed.bending_doors } else { none },
   }
 }

@@ -396,7 +396,7 @@ test "a diagonal that was set aside is asked for again, however long it is" {
 
 test "a room with nothing to measure only blames the tape if a longer one would help" {
   expect room_with_tape(hall, 4999).dead_end == some(:short_tape)
-  expect room_with_tape("{hall}blocked A C", 4999).dead_end == some(:blocked_or_short)
+  expect room_with_tape("{hall}blocked A C", 4999).dead_end == some(:short_tape)
   expect room_with_tape("{hall}blocked A C\nblocked B D", 4999).dead_end == some(:blocked)
 
   // B-D is too long, but it's out of sight too.
