@@ -154,6 +154,7 @@ fn House.bend(self, points: [Point], group: Group, near: Size, far: Size) -> Ben
   last_resort
 }
 
+// It takes more work to find which Problem is behind a door that can't fit.
 type Snag = sides_disagree | cannot_fit
 
 // Puts a door in its one or two walls. It moves the second room's group to meet the first, and if
@@ -287,6 +288,7 @@ fn House.why_no_fit(self, notes: Notes, name: Str) -> Problem {
   :open_loop(@in_order(Set.of(@doors_at_odds(notes, name, near.room, far.room))))
 }
 
+// A door that's already known to be misplaced is left out.
 fn House.hang_or_reject(edit self, notes: Notes, name: Str) {
   if @problems.has(name) { return }
   @hang(copy @sides_by_door[name]) catch snag {
