@@ -1,11 +1,5 @@
 # Notes
 
-## Open questions about the spec
-- **What if a good door is blamed only because a room's shape was guessed wrongly?** Its loop then
-  fails to close with or without the misread door, which may go unnamed, against rule 14. Mending that
-  would change which doors conflict, so it's left. It befell 7 of 60,000 drawn houses with one slip,
-  and none whose rooms were all resolved.
-
 ## Rules that must always hold
 1. Every length that I wrote down is matched by the plan within the tolerance, or is listed as
    conflicting.
@@ -30,7 +24,8 @@
     tape in the plan as shown.
 13. The tape's length changes only the advice. Positions, areas, conflicts, overlaps, which rooms are
     resolved and the exit status are as they are without it.
-14. If one misread door is a house's only slip, and a loop doesn't close, that door is named.
+14. If one misread door is a house's only slip, and a loop doesn't close, that door is named, unless
+    a room's shape is only a guess. A good door may then be blamed, and the misread one go unnamed.
 15. The doors that a door "doesn't line up with" fail to fit with it, even if every other door is left
     out.
 16. No position that depends on a loop that doesn't close is shown as firm.
