@@ -1,5 +1,5 @@
 import random
-import ./samples { l_shape, measure, outline_of }
+import ./samples { kitchen, l_shape, measure, outline_of }
 
 fn pairs_in(text: Str) -> Blocked {
   Set.of(text.words().map(pair => (Size(pair[0] - 'A'), Size(pair[1] - 'A'))))
@@ -13,7 +13,9 @@ fn advise(readings: Readings, blocked: Str = "", too_long: Str = "") -> Text {
     .join(", ")
 }
 
-fn kitchen() -> List<Point> { outline_of([(0, 0), (4200, 0), (4350, 3100), (-80, 2950)]) }
+fn bay() -> List<Point> {
+  outline_of([(0, 0), (4000, 0), (4000, 3000), (1500, 3500), (0, 3000)])
+}
 
 test "a room of four corners needs its walls and a diagonal, and the other is a check" {
   expect advise(measure(kitchen(), "AB BC DA BD")) == "CD missing_wall"
@@ -32,8 +34,7 @@ test "a loose or folding corner gets the diagonal that moves most" {
   kinked = outline_of([(0, 0), (1500, -30), (4000, 0), (4000, 3000), (0, 3000)])
   expect advise(measure(kinked, "AB BC CD DE EA AC AD")) == "BD tells_apart"
 
-  bay = outline_of([(0, 0), (4000, 0), (4000, 3000), (1500, 3500), (0, 3000)])
-  expect advise(measure(bay, "AB BC CD DE EA AC BE")) == "AD tells_apart"
+  expect advise(measure(bay(), "AB BC CD DE EA AC BE")) == "AD tells_apart"
 }
 
 test "each suspect is listed once" {
@@ -70,15 +71,13 @@ test "another length is offered in place of a blocked one" {
   expect advise(measure(kitchen(), "AB BC CD DA"), blocked: "BD") == "AC triangle"
   expect advise(measure(kitchen(), "AB BC CD DA AC"), blocked: "BD") == ""
 
-  bay = outline_of([(0, 0), (4000, 0), (4000, 3000), (1500, 3500), (0, 3000)])
-  expect advise(measure(bay, "AB BC CD DE EA AC BE"), blocked: "AD") == "BD tells_apart"
+  expect advise(measure(bay(), "AB BC CD DE EA AC BE"), blocked: "AD") == "BD tells_apart"
 }
 
 test "if every division into triangles is blocked, the lengths that still help are offered" {
   expect advise(measure(kitchen(), "AB BC DA"), blocked: "AC BD") == "CD missing_wall"
 
-  bay = outline_of([(0, 0), (4000, 0), (4000, 3000), (1500, 3500), (0, 3000)])
-  expect advise(measure(bay, "AB BC CD DE EA AC"), blocked: "AD CE BE") == "BD triangle"
+  expect advise(measure(bay(), "AB BC CD DE EA AC"), blocked: "AD CE BE") == "BD triangle"
 }
 
 test "blocked diagonals are never offered, and leave no other in sight unoffered" (seed: u32) {
@@ -106,9 +105,8 @@ test "another length is offered in place of one that's too long" {
   expect advise(walls, too_long: "BD") == "AC triangle"
   expect advise(walls, blocked: "AC", too_long: "BD") == ""
 
-  bay = outline_of([(0, 0), (4000, 0), (4000, 3000), (1500, 3500), (0, 3000)])
-  expect advise(measure(bay, "AB BC CD DE EA AC BE"), too_long: "AD") == "BD tells_apart"
-  expect advise(measure(bay, "AB BC CD DE EA AC"), too_long: "AD CE BE") == "BD triangle"
+  expect advise(measure(bay(), "AB BC CD DE EA AC BE"), too_long: "AD") == "BD tells_apart"
+  expect advise(measure(bay(), "AB BC CD DE EA AC"), too_long: "AD CE BE") == "BD triangle"
 }
 
 test "the check is the longest diagonal that's neither too long nor blocked" {

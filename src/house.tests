@@ -1,5 +1,6 @@
 import ./notes { Notebook }
 import ./readings { Readings }
+import ./sample_notes { braced, unbraced }
 import ./samples { outline_of }
 
 fn laid_out(text: Str) -> List<PlacedRoom> {
@@ -7,13 +8,6 @@ fn laid_out(text: Str) -> List<PlacedRoom> {
   var surveys = notes.rooms.map(room => survey.survey(Readings.of(room, notes.tolerance)))
   lay_out(notes, edit surveys)
 }
-
-// The notes for a room of 4 m by 3 m, whose shape is only known if it has its diagonal.
-fn unbraced(name: Str, doors: Str) -> Text {
-  "room {name} A B C D\nwall A B 4000\nwall B C 3000\nwall C D 4000\nwall D A 3000\n{doors}\n"
-}
-
-fn braced(name: Str, doors: Str) -> Text { unbraced(name, "diagonal A C 5000\n{doors}") }
 
 fn is_at(room: PlacedRoom, corners: [(Int, Int)], within: F64 = 0.001) -> Bool {
   expected = outline_of(corners)
@@ -24,8 +18,8 @@ fn is_at(room: PlacedRoom, corners: [(Int, Int)], within: F64 = 0.001) -> Bool {
 
 test "two rooms meet at their door, from whichever corners it was measured" {
   rooms = laid_out(
-    braced("hall", each("door d B C 500 800 300", "door d C B 1700 800 300"))
-      + braced("snug", each("door d A B 1000 800 300", "door d B A 2200 800 300"))
+    braced("hall", [each("door d B C 500 800 300", "door d C B 1700 800 300")])
+      + braced("snug", [each("door d A B 1000 800 300", "door d B A 2200 800 300")])
   )
 
   expect is_at(rooms[0], [(0, 0), (4000, 0), (4000, 3000), (0, 3000)])
@@ -34,7 +28,7 @@ test "two rooms meet at their door, from whichever corners it was measured" {
 }
 
 test "rooms with no door in common are in different groups" {
-  rooms = laid_out(braced("hall", "door front A B 0 900 400") + braced("barn", ""))
+  rooms = laid_out(braced("hall", ["door front A B 0 900 400"]) + braced("barn"))
   expect rooms.map(room => room.group) == [1, 2] and rooms[0].outline == rooms[1].outline
   expect rooms[0].doors[0] == :placed(Doorway {
     near: point(0.0, 0.0),
@@ -44,8 +38,8 @@ test "rooms with no door in common are in different groups" {
 }
 
 test "a door has to fit in its wall, with the slack of all three lengths" {
-  expect laid_out(braced("hall", "door d A B 3215 800 0"))[0].doors[0] is :placed(_)
-  expect laid_out(braced("hall", "door d A B 3216 800 0"))[0].doors[0]
+  expect laid_out(braced("hall", ["door d A B 3215 800 0"]))[0].doors[0] is :placed(_)
+  expect laid_out(braced("hall", ["door d A B 3216 800 0"]))[0].doors[0]
     == :conflicting(:past_end_of_wall)
 }
 
@@ -64,18 +58,18 @@ test "a door isn't blamed for a wall whose length was only guessed" {
 }
 
 test "a door's two sides have to agree" {
-  hall = braced("hall", "door d B C 500 800 300")
-  expect laid_out(hall + braced("snug", "door d A B 0 810 290"))[1].group == 1
+  hall = braced("hall", ["door d B C 500 800 300"])
+  expect laid_out(hall + braced("snug", ["door d A B 0 810 290"]))[1].group == 1
 
-  rooms = laid_out(hall + braced("snug", each("door d A B 0 811 300", "door d A B 0 800 289")))
+  rooms = laid_out(hall + braced("snug", [each("door d A B 0 811 300", "door d A B 0 800 289")]))
   expect rooms[1].group == 2 and rooms.all(room => room.doors[0] == :conflicting(:sides_disagree))
 }
 
 test "a room that's reached through an unresolved one has no firm position" {
   rooms = laid_out(
-    unbraced("hall", "door east B C 0 800 100\ndoor west A D 0 800 100")
-      + braced("snug", "door east A D 0 800 100")
-      + braced("dairy", "door west B C 0 800 100")
+    unbraced("hall", ["door east B C 0 800 100", "door west A D 0 800 100"])
+      + braced("snug", ["door east A D 0 800 100"])
+      + braced("dairy", ["door west B C 0 800 100"])
   )
 
   expect rooms.map(room => room.is_firm) == [false, true, false]
@@ -84,10 +78,10 @@ test "a room that's reached through an unresolved one has no firm position" {
 
 // Four rooms, two by two, with a door from each to the next. The last door is `error` out of line.
 fn ring(error: Int) -> Text {
-  braced("sw", "door south B C 1000 800 200\ndoor west D C 1000 800 200")
-    + braced("se", "door south A D 1000 800 200\ndoor east D C 1000 800 200")
-    + braced("ne", "door east A B 1000 800 200\ndoor north A D 1000 800 200")
-    + braced("nw", "door west A B 1000 800 200\ndoor north B C {1000 + error} 800 200")
+  braced("sw", ["door south B C 1000 800 200", "door west D C 1000 800 200"])
+    + braced("se", ["door south A D 1000 800 200", "door east D C 1000 800 200"])
+    + braced("ne", ["door east A B 1000 800 200", "door north A D 1000 800 200"])
+    + braced("nw", ["door west A B 1000 800 200", "door north B C {1000 + error} 800 200"])
 }
 
 test "a loop of doors is closed if the tolerance allows" {

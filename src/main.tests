@@ -1,5 +1,6 @@
 // These tests run the real main, and the real Python, on a simulated machine.
 import server/scenarios { CommandResult, run_command, write_file }
+import ./sample_notes { box, hall, unbraced }
 
 fn with_tool(scene: fn()) { scenarios.run(main, autostart: false, scene) }
 
@@ -24,8 +25,6 @@ test "notes that can't be read are refused" with scenarios {
       == refusal("line 2: a measurement has to follow its room")
   })
 }
-
-const hall = "room hall A B C D\nwall A B 4000\nwall B C 3000\nwall C D 4000\nwall D A 3000\n"
 
 // This parallelogram has a 3-4-5 slant, so its height is 2400.
 test "a crooked room has less floor than its walls suggest" with scenarios {
@@ -191,21 +190,6 @@ test "comments change nothing in a plan" with scenarios {
   })
 }
 
-// A rectangle with both of its diagonals.
-fn box(name: Str, width: Int, depth: Int, doors: [Str] = []) -> Text {
-  diagonal = (width * width + depth * depth).isqrt()
-  """
-    room {name} A B C D
-    wall A B {width}
-    wall B C {depth}
-    wall C D {width}
-    wall D A {depth}
-    diagonal A C {diagonal}
-    diagonal B D {diagonal}
-    {doors.map(door => "door {door}\n").join("")}
-    """
-}
-
 // The parlor and the dairy are side by side beyond one wall, and clear of each other from 4400 on.
 fn dairy_at(offset: Int, hall_doors: [Str] = []) -> Text {
   to_dairy = "q A B {offset} 800 100"
@@ -333,14 +317,12 @@ test "doors that overlap on both sides of a wall are listed for each room" with 
   })
 }
 
-fn unbraced(name: Str, more: Str) -> Text { hall.replace("hall", name) + more }
-
 test "a blocked diagonal is never asked for, and changes only the advice" with scenarios {
   with_tool(() => {
-    notes = unbraced("dairy", "blocked D B  # the stove\n")
-      + unbraced("cellar", "blocked A C\nblocked B D\n")
-      + unbraced("pantry", "blocked A C\ndiagonal A C 5000\n")
-      + unbraced("porch", "diagonal A C 5000\nblocked B D\n")
+    notes = unbraced("dairy", ["blocked D B  # the stove"])
+      + unbraced("cellar", ["blocked A C", "blocked B D"])
+      + unbraced("pantry", ["blocked A C", "diagonal A C 5000"])
+      + unbraced("porch", ["diagonal A C 5000", "blocked B D"])
 
     ran = run_command("", input: notes)
     (rooms, advice) = ran.stdout.cut_text("Measure next:\n")
@@ -654,7 +636,7 @@ const look_too_long =
 
 test "a room that the tape looks too short for says so" with scenarios {
   with_tool(() => {
-    ran = run_command("--tape 4999", input: hall + unbraced("dairy", "blocked A C\n"))
+    ran = run_command("--tape 4999", input: hall + unbraced("dairy", ["blocked A C"]))
     expect ran.exit_code == 1 and ran.stdout.contains("""
       Measure next:
         hall   -  {look_too_long}

@@ -1,6 +1,7 @@
 import random
 import ./fit
 import ./notes { Notebook }
+import ./sample_notes { braced, hall }
 import ./samples
 
 type Side = Int where 500 <= it <= 30_000
@@ -296,17 +297,11 @@ test "a door never bends a room out of agreement with its juts" {
 }
 
 test "a room that's reached through one whose juts conflict has no firm position" {
-  box = "wall A B 4000\nwall B C 3000\nwall C D 4000\nwall D A 3000\ndiagonal A C 5000\n"
-  plan = plan_for("""
-    room hall A B C D
-    {box}juts B
-    door east B C 0 800 100
-    door west A D 0 800 100
-    room snug A B C D
-    {box}door east A D 0 800 100
-    room dairy A B C D
-    {box}door west B C 0 800 100
-    """)
+  plan = plan_for(
+    braced("hall", ["juts B", "door east B C 0 800 100", "door west A D 0 800 100"])
+      + braced("snug", ["door east A D 0 800 100"])
+      + braced("dairy", ["door west B C 0 800 100"])
+  )
 
   expect plan.rooms.map(room => room.is_position_firm) == [false, true, false]
   expect plan.rooms[1].corners[0].at == Position.near(geometry.point(0.0, 0.0))
@@ -362,8 +357,6 @@ fn room_with_tape(text: Str, reach: Reach?) -> RoomPlan {
 fn RoomPlan.asked(self) -> Text {
   @measure_next.map(next => "{next.start}{next.end}").join(" ")
 }
-
-const hall = "room hall A B C D\nwall A B 4000\nwall B C 3000\nwall C D 4000\nwall D A 3000\n"
 
 // Both diagonals are 5000.2 in the first rectangle, and 5000.6 in the second.
 test "a diagonal is within reach if it rounds to the tape's length" {

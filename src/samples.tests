@@ -8,6 +8,8 @@ pub fn outline_of(corners: [(Int, Int)]) -> List<Point> {
   corners.map(((x, y)) => point(F64(x), F64(y)))
 }
 
+pub fn kitchen() -> List<Point> { outline_of([(0, 0), (4200, 0), (4350, 3100), (-80, 2950)]) }
+
 pub fn l_shape() -> List<Point> {
   outline_of([(0, 0), (6000, 40), (5950, 2100), (3000, 2000), (3080, 5000), (-60, 4900)])
 }

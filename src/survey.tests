@@ -1,8 +1,10 @@
 import random
 import ./geometry { Point }
-import ./samples { gap, measure, outline_of, recorded }
+import ./samples { gap, kitchen, measure, outline_of, recorded }
 
-fn kitchen() -> List<Point> { outline_of([(0, 0), (4200, 0), (4350, 3100), (-80, 2950)]) }
+fn oast() -> List<Point> {
+  outline_of([(0, 0), (3000, 0), (4400, 2500), (3100, 5000), (-100, 5100), (-1500, 2400)])
+}
 
 // Adds an error to some readings, which are given by their positions.
 fn misread(readings: Readings, errors: [(Int, F64)]) -> Readings {
@@ -58,8 +60,7 @@ test "more mistakes than that are found if each length was measured twice" {
 }
 
 test "with three mistakes and no length measured twice, the shape is in doubt" {
-  oast = outline_of([(0, 0), (3000, 0), (4400, 2500), (3100, 5000), (-100, 5100), (-1500, 2400)])
-  taken = measure(oast, "AB BC CD DE EF FA AC AD AE BD BE BF CE CF DF")
+  taken = measure(oast(), "AB BC CD DE EF FA AC AD AE BD BE BF CE CF DF")
   found = survey(misread(taken, [(12, 90.0), (13, 500.0), (14, -900.0)]))
   expect found.trusted.tapes.size == 12 and found.shape.doubt is some(:conflict)
 }
@@ -238,8 +239,7 @@ test "juts that agree leave a resolved room as it is" {
 }
 
 test "with too many mistakes to try, the juts are still judged" {
-  oast = outline_of([(0, 0), (3000, 0), (4400, 2500), (3100, 5000), (-100, 5100), (-1500, 2400)])
-  honest = measure(oast, "AB BC CD DE EF FA AC AD AE BD BE BF CE CF DF")
+  honest = measure(oast(), "AB BC CD DE EF FA AC AD AE BD BE BF CE CF DF")
   taken = misread(honest, [(12, 90.0), (13, 500.0), (14, -900.0)])
   found = survey(with_juts(taken, []))
   expect not found.has_juts_conflict and found.trusted.tapes.size == 12

@@ -1,0 +1,29 @@
+// Notes that the tests of several subjects share.
+
+fn as_lines(entries: [Str], kind: Str = "") -> Text {
+  entries.map(entry => "{kind}{entry}\n").join("")
+}
+
+fn rectangle(name: Str, width: Int, depth: Int) -> Text {
+  "room {name} A B C D\nwall A B {width}\nwall B C {depth}\nwall C D {width}\nwall D A {depth}\n"
+}
+
+// The walls of a room of 4 m by 3 m, which don't settle its shape, and any other entries.
+pub fn unbraced(name: Str, entries: [Str] = []) -> Text {
+  rectangle(name, 4000, 3000) + as_lines(entries)
+}
+
+pub const hall: Text = unbraced("hall")
+
+// The same room, with one diagonal.
+pub fn braced(name: Str, entries: [Str] = []) -> Text {
+  unbraced(name, ["diagonal A C 5000"]) + as_lines(entries)
+}
+
+// A rectangle with both of its diagonals.
+pub fn box(name: Str, width: Int, depth: Int, doors: [Str] = []) -> Text {
+  diagonal = (width * width + depth * depth).isqrt()
+  rectangle(name, width, depth)
+    + "diagonal A C {diagonal}\ndiagonal B D {diagonal}\n"
+    + as_lines(doors, kind: "door ")
+}
