@@ -27,3 +27,5 @@ pub fn box(name: Str, width: Int, depth: Int, doors: [Str] = []) -> Text {
     + "diagonal A C {diagonal}\ndiagonal B D {diagonal}\n"
     + as_lines(doors, kind: "door ")
 }
+
+pub const snug = "room snug P Q R\nwall P Q 3000\nwall Q R 4000\nwall R P 5000\n"
