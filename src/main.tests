@@ -105,27 +105,6 @@ test "--compare shows what the old reader made of each room that it can read" wi
   })
 }
 
-// D may stand out or be pushed in, by 1800 either way.
-const folding = """
-  room snug A B C D E
-  wall A B 4800
-  wall B C 6400
-  wall C D 3000
-  wall D E 3000
-  wall E A 6400
-  diagonal A C 8000
-  diagonal B E 8000
-
-  """
-
-test "a second juts line is refused, and so is a blocked wall" with scenarios {
-  with_tool(() => {
-    expect run_command("", input: "{folding}juts D\njuts D\n")
-      == refusal("line 10: snug already has a juts line")
-    expect run_command("", input: "{folding}blocked E A\n") == refusal("line 9: E to A is a wall")
-  })
-}
-
 test "a plan that's too large to judge exactly is refused" with scenarios {
   var notes = ""
   for i in 0..102 {
@@ -192,188 +171,6 @@ test "a blocked line has no effect once its diagonal has a reading" with scenari
 
     expect run_command("", input: "{notes}blocked A C\nblocked D B")
       == run_command("", input: notes)
-  })
-}
-
-// D is pushed in by 1000 if A-D is 5100, and stands out as far if it's 6929.
-const shallow = """
-  room snug A B C D E
-  wall A B 4800
-  wall B C 5500
-  wall C D 2600
-  wall D E 2600
-  wall E A 5500
-  diagonal A C 7300
-  diagonal B E 7300
-  diagonal A D 5100
-
-  """
-
-test "a room whose lengths disagree with its juts is unresolved" with scenarios {
-  with_tool(() => {
-    notes =
-      box("hall", 4000, 3000, ["d D C 500 800 200"]) + "{shallow}door d A B 500 800 200\njuts C\n"
-
-    ran = run_command("", input: notes)
-    expect ran.exit_code == 1 and ran.stdout.ends_with("""
-      snug: UNRESOLVED, as its lengths disagree with its juts
-        One possible shape: 24.00 m², in group 1 (position provisional)
-        corner       x       y
-        A          0.0  3200.0
-        B       4800.0  3200.0
-        C       4800.0  8700.0
-        D       2400.0  7700.0
-        E          0.0  8700.0
-        length    recorded  calculated
-        A-B           4800        4800
-        B-C           5500        5500
-        C-D           2600        2600
-        D-E           2600        2600
-        E-A           5500        5500
-        A-C           7300        7300
-        B-E           7300        7300
-        A-D           5100        5100
-        d from A       500         500
-        d width        800         800
-        d depth        200         200
-        Juts: C  CONFLICTING (line 19)
-        Door d, to hall: from (500.0, 3200.0) to (1300.0, 3200.0)
-
-      Measure next:
-        snug  juts  look again at C, D; if the line is right, measure the room again
-
-      Resolved: 1 of 2 rooms, with 12.00 m² of floor.
-      Conflicting: 0 lengths, at a tolerance of 5 mm.
-
-      """)
-  })
-}
-
-test "in the JSON, only a room that has a juts line ends with it" with scenarios {
-  with_tool(() => {
-    notes = "{shallow}juts\n{box("hall", 4000, 3000)}juts\n{box("dairy", 4000, 3000)}"
-    ran = run_command("--json", input: notes)
-    expect ran.exit_code == 1
-    for part in [
-      `"resolved_area_mm2":24000000,"rooms":[{"name":"snug","status":"unresolved",`,
-      `"reason":"its lengths disagree with its juts","area_mm2":24000000,`,
-      `"measure_next":[],"juts":{"line":10,"corners":[],"disagreeing":["D"]}},{"name":"hall",`,
-      `"measure_next":[],"juts":{"line":18,"corners":[],"disagreeing":[]}},{"name":"dairy",`,
-      `"measure_next":[]}],"room_overlaps"`,
-    ] {
-      expect ran.stdout.contains(part)
-    }
-  })
-}
-
-test "a juts line that conflicts adds a row to the advice, and changes no other" with scenarios {
-  with_tool(() => {
-    notes = each(
-      "{hall}diagonal A C 5000\n",
-      "{hall}diagonal A C 5000\nblocked B D\n",
-      "{hall}diagonal A C 5000\ndiagonal B D 5200\n",
-      "room hall A B C D\nwall A B 4000\nwall B C 3000\nwall C D 2501\nwall D A 2501\n"
-        + "diagonal A C 5000\nblocked B D\n",
-    )
-
-    first: List<Text> = ["hall juts look again at B; if the line is right, measure the room again"]
-    expect advice_for("{notes}juts B") == first + advice_for(notes)
-  })
-}
-
-test "the juts settle which way a corner folds" with scenarios {
-  with_tool(() => {
-    expect run_command("", input: "{folding}juts D\nblocked A D\n") == CommandResult {
-      stdout: """
-        snug: 26.40 m², in group 1
-          corner       x       y
-          A          0.0     0.0
-          B       4800.0     0.0
-          C       4800.0  6400.0
-          D       2400.0  4600.0
-          E          0.0  6400.0
-          length  recorded  calculated
-          A-B         4800        4800
-          B-C         6400        6400
-          C-D         3000        3000
-          D-E         3000        3000
-          E-A         6400        6400
-          A-C         8000        8000
-          B-E         8000        8000
-          Juts: D
-
-        Measure next:
-          snug  B-D  optional; as yet, no length here is checked by another
-
-        Resolved: 1 of 1 room, with 26.40 m² of floor.
-        Conflicting: 0 lengths, at a tolerance of 5 mm.
-
-        """,
-    }
-  })
-}
-
-test "a bare juts line says that none does, and a straight corner agrees either way"
-    with scenarios {
-  with_tool(() => {
-    notes = folding.replace("E\nwall A B", "E\njuts\nwall A B") + """
-      blocked A D
-      blocked D B
-      room hall A B C D E
-      wall A B 4000
-      wall B C 2250
-      wall C D 3000
-      wall D E 6250
-      wall E A 3000
-      diagonal B D 3750
-      diagonal B E 5000
-      juts B  # barely, if at all
-      blocked D A
-      blocked D A
-      """
-
-    ran = run_command("", input: notes)
-    expect ran.exit_code == 0 and ran.stdout.starts_with("snug: 35.04 m², in group 1\n")
-    expect ran.stdout.contains("  Juts: none\n\nhall: 18.75 m², in group 2\n")
-    expect ran.stdout.ends_with("""
-        Juts: B
-
-      Measure next:
-        snug  C-E  optional; as yet, no length here is checked by another
-        hall  C-E  optional; as yet, no length here is checked by another
-
-      Resolved: 2 of 2 rooms, with 53.79 m² of floor.
-      Conflicting: 0 lengths, at a tolerance of 5 mm.
-
-      """)
-  })
-}
-
-test "the juts settle which reading is wrong" with scenarios {
-  with_tool(() => {
-    ran = run_command("", input: "{shallow}diagonal A D 6929\njuts D\n")
-    expect ran.exit_code == 1 and ran.stdout.starts_with("snug: 24.00 m², in group 1\n")
-    expect ran.stdout.ends_with("""
-        A-D         5100        5100
-        A-D         6929        5100  CONFLICTING (line 10)
-        Juts: D
-
-      Measure next:
-        snug  A-D  measure it again, as it may be the cause of a conflict
-
-      Resolved: 1 of 1 room, with 24.00 m² of floor.
-      Conflicting: 1 length, at a tolerance of 5 mm.
-
-      """)
-  })
-}
-
-test "the juts never make more lengths conflict" with scenarios {
-  with_tool(() => {
-    // Setting A-D aside would let D stand out. In the second, C-E matches but leaves the room.
-    ran = run_command("", input: "{shallow}{each("", "diagonal C E 4800\n")}juts\n")
-    expect ran.stdout.starts_with("snug: UNRESOLVED, as its lengths disagree with its juts\n")
-    expect ran.stdout.contains("Conflicting: 0 lengths")
   })
 }
 

@@ -1,8 +1,9 @@
 import random
 import ./fit
 import ./notes { Notebook }
-import ./sample_notes { braced, hall }
+import ./sample_notes { hall }
 import ./samples
+import ./wild_notes { odd_lengths, wild_notes, with_wild_lines }
 
 type Side = Int where 500 <= it <= 30_000
 type Slip = Int where -2 <= it <= 2
@@ -148,32 +149,6 @@ test "rectangles that all of their doors fit are as the old reader has them" (se
   }
 }
 
-// Lengths that are tiny, huge, equal, or that make a triangle flat.
-const odd_lengths: List<Int> = [1, 2, 700, 1000, 1000, 1414, 2000, 2001, 3000, 1_000_000]
-
-fn wild_notes(edit rng: random.Rng) -> Text {
-  var text = "tolerance {[1, 5, 5, 500, 1_000_000][rng.below(5)]}\n"
-  for room in 0..1 + rng.below(3) {
-    corners = 3 + rng.below(3)
-    text.add("room r{room} {List.filled_by(corners, i => "{i}").join(" ")}\n")
-    for _ in 0..rng.below(9) {
-      (start, gap) = (rng.below(corners), 1 + rng.below(corners - 1))
-      kind = if gap == 1 or gap == corners - 1 { "wall" } else { "diagonal" }
-      text.add(
-        "{kind} {start} {(start + gap) % corners} {odd_lengths[rng.below(odd_lengths.size)]}\n"
-      )
-    }
-
-    for door in [room, (room + 1) % 3] {
-      start = rng.below(corners)
-      sizes = [[0, 100, 1000], [1, 700, 700], [0, 0, 300]].map(each => "{each[rng.below(3)]}")
-      text.add("door d{door} {start} {(start + 1) % corners} {sizes.join(" ")}\n")
-    }
-  }
-
-  text
-}
-
 fn check_wild_notes(seed: Int) {
   var rng = random.new(seed)
   for room in Plan.of(Notebook.load(wild_notes(edit rng))).rooms {
@@ -235,111 +210,6 @@ test "a door whose rooms would be turned away from each other is a conflict" {
   rejected = Plan.of(notes).rooms.flat_map(room => room.doors.filter(door => door.conflicts() > 0))
   expect rejected.size == 2 and rejected[0].name == rejected[1].name
   expect rejected.all(door => door.conflict == some(describe(:out_of_line)))
-}
-
-fn plan_for(text: Str) -> Plan { Plan.of(Notebook.load(text)) }
-
-test "the old reader's rectangle gives way to a shape that agrees with the juts" {
-  walls = "room hall A B C D\nwall A B 4000\nwall B C 3000\n"
-  expect plan_for("{walls}juts").rooms[0].area_mm2 == 12_000_000
-
-  room = plan_for("{walls}juts {each("A", "B", "C", "D")}").rooms[0]
-  expect not room.has_juts_conflict() and room.conflicts() == 0 and room.area_mm2 < 12_000_000
-}
-
-// E is 50 from the line through D and F, and all of the lengths are exact.
-test "a corner that's ten tolerances from straight is left where it is, whichever was noted" {
-  notes = """
-    room hall A B C D E F G
-    wall A B 4800
-    wall B C 3200
-    wall C D 2280
-    wall D E 130
-    wall E F 130
-    wall F G 2280
-    wall G A 3200
-    diagonal A C 5769
-    diagonal B D 3929
-    diagonal A D 4073
-    diagonal A E 4040
-    diagonal B E 4040
-    diagonal A F 3929
-    diagonal B F 4073
-    diagonal B G 5769
-    """
-
-  plain = plan_for(notes).rooms[0]
-  room = plan_for("{notes}\njuts {each("D F", "D E F")}").rooms[0]
-  expect not room.has_juts_conflict() and room.status == plain.status
-  expect (room.area_mm2 - plain.area_mm2).abs() < 1000
-}
-
-// C-D has no length, so the door stretches it. The porch moves the hall's points along the list.
-test "a door never bends a room out of agreement with its juts" {
-  notes = """
-    room porch A B C
-    room hall A B C D
-    wall A B 3000
-    wall B C 3000
-    wall D A 1000
-    diagonal B D 2500
-    door d C D 3400 800 100
-    """
-
-  expect plan_for(notes).rooms[1].conflicts() == 0
-
-  // With D pushed in, it can't be this far from C.
-  room = plan_for("{notes}\njuts D").rooms[1]
-  expect not room.has_juts_conflict() and room.doors[0].opening is none
-
-  nearer = plan_for("{notes.replace("3400", "1900")}\njuts D").rooms[1]
-  expect not nearer.has_juts_conflict() and nearer.conflicts() == 0
-}
-
-test "a room that's reached through one whose juts conflict has no firm position" {
-  plan = plan_for(
-    braced("hall", ["juts B", "door east B C 0 800 100", "door west A D 0 800 100"])
-      + braced("snug", ["door east A D 0 800 100"])
-      + braced("dairy", ["door west B C 0 800 100"])
-  )
-
-  expect plan.rooms.map(room => room.is_position_firm) == [false, true, false]
-  expect plan.rooms[1].corners[0].at == Position.near(geometry.point(0.0, 0.0))
-  expect plan.resolved_area_mm2 == 24_000_000
-}
-
-// Gives each room a juts line and a blocked diagonal, if it has corners enough for them.
-fn with_wild_lines(edit rng: random.Rng, text: Str) -> Text {
-  var noted = ""
-  for line in text.lines() {
-    noted.add("{line}\n")
-    if not line.starts_with("room") { continue }
-    var corners = line.words().list()[2..].map(name => name)
-    if corners.size > 3 { noted.add("blocked {["0 2", "3 1"][rng.below(2)]}\n") }
-    rng.shuffle(edit corners)
-    noted.add("juts {corners[..rng.below(corners.size - 2)].join(" ")}\n")
-  }
-
-  noted
-}
-
-test "any juts have a plan, and make no more of a lone room's lengths conflict" (seed: u32) {
-  var rng = random.new(seed)
-  text = wild_notes(edit rng).replace("door", "#")
-  plain = plan_for(text)
-  for i, room in plan_for(with_wild_lines(edit rng, text)).rooms {
-    expect room.conflicts() <= plain.rooms[i].conflicts()
-    if room.has_juts_conflict() { expect room.corners == plain.rooms[i].corners }
-  }
-}
-
-test "doors only leave a room's juts conflicting if its own lengths do" (seed: u32) {
-  var rng = random.new(seed)
-  text = with_wild_lines(edit rng, wild_notes(edit rng))
-  without_doors = plan_for(text.replace("door", "#"))
-  for i, room in plan_for(text).rooms {
-    if room.has_juts_conflict() { expect without_doors.rooms[i].has_juts_conflict() }
-  }
 }
 
 test "a room that the search failed stays unresolved, but its juts are judged as it's shown" {

@@ -1,4 +1,6 @@
 // Notes that the tests of several subjects share.
+import ./notes { Notebook }
+import ./plan { Plan }
 
 fn as_lines(entries: [Str], kind: Str = "") -> Text {
   entries.map(entry => "{kind}{entry}\n").join("")
@@ -29,3 +31,5 @@ pub fn box(name: Str, width: Int, depth: Int, doors: [Str] = []) -> Text {
 }
 
 pub const snug = "room snug P Q R\nwall P Q 3000\nwall Q R 4000\nwall R P 5000\n"
+
+pub fn plan_for(text: Str) -> Plan { Plan.of(Notebook.load(text)) }
