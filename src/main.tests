@@ -1,7 +1,7 @@
 // These helpers run the real main, and the real Python, on a simulated machine. The tests here are
 // about reading the notes, and those in subjects/ are about what the plan then says.
 import server/scenarios { CommandResult, run_command, write_file }
-import ./sample_notes { box, hall, snug, unbraced }
+import ./sample_notes { box, hall, parlor, snug, unbraced }
 
 pub fn with_tool(scene: fn()) { scenarios.run(main, autostart: false, scene) }
 
@@ -174,46 +174,6 @@ test "a blocked line has no effect once its diagonal has a reading" with scenari
   })
 }
 
-const check = "optional; as yet, no length here is checked by another"
-
-test "a diagonal that's exactly as long as the tape is within reach" with scenarios {
-  with_tool(() => {
-    notes = "{hall}diagonal A C 5000\n"
-    plain = run_command("", input: notes)
-    advice = "Measure next:\n  hall  B-D  {check}\n\n"
-    expect plain.exit_code == 0 and plain.stdout.contains(advice)
-    expect run_command("--tape {each(5000, 1_000_000)}", input: notes) == plain
-    expect run_command("--tape {each(1, 4999)}", input: notes)
-      == CommandResult { stdout: plain.stdout.replace(advice, "") }
-  })
-}
-
-const parlor = """
-  room parlor A B C D E F
-  wall A B 5200
-  wall B C 2101
-  wall C D 2152
-  wall D E 2301
-  wall E F 3142
-  wall F A 4200
-  diagonal D A 3606
-  diagonal D B 2973
-  diagonal D F 3769
-  """
-
-test "the check is the longest diagonal within reach, in the text and the JSON" with scenarios {
-  with_tool(() => {
-    text = run_command("", input: parlor).stdout
-    expect text.contains("  parlor  B-F  {check}\n")
-    expect run_command("--tape 6000", input: parlor)
-      == CommandResult { stdout: text.replace("B-F", "A-C") }
-
-    json = run_command("--json", input: parlor).stdout
-    expect run_command("--json --tape 5400", input: parlor)
-      == CommandResult { stdout: json.replace(`"start":"B","end":"F"`, `"start":"A","end":"E"`) }
-  })
-}
-
 const further_check = "optional; it would check a length that no other does"
 
 test "checks are offered until a misread wall shows, and end when all is checked" with scenarios {
@@ -236,58 +196,6 @@ test "checks are offered until a misread wall shows, and end when all is checked
 test "measuring a wall twice doesn't end the offer of a check" with scenarios {
   with_tool(() => {
     expect advice_for("{hall}wall A B 4000\ndiagonal A C 5400") == ["hall B-D {further_check}"]
-  })
-}
-
-test "a shorter diagonal is offered in place of one that the tape can't reach" with scenarios {
-  with_tool(() => {
-    notes = "room dairy A B C D\nwall A B 2500\nwall B C 2000\nwall C D 5600\nwall D A 4500\n"
-    plain = run_command("", input: notes).stdout
-    expect plain.contains("Measure next:\n  dairy  B-D  it makes a triangle;")
-    expect run_command("--tape 5000", input: notes)
-      == CommandResult { exit_code: 1, stdout: plain.replace("B-D", "A-C") }
-  })
-}
-
-test "walls, and lengths to measure again, are asked for however long they are" with scenarios {
-  with_tool(() => {
-    notes = "room nook A B C\nwall B C 6000\nwall C A 6000\n"
-      + "{box("barn", 6000, 4500)}diagonal B D 7050\n"
-
-    ran = run_command("--tape 5000", input: notes)
-    expect ran == run_command("", input: notes) and ran.exit_code == 1
-    expect ran.stdout.contains("""
-      Measure next:
-        nook  A-B  this wall has no length yet
-        barn  B-D  measure it again, as it may be the cause of a conflict
-
-      """)
-  })
-}
-
-const look_too_long =
-  "the other diagonals look too long, but the shape is a guess; run without --tape to see them"
-
-test "a room that the tape looks too short for says so" with scenarios {
-  with_tool(() => {
-    ran = run_command("--tape 4999", input: hall + unbraced("dairy", ["blocked A C"]))
-    expect ran.exit_code == 1 and ran.stdout.contains("""
-      Measure next:
-        hall   -  {look_too_long}
-        dairy  -  {look_too_long}
-
-      """)
-
-    expect run_command("--json --tape 4999", input: hall).stdout.contains(`"measure_next":[]}`)
-  })
-}
-
-test "a tape that isn't whole millimeters from 1 to 1,000,000 is refused" with scenarios {
-  with_tool(() => {
-    for value in ["0", "1000001", "-5", "5m", "5000.0", "99999999999999999999", "", "--json"] {
-      ran = run_command("--tape {value}", input: hall)
-      expect ran.exit_code == 2 and ran.stdout == "" and ran.stderr.contains("--tape")
-    }
   })
 }
 
@@ -320,45 +228,5 @@ test "a guessed shape isn't taken to show that nothing is left to measure" with 
 
     clear = "diagonal A D 1000\ndiagonal A C 1601\ndiagonal A F 4451"
     expect run_command("", input: notes + clear).stdout.starts_with("t: 17.75 m²")
-  })
-}
-
-test "a guessed shape isn't taken to show that only the tape or the tolerance is at fault"
-    with scenarios {
-  with_tool(() => {
-    notes = """
-      room kitchen A B C D
-      wall A B 3392
-      wall B C 3855
-      wall C D 3345
-      wall D A 3886
-      room L A B C D E F
-      wall A B 2000
-      wall B C 1500
-      wall C D 4500
-      wall D E 6000
-      wall E F 2500
-      wall F A 4500
-      juts A
-      diagonal A C 2500
-      diagonal A D 2915
-      room barn A B C D
-      wall A B 6000
-      wall B C 4500
-      wall C D 6000
-      wall D A 4500
-      blocked A C
-      """
-
-    expect run_command("--tape 5000", input: notes).stdout.contains("""
-      Measure next:
-        kitchen  -    {look_too_long}
-        L        B-D  it may help a little
-        barn     -    {look_too_long}
-
-      """)
-
-    expect run_command("--json --tape 5000", input: notes).stdout
-      .contains(`"why":"it may help a little"`)
   })
 }

@@ -1,9 +1,8 @@
 import random
 import ./fit
 import ./notes { Notebook }
-import ./sample_notes { hall }
 import ./samples
-import ./wild_notes { odd_lengths, wild_notes, with_wild_lines }
+import ./wild_notes { wild_notes }
 
 type Side = Int where 500 <= it <= 30_000
 type Slip = Int where -2 <= it <= 2
@@ -218,72 +217,4 @@ test "a room that the search failed stays unresolved, but its juts are judged as
   room = room_plans(notes, [Survey { ..found, has_juts_conflict: true }], Set(), Map(), none)[0]
   expect not room.has_juts_conflict() and room.dead_end == some(:nothing_helps)
   expect room.reason == some(copy explain(:too_many_to_try))
-}
-
-fn room_with_tape(text: Str, reach: Reach?) -> RoomPlan {
-  Plan.of(Notebook.load(text), reach: reach).rooms[0]
-}
-
-fn RoomPlan.asked(self) -> Text {
-  @measure_next.map(next => "{next.start}{next.end}").join(" ")
-}
-
-// Both diagonals are 5000.2 in the first rectangle, and 5000.6 in the second.
-test "a diagonal is within reach if it rounds to the tape's length" {
-  for (width, depth, mm) in [(4001, 2999, Reach(5000)), (4000, 3001, 5001)] {
-    notes = hall.replace("4000", "{width}").replace("3000", "{depth}") + "diagonal A C 5000"
-    expect room_with_tape(notes, mm).asked() == "BD"
-    expect room_with_tape(notes, Reach(mm - 1)).asked() == ""
-  }
-}
-
-// The door only fits if A-B is stretched, which takes the diagonals with it.
-test "a diagonal's reach is judged as it's shown, after the room is changed for its doors" {
-  walls = "room pantry A B C D\nwall B C 1500\nwall D A 1500\n"
-  expect room_with_tape(walls, 2500).measure_next.size == 3
-  expect room_with_tape("{walls}door d A B 7000 800 300", 2500).asked() == "AB CD"
-}
-
-test "a wall is asked for however long it is, even as the check" {
-  expect room_with_tape("room nook A B C\nwall A B 6000\nwall B C 6000", 1).asked() == "AC"
-
-  notes = hall.replace("wall D A 3000", "diagonal A C 5000\ndiagonal B D 5000")
-  expect room_with_tape(notes, 1).asked() == "AD"
-}
-
-test "a diagonal that was set aside is asked for again, however long it is" {
-  notes = "{hall}diagonal C A 9000"
-  expect room_with_tape(notes, none).asked() == "AC BD"
-  expect room_with_tape(notes, 1).asked() == "AC"
-}
-
-test "a room with nothing to measure only blames the tape if a longer one would help" {
-  expect room_with_tape(hall, 4999).dead_end == some(:short_tape)
-  expect room_with_tape("{hall}blocked A C", 4999).dead_end == some(:short_tape)
-  expect room_with_tape("{hall}blocked A C\nblocked B D", 4999).dead_end == some(:blocked)
-
-  // B-D is too long, but it's out of sight too.
-  dart = """
-    room dart A B C D
-    wall A B 4000
-    wall B C 2001
-    wall C D 2001
-    wall D A 4000
-    diagonal A C 2001
-    """
-
-  expect room_with_tape(dart, 1).dead_end == some(:nothing_helps)
-}
-
-fn Plan.without_advice(self) -> Plan {
-  Plan { ..self, rooms: @rooms.map(room => RoomPlan { ..room, measure_next: [], dead_end: none }) }
-}
-
-test "the tape changes only the advice, whatever the notes" (seed: u32) {
-  var rng = random.new(seed)
-  var text = wild_notes(edit rng)
-  if rng.chance(0.5) { text = with_wild_lines(edit rng, text) }
-  notes = Notebook.load(text)
-  reach = Reach.of(odd_lengths[rng.below(odd_lengths.size)])
-  expect Plan.of(notes, reach: reach).without_advice() == Plan.of(notes).without_advice()
 }

@@ -32,4 +32,17 @@ pub fn box(name: Str, width: Int, depth: Int, doors: [Str] = []) -> Text {
 
 pub const snug = "room snug P Q R\nwall P Q 3000\nwall Q R 4000\nwall R P 5000\n"
 
+pub const parlor = """
+  room parlor A B C D E F
+  wall A B 5200
+  wall B C 2101
+  wall C D 2152
+  wall D E 2301
+  wall E F 3142
+  wall F A 4200
+  diagonal D A 3606
+  diagonal D B 2973
+  diagonal D F 3769
+  """
+
 pub fn plan_for(text: Str) -> Plan { Plan.of(Notebook.load(text)) }
