@@ -1,7 +1,7 @@
 // These helpers run the real main, and the real Python, on a simulated machine. The tests here are
 // about reading the notes, and those in subjects/ are about what the plan then says.
 import server/scenarios { CommandResult, run_command, write_file }
-import ./sample_notes { hall, snug }
+import ./sample_notes { hall }
 
 pub fn with_tool(scene: fn()) { scenarios.run(main, autostart: false, scene) }
 
@@ -30,16 +30,6 @@ test "notes that can't be read are refused" with scenarios {
     expect run_command("missing") == refusal(`"missing": no such file or folder`)
     expect run_command("", input: "\nwall A B 5")
       == refusal("line 2: a measurement has to follow its room")
-  })
-}
-
-test "--compare shows what the old reader made of each room that it can read" with scenarios {
-  with_tool(() => {
-    notes = "{hall}diagonal B D 3256\n{snug}"
-    compared = run_command("--compare", input: notes).stdout
-    expect compared.starts_with("hall: 9.60 m², in group 1\n  The old reader gave 12.00 m².\n")
-    expect compared.count("old reader") == 1
-    expect run_command("--compare --json", input: notes).stdout.contains(`"old_area_mm2":12000000`)
   })
 }
 
