@@ -32,6 +32,19 @@ pub fn box(name: Str, width: Int, depth: Int, doors: [Str] = []) -> Text {
 
 pub const snug = "room snug P Q R\nwall P Q 3000\nwall Q R 4000\nwall R P 5000\n"
 
+// D may stand out or be pushed in, by 1800 either way.
+pub const folding = """
+  room snug A B C D E
+  wall A B 4800
+  wall B C 6400
+  wall C D 3000
+  wall D E 3000
+  wall E A 6400
+  diagonal A C 8000
+  diagonal B E 8000
+
+  """
+
 pub const parlor = """
   room parlor A B C D E F
   wall A B 5200

@@ -1,7 +1,7 @@
 // Rooms that are joined at their doors, and what's said when the doors don't fit.
-import server/scenarios { run_command }
-import ../main { advice_for, with_tool }
-import ../sample_notes { box, hall, snug }
+import server/scenarios { CommandResult, run_command }
+import ../main { advice_for, refusal, with_tool }
+import ../sample_notes { box, braced, hall, snug }
 
 test "a room is placed beyond the door that it shares" with scenarios {
   with_tool(() => {
@@ -116,5 +116,73 @@ test "a bent room's doors come after its other advice, with no door that's off i
       "hall door far measure it again, as it runs past the end of a wall",
       "hall doors measure a, b, far, c again, as they only fit if it's bent",
     ]
+  })
+}
+
+test "a door past the end of its wall, and one whose sides differ, join nothing" with scenarios {
+  with_tool(() => {
+    notes = braced("hall", [
+      "diagonal B D 5000",
+      "door f A B 3216 800 300",
+      "door d B C 500 800 300",
+    ]) + "room attic A B C\nwall A B 3000\nwall B C 4000\nwall C A 5000\ndoor d A B 500 811 300\n"
+
+    expect run_command("", input: notes) == CommandResult {
+      exit_code: 1,
+      stdout: """
+        hall: 12.00 m², in group 1
+          corner       x       y
+          A          0.0     0.0
+          B       4000.0     0.0
+          C       4000.0  3000.0
+          D          0.0  3000.0
+          length    recorded  calculated
+          A-B           4000        4000
+          B-C           3000        3000
+          C-D           4000        4000
+          D-A           3000        3000
+          A-C           5000        5000
+          B-D           5000        5000
+          f from A      3216           -  CONFLICTING (line 8)
+          f width        800           -  CONFLICTING (line 8)
+          f depth        300           -  CONFLICTING (line 8)
+          d from B       500           -  CONFLICTING (line 9)
+          d width        800           -  CONFLICTING (line 9)
+          d depth        300           -  CONFLICTING (line 9)
+          Door f, with no other side: not placed
+          Door d, to attic: not placed
+
+        attic: 6.00 m², in group 2
+          corner       x       y
+          A          0.0     0.0
+          B       3000.0     0.0
+          C       3000.0  4000.0
+          length    recorded  calculated
+          A-B           3000        3000
+          B-C           4000        4000
+          C-A           5000        5000
+          d from A       500           -  CONFLICTING (line 14)
+          d width        811           -  CONFLICTING (line 14)
+          d depth        300           -  CONFLICTING (line 14)
+          Door d, to hall: not placed
+
+        Measure next:
+          hall   door f  measure it again, as it runs past the end of a wall
+          hall   door d  measure it again, as its two sides differ in width or depth
+          attic  door d  measure it again, as its two sides differ in width or depth
+
+        Resolved: 2 of 2 rooms, with 18.00 m² of floor.
+        Conflicting: 9 lengths, at a tolerance of 5 mm.
+
+        """,
+    }
+  })
+}
+
+test "a door can't be in three rooms" with scenarios {
+  with_tool(() => {
+    rooms = ["hall", "snug", "dairy"].map(name => "room {name} A B C\ndoor d A B 0 700 100\n")
+    expect run_command("", input: rooms.join(""))
+      == refusal("line 6: the door d already joins two rooms")
   })
 }

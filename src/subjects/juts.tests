@@ -4,21 +4,8 @@ import server/scenarios { CommandResult, run_command }
 import ../exact { Position }
 import ../geometry
 import ../main { advice_for, refusal, with_tool }
-import ../sample_notes { box, braced, hall, plan_for }
+import ../sample_notes { box, braced, folding, hall, plan_for }
 import ../wild_notes { wild_notes, with_wild_lines }
-
-// D may stand out or be pushed in, by 1800 either way.
-const folding = """
-  room snug A B C D E
-  wall A B 4800
-  wall B C 6400
-  wall C D 3000
-  wall D E 3000
-  wall E A 6400
-  diagonal A C 8000
-  diagonal B E 8000
-
-  """
 
 // D is pushed in by 1000 if A-D is 5100, and stands out as far if it's 6929.
 const shallow = """

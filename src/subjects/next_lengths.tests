@@ -1,7 +1,7 @@
 // The lengths that the text offers next, and what it says when it has none.
-import server/scenarios { run_command }
+import server/scenarios { CommandResult, run_command }
 import ../main { advice_for, with_tool }
-import ../sample_notes { hall, parlor, unbraced }
+import ../sample_notes { folding, hall, parlor, unbraced }
 
 const further_check = "optional; it would check a length that no other does"
 
@@ -101,5 +101,66 @@ test "a guessed shape isn't taken to show that nothing is left to measure" with 
 
     clear = "diagonal A D 1000\ndiagonal A C 1601\ndiagonal A F 4451"
     expect run_command("", input: notes + clear).stdout.starts_with("t: 17.75 m²")
+  })
+}
+
+test "a corner that could fold either way gets a diagonal that isn't blocked" with scenarios {
+  with_tool(() => {
+    notes = "{folding}blocked B D\n"
+
+    expect run_command("", input: notes) == CommandResult {
+      exit_code: 1,
+      stdout: """
+        snug: UNRESOLVED, as its triangles fit together in more than one way
+          One possible shape: 35.04 m², in group 1 (position provisional)
+          corner       x       y
+          A          0.0     0.0
+          B       4800.0     0.0
+          C       4800.0  6400.0
+          D       2400.0  8200.0
+          E          0.0  6400.0
+          length  recorded  calculated
+          A-B         4800        4800
+          B-C         6400        6400
+          C-D         3000        3000
+          D-E         3000        3000
+          E-A         6400        6400
+          A-C         8000        8000
+          B-E         8000        8000
+
+        Measure next:
+          snug  A-D  it differs between the possible shapes
+
+        Resolved: 0 of 1 room, with 0.00 m² of floor.
+        Conflicting: 0 lengths, at a tolerance of 5 mm.
+
+        """,
+    }
+  })
+}
+
+test "the JSON doesn't say why a room has nothing to measure" with scenarios {
+  with_tool(() => {
+    notes = unbraced("hall", ["blocked A C", "blocked B D", "door f A B 3500 800 300"])
+    parts: List<Text> = [
+      `{"tolerance_mm":5,"resolved_area_mm2":0,"rooms":[{"name":"hall","status":"unresolved",`,
+      `"reason":"too few lengths divide it into triangles","area_mm2":12000000,`,
+      `"old_area_mm2":12000000,"group":1,"is_position_firm":false,"corners":[{"name":"A",`,
+      `"at":{"x":0.0,"y":0.0}},{"name":"B","at":{"x":4000.0,"y":0.0}},{"name":"C",`,
+      `"at":{"x":4000.0,"y":3000.0}},{"name":"D","at":{"x":0.0,"y":3000.0}}],`,
+      `"lengths":[{"line":2,"start":"A","end":"B","length":{"recorded_mm":4000,`,
+      `"calculated_mm":4000,"verdict":"matched"}},{"line":3,"start":"B","end":"C",`,
+      `"length":{"recorded_mm":3000,"calculated_mm":3000,"verdict":"matched"}},{"line":4,`,
+      `"start":"C","end":"D","length":{"recorded_mm":4000,"calculated_mm":4000,`,
+      `"verdict":"matched"}},{"line":5,"start":"D","end":"A","length":{"recorded_mm":3000,`,
+      `"calculated_mm":3000,"verdict":"matched"}}],"doors":[{"line":8,"name":"f","start":"A",`,
+      `"end":"B","conflict":"it runs past the end of a wall","offset":{"recorded_mm":3500,`,
+      `"verdict":"conflicting"},"width":{"recorded_mm":800,"verdict":"conflicting"},`,
+      `"depth":{"recorded_mm":300,"verdict":"conflicting"}}],"measure_next":[]}],`,
+      `"room_overlaps":[],"door_overlaps":[]}`,
+    ]
+
+    expect run_command("--json --compare", input: notes)
+      == CommandResult { exit_code: 1, stdout: "{parts.join("")}\n" }
   })
 }

@@ -1,6 +1,6 @@
 // Agreement with the old reader, which takes every corner for a right angle.
 import random
-import server/scenarios { run_command }
+import server/scenarios { CommandResult, run_command }
 import ../exact { Position }
 import ../main { with_tool }
 import ../notes { Notebook }
@@ -160,4 +160,57 @@ test "rectangles that all of their doors fit are as the old reader has them" (se
     if room.name == "annex" { continue }
     expect Notebook.read_square(notes.rooms[i])?.area_mm2 == some(room.area_mm2)
   }
+}
+
+test "the old reader's area is shown under a room's own, and changes no total" with scenarios {
+  with_tool(() => {
+    notes = """
+      room dairy A B C D
+      wall A B 2800
+      wall B C 3000
+      wall C D 2800
+      wall D A 3000
+      diagonal B D 2600
+      room attic A B C
+      wall A B 3000
+      wall B C 4000
+      wall C A 5000
+
+      """
+
+    expect run_command("--compare", input: notes) == CommandResult {
+      stdout: """
+        dairy: 6.72 m², in group 1
+          The old reader gave 8.40 m².
+          corner       x       y
+          A          0.0     0.0
+          B       2800.0     0.0
+          C       4600.0  2400.0
+          D       1800.0  2400.0
+          length  recorded  calculated
+          A-B         2800        2800
+          B-C         3000        3000
+          C-D         2800        2800
+          D-A         3000        3000
+          B-D         2600        2600
+
+        attic: 6.00 m², in group 2
+          corner       x       y
+          A          0.0     0.0
+          B       3000.0     0.0
+          C       3000.0  4000.0
+          length  recorded  calculated
+          A-B         3000        3000
+          B-C         4000        4000
+          C-A         5000        5000
+
+        Measure next:
+          dairy  A-C  optional; as yet, no length here is checked by another
+
+        Resolved: 2 of 2 rooms, with 12.72 m² of floor.
+        Conflicting: 0 lengths, at a tolerance of 5 mm.
+
+        """,
+    }
+  })
 }

@@ -56,3 +56,32 @@ test "the notes can set the tolerance" with scenarios {
     expect run_command("", input: "tolerance 10\n{notes}").exit_code == 0
   })
 }
+
+test "a thin triangle is unresolved, though every length matches" with scenarios {
+  with_tool(() => {
+    notes = "room slot A B C\nwall A B 3968\nwall B C 1985\nwall C A 1985\n"
+
+    expect run_command("", input: notes) == CommandResult {
+      exit_code: 1,
+      stdout: """
+        slot: UNRESOLVED, as the tape's tolerance leaves a corner loose
+          One possible shape: 0.12 m², in group 1 (position provisional)
+          corner       x     y
+          A          0.0   0.0
+          B       3968.0   0.0
+          C       1984.0  63.0
+          length  recorded  calculated
+          A-B         3968        3968
+          B-C         1985        1985
+          C-A         1985        1985
+
+        Measure next:
+          slot  -  no other length would help, unless the tolerance is smaller
+
+        Resolved: 0 of 1 room, with 0.00 m² of floor.
+        Conflicting: 0 lengths, at a tolerance of 5 mm.
+
+        """,
+    }
+  })
+}

@@ -194,3 +194,33 @@ test "the tape changes only the advice, whatever the notes" (seed: u32) {
   reach = Reach.of(odd_lengths[rng.below(odd_lengths.size)])
   expect Plan.of(notes, reach: reach).without_advice() == Plan.of(notes).without_advice()
 }
+
+test "if --tape is given twice, only the last is read" with scenarios {
+  with_tool(() => {
+    notes = "tolerance 10\n{hall}diagonal A C 5010\n"
+
+    expect run_command("--tape 1 --tape 5000", input: notes) == CommandResult {
+      stdout: """
+        hall: 12.00 m², in group 1
+          corner       x       y
+          A          0.0     0.0
+          B       4000.0     0.0
+          C       4000.0  3000.0
+          D          0.0  3000.0
+          length  recorded  calculated
+          A-B         4000        4000
+          B-C         3000        3000
+          C-D         4000        4000
+          D-A         3000        3000
+          A-C         5010        5000
+
+        Measure next:
+          hall  B-D  optional; as yet, no length here is checked by another
+
+        Resolved: 1 of 1 room, with 12.00 m² of floor.
+        Conflicting: 0 lengths, at a tolerance of 10 mm.
+
+        """,
+    }
+  })
+}
