@@ -3,7 +3,7 @@ import ./bracing { Bracing }
 import ./exact { Position }
 import ./geometry { Point, can_pull_tape, distance, hair }
 import ./notes { Corner, Room }
-import ./readings { Readings, Tape }
+import ./readings { Readings, Reading }
 import ./shapes { Shape }
 import ./survey { Survey }
 import ./triangles
@@ -27,7 +27,7 @@ pub data Suggestion { start: Corner, end: Corner, purpose: Purpose }
 pub type Blocked = Set<(Corner, Corner)>
 
 // The length of the measuring tape, in millimeters.
-pub type Reach = Int where 1 <= it <= 1_000_000
+pub type TapeLength = Int where 1 <= it <= 1_000_000
 
 spec fn is_unmeasured(room: Room, a: Corner, b: Corner) -> Bool {
   every each in room.lengths {
@@ -41,11 +41,11 @@ pub spec fn is_blocked(room: Room, a: Corner, b: Corner) -> Bool {
 }
 
 // Whether a diagonal joins these corners that has no reading, and is longer than the tape as shown.
-pub spec fn is_too_long(room: Room, shown: [Position], reach: Int, a: Corner, b: Corner) -> Bool {
+pub spec fn is_too_long(room: Room, shown: [Position], tape: Int, a: Corner, b: Corner) -> Bool {
   max(a, b) < shown.size
     and 1 < (a - b).abs() < shown.size - 1
     and is_unmeasured(room, a, b)
-    and not exact.rounds_between(shown[min(a, b)], shown[max(a, b)], 0, reach)
+    and not exact.rounds_between(shown[min(a, b)], shown[max(a, b)], 0, tape)
 }
 
 // Whether every diagonal has a reading, or was noted as blocked.
@@ -102,14 +102,14 @@ pub fn has_diagonal_left(room: Room) -> Bool {
 }
 
 // Returns the diagonals that have no reading, and are longer than the tape as they're `shown`.
-pub fn too_long_in(room: Room, shown: [Position], reach: Reach) -> Blocked {
+pub fn too_long_in(room: Room, shown: [Position], tape: TapeLength) -> Blocked {
   claim every a: Corner, b: Corner {
-    result.has((min(a, b), max(a, b))) == is_too_long(room, shown, reach, a, b)
+    result.has((min(a, b), max(a, b))) == is_too_long(room, shown, tape, a, b)
   }
 
   Set.of(all_pairs(shown.size).filter(((start, end)) => {
     not is_wall(shown.size, start, end)
-      and exact.tape_mm(shown[start], shown[end]) > reach
+      and exact.distance_mm(shown[start], shown[end]) > tape
       and not has_reading(room, start, end)
   }))
 }
@@ -174,8 +174,8 @@ fn missing_sides(readings: Readings, blocked: Blocked, outline: [Point]) -> List
 fn bracing_pair(readings: Readings, blocked: Blocked, outline: [Point]) -> (Corner, Corner)? {
   loose = triangles.best_order(readings).loose
   open_pairs(readings, blocked, outline).first_where(((start, end)) => {
-    tape = Tape { start, end, mm: distance(outline[start], outline[end]) }
-    triangles.best_order((copy readings).and_also(tape)).loose < loose
+    reading = Reading { start, end, mm: distance(outline[start], outline[end]) }
+    triangles.best_order((copy readings).and_also(reading)).loose < loose
   })
 }
 
@@ -210,7 +210,7 @@ fn telling_pairs(
     (start, end) = telling_pair(supposed, blocked, latest.outline, rival) else break
     pairs.push((start, end))
     mm = distance(latest.outline[start], latest.outline[end])
-    supposed = supposed.and_also(Tape { start, end, mm })
+    supposed = supposed.and_also(Reading { start, end, mm })
     latest = shapes.find(supposed) else break
   }
 
@@ -249,7 +249,7 @@ fn optional_check(
     open_pairs(readings, blocked, outline).filter(((start, end)) => bracing.would_check(start, end))
 
   (start, end) = try longest_in_reach(useful, too_long, outline)
-  is_first = bracing.unchecked.size == readings.tapes.size
+  is_first = bracing.unchecked.size == readings.lengths.size
   Suggestion { start, end, purpose: if is_first { :cross_check } else { :further_check } }
 }
 
@@ -271,8 +271,8 @@ pub fn suggestions(
 
   avoided = blocked.union(too_long)
   var advice = List<Suggestion>()
-  for tape in found.suspects {
-    (start, end) = (min(tape.start, tape.end), max(tape.start, tape.end))
+  for reading in found.suspects {
+    (start, end) = (min(reading.start, reading.end), max(reading.start, reading.end))
     advice.push_unique(Suggestion { start, end, purpose: why_suspect(found, start, end) })
   }
 

@@ -38,7 +38,7 @@ test "a loose or folding corner gets the diagonal that moves most" {
 }
 
 test "each suspect is listed once" {
-  taken = measure(kitchen(), "AB BC CD DA AC").and_also(Tape { start: 1, end: 0, mm: 4020.0 })
+  taken = measure(kitchen(), "AB BC CD DA AC").and_also(Reading { start: 1, end: 0, mm: 4020.0 })
   expect advise(taken) == "AB suspect"
 }
 
@@ -62,7 +62,7 @@ test "advice doesn't run out while one more length would resolve the room" {
     """)
 
   expect survey.survey(taken).shape.doubt is not none
-  expect survey.survey(taken.and_also(Tape { start: 2, end: 5, mm: 4578.0 })).shape.doubt is none
+  expect survey.survey(taken.and_also(Reading { start: 2, end: 5, mm: 4578.0 })).shape.doubt is none
   expect advise(taken).contains("CF ")
 }
 
@@ -145,7 +145,7 @@ fn follow_advice(seed: Int) -> Ending {
     possible = advice.filter(each => can_pull_tape(truth, each.start, each.end, hair))
     if possible.is_empty() { return :blocked }
     for Suggestion { start, end, .. } in possible {
-      taken = taken.and_also(Tape { start, end, mm: distance(truth[start], truth[end]).round() })
+      taken = taken.and_also(Reading { start, end, mm: distance(truth[start], truth[end]).round() })
     }
   }
 }

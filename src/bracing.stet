@@ -15,12 +15,12 @@ pub type Bracing {
 
 pub fn Bracing.of(readings: Readings) -> Bracing {
   var bracing = Bracing { ties: List.filled(readings.corners, List<Corner>()) }
-  for tape in readings.tapes {
-    if bracing.rigid_part(tape.start, tape.end) is some(part) {
+  for reading in readings.lengths {
+    if bracing.rigid_part(reading.start, reading.end) is some(part) {
       bracing.unchecked.retain(((a, b)) => not (part.has(a) and part.has(b)))
     } else {
-      bracing.ties[tape.start].push(tape.end)
-      bracing.unchecked.push((tape.start, tape.end))
+      bracing.ties[reading.start].push(reading.end)
+      bracing.unchecked.push((reading.start, reading.end))
     }
   }
 

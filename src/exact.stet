@@ -28,7 +28,7 @@ pub spec fn rounds_between(a: Position, b: Position, low: Int, high: Int) -> Boo
 }
 
 // Returns the distance as a perfect tape would give it, to the nearest millimeter.
-pub fn tape_mm(a: Position, b: Position) -> Size {
+pub fn distance_mm(a: Position, b: Position) -> Size {
   claim rounds_between(a, b, result, result)
 
   dx = a.x.units - b.x.units
@@ -63,7 +63,7 @@ pub fn check(
 ) -> Checked {
   claim is_truthful(result, recorded_mm, a, b, tolerance)
 
-  calculated_mm = tape_mm(a, b)
+  calculated_mm = distance_mm(a, b)
   is_near = (calculated_mm - recorded_mm).abs() <= tolerance
   Checked { recorded_mm, calculated_mm, verdict: if is_near { :matched } else { :conflicting } }
 }

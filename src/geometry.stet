@@ -130,17 +130,17 @@ fn distance_outside(outline: [Point], spot: Point) -> F64 {
 
 // Whether a tape between two corners stays in the room, or strays out by no more than `slack`.
 pub fn can_pull_tape(outline: [Point], start: Size, end: Size, slack: F64) -> Bool {
-  tape = Segment { a: outline[start], b: outline[end] }
+  line = Segment { a: outline[start], b: outline[end] }
   var cuts: List<F64> = [0.0, 1.0]
   for i in 0..outline.size {
-    if tape.crossing(wall(outline, i)) is some(cut) { cuts.push(cut) }
+    if line.crossing(wall(outline, i)) is some(cut) { cuts.push(cut) }
   }
 
   // Between two cuts, the tape is all inside or all outside.
   cuts.sort_by(cut => cut)
   for i in 1..cuts.size {
     for part in [0.25, 0.5, 0.75] {
-      spot = tape.at(cuts[i - 1] + (cuts[i] - cuts[i - 1]) * part)
+      spot = line.at(cuts[i - 1] + (cuts[i] - cuts[i - 1]) * part)
       if distance_outside(outline, spot) > slack { return false }
     }
   }

@@ -5,17 +5,17 @@
 import cli
 import io
 import system
-import ./advice { Reach }
+import ./advice { TapeLength }
 import ./notes { Notebook, Notes }
 import ./plan { Plan, leaves_nothing_open }
 import ./report
 
 // Works out the true shapes of rooms from their measuring notes.
 data Options {
-  notes: cli.File?,  // the notes, which are otherwise read from standard input
-  json: Bool,        // print the plan as JSON
-  compare: Bool,     // also show the old reader's areas, which assume right angles
-  tape: Reach?,      // don't ask for new diagonals that are longer than this, in millimeters
+  notes: cli.File?,   // the notes, which are otherwise read from standard input
+  json: Bool,         // print the plan as JSON
+  compare: Bool,      // also show the old reader's areas, which assume right angles
+  tape: TapeLength?,  // don't ask for new diagonals that are longer than this, in millimeters
 }
 
 Options is cli.Cli { notes as "NOTES", tape as "--tape MM" }
@@ -41,9 +41,9 @@ fn run(options: Options) -> u8 {
   // It prints just the plan of the notes that were loaded, and returns 0 just if that's settled.
   claim if succeeds {
     any Notebook.load(_) returned loaded {
-      any Plan.of(notes, _, reach) returned made {
+      any Plan.of(notes, _, tape) returned made {
         notes == loaded
-          and reach == options.tape
+          and tape == options.tape
           and result == (if leaves_nothing_open(made) { 0 } else { 1 })
           and io.printed() == some(
             if options.json {

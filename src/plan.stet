@@ -1,6 +1,6 @@
 // The answer: each room's corners and area, and every recorded length beside its calculated one.
 import json { Json }
-import ./advice { Blocked, Reach }
+import ./advice { Blocked, TapeLength }
 import ./exact { Checked, Position, is_truthful }
 import ./geometry
 import ./house { DoorPlace, PlacedRoom, Problem }
@@ -186,8 +186,8 @@ spec fn asks_for_nothing_blocked(shown: RoomPlan, room: Room) -> Bool {
   }
 }
 
-spec fn asks_within_reach(shown: RoomPlan, room: Room, reach: Reach?) -> Bool {
-  mm = reach else return true
+spec fn asks_within_reach(shown: RoomPlan, room: Room, tape: TapeLength?) -> Bool {
+  mm = tape else return true
   positions = shown.corners.map(corner => corner.at)
   every next in shown.measure_next {
     any a, start in room.corners {
@@ -356,11 +356,11 @@ fn room_plan(
   found: Survey,
   placed: PlacedRoom,
   old_area_mm2: Int?,
-  reach: Reach?,
+  tape: TapeLength?,
 ) -> RoomPlan {
   claim if succeeds { shows_room(result, room, notes.tolerance) }
   claim if succeeds { heeds_what_was_seen(result, room, notes.tolerance) }
-  claim if succeeds { asks_within_reach(result, room, reach) }
+  claim if succeeds { asks_within_reach(result, room, tape) }
   claim if succeeds { shows_area(result) and shows_way_on(result) }
   claim if succeeds {
     (result.status == :resolved) == (found.is_resolved() and not result.has_juts_conflict())
@@ -408,7 +408,7 @@ fn room_plan(
 
   blocked = advice.blocked_in(room)
   positions = corners.map(corner => corner.at)
-  too_long = reach.map(mm => advice.too_long_in(room, positions, mm)) else Blocked()
+  too_long = tape.map(mm => advice.too_long_in(room, positions, mm)) else Blocked()
   suggestions = advice.suggestions(found, blocked, too_long)
   is_bent = doubt is some(:bent(_))
   is_stuck = doubt is not none and suggestions.is_empty() and not is_bent
@@ -441,14 +441,14 @@ fn room_plans(
   take surveys: List<Survey>,
   misplaced: Set<Text>,
   old_areas: Map<Text, Int>,
-  reach: Reach?,
+  tape: TapeLength?,
 ) -> List<RoomPlan> {
   require surveys.size == notes.rooms.size
   claim if succeeds {
     result.size == notes.rooms.size and every i, room in notes.rooms {
       shows_room(result[i], room, notes.tolerance)
         and heeds_what_was_seen(result[i], room, notes.tolerance)
-        and asks_within_reach(result[i], room, reach)
+        and asks_within_reach(result[i], room, tape)
         and shows_doubt(result[i], (old surveys)[i])
     }
   }
@@ -460,15 +460,14 @@ fn room_plans(
   var rechecked = surveys, rooms = List<RoomPlan>()
   placed = house.lay_out(notes, edit rechecked, misplaced)
   for i, room in notes.rooms {
-    rooms.push(room_plan(notes, room, rechecked[i], placed[i], old_areas.get(room.name), reach))
+    rooms.push(room_plan(notes, room, rechecked[i], placed[i], old_areas.get(room.name), tape))
   }
 
   rooms
 }
 
-// `old_areas` is by room name, and is only there to be shown. The tape's `reach` is only for the
-// advice.
-pub fn Plan.of(notes: Notes, old_areas: Map<Text, Int> = Map(), reach: Reach? = none) -> Plan {
+// `old_areas` is by room name, and is only there to be shown. The `tape` is only for the advice.
+pub fn Plan.of(notes: Notes, old_areas: Map<Text, Int> = Map(), tape: TapeLength? = none) -> Plan {
   claim if succeeds {
     result.tolerance_mm == notes.tolerance
       and result.rooms.size == notes.rooms.size
@@ -486,7 +485,7 @@ pub fn Plan.of(notes: Notes, old_areas: Map<Text, Int> = Map(), reach: Reach? = 
   }
 
   claim if succeeds {
-    every i, room in notes.rooms { asks_within_reach(result.rooms[i], room, reach) }
+    every i, room in notes.rooms { asks_within_reach(result.rooms[i], room, tape) }
   }
 
   claim if succeeds { openings.are_true(notes, result.rooms) }
@@ -507,11 +506,11 @@ pub fn Plan.of(notes: Notes, old_areas: Map<Text, Int> = Map(), reach: Reach? = 
 
   surveys = notes.rooms.map(room => survey.survey(Readings.of(room, notes.tolerance)))
   var misplaced = Set<Text>()
-  var rooms = room_plans(notes, surveys, misplaced, old_areas, reach)
+  var rooms = room_plans(notes, surveys, misplaced, old_areas, tape)
   while openings.find_misplaced(notes, rooms) is some(door) {
     if misplaced.has(door) { panic("a door that's left out has no opening") }
     misplaced.add(door)
-    rooms = room_plans(notes, surveys, misplaced, old_areas, reach)
+    rooms = room_plans(notes, surveys, misplaced, old_areas, tape)
   }
 
   resolved_area_mm2 = rooms.sum(room => if room.status == :resolved { room.area_mm2 } else { 0 })

@@ -5,12 +5,13 @@ import ./notes { Corner, Millimeters, Room }
 
 const max_clearings = 3
 
-pub data Tape { start: Corner, end: Corner, mm: F64 }
+// A wall's or a diagonal's length, as the search for a shape uses it.
+pub data Reading { start: Corner, end: Corner, mm: F64 }
 
 pub type Readings {
   pub readonly corners: Size,
   pub readonly tolerance: F64,
-  pub readonly tapes: List<Tape>,
+  pub readonly lengths: List<Reading>,
   pub readonly juts: List<Corner>?,  // If they weren't noted, any corner may jut.
   // For each corner, the latest reading to each corner that it was measured to.
   pub readonly links: List<Map<Corner, F64>>,
@@ -19,44 +20,44 @@ pub type Readings {
 pub fn Readings.new(
   corners: Size,
   tolerance: F64,
-  tapes: [Tape],
+  lengths: [Reading],
   juts: List<Corner>? = none,
 ) -> Readings {
   var links = List.filled(corners, Map<Corner, F64>())
-  for tape in tapes {
-    links[tape.start][tape.end] = tape.mm
-    links[tape.end][tape.start] = tape.mm
+  for reading in lengths {
+    links[reading.start][reading.end] = reading.mm
+    links[reading.end][reading.start] = reading.mm
   }
 
-  Readings { corners, tolerance, tapes, juts, links }
+  Readings { corners, tolerance, lengths, juts, links }
 }
 
 pub fn Readings.of(room: Room, tolerance: Millimeters) -> Readings {
-  tapes = room.lengths.map(each => Tape { start: each.start, end: each.end, mm: F64(each.mm) })
-  Readings(room.corners.size, F64(tolerance), tapes, room.juts?.corners)
+  lengths = room.lengths.map(each => Reading { start: each.start, end: each.end, mm: F64(each.mm) })
+  Readings(room.corners.size, F64(tolerance), lengths, room.juts?.corners)
 }
 
-pub fn Readings.and_also(take self, tape: Tape) -> Readings {
-  Readings(@corners, @tolerance, (take @tapes) + [tape], @juts)
+pub fn Readings.and_also(take self, reading: Reading) -> Readings {
+  Readings(@corners, @tolerance, (take @lengths) + [reading], @juts)
 }
 
 pub fn Readings.is_measured(self, a: Corner, b: Corner) -> Bool { @links[a].has(b) }
 
 // A length to start from, for a wall that wasn't measured.
 pub fn Readings.typical_mm(self) -> F64 {
-  if @tapes.is_empty() { return 3000.0 }
+  if @lengths.is_empty() { return 3000.0 }
   var total = 0.0
-  for tape in @tapes { total += tape.mm }
-  total / F64(@tapes.size)
+  for reading in @lengths { total += reading.mm }
+  total / F64(@lengths.size)
 }
 
 pub fn Readings.length_rules(self) -> List<Rule> {
-  @tapes.map(tape => Rule {
-    start: tape.start,
-    end: tape.end,
+  @lengths.map(reading => Rule {
+    start: reading.start,
+    end: reading.end,
     axis: :direct,
-    low: tape.mm - @tolerance,
-    high: tape.mm + @tolerance,
+    low: reading.mm - @tolerance,
+    high: reading.mm + @tolerance,
   })
 }
 
@@ -94,23 +95,23 @@ fn Readings.will_agree(self, outline: [Point]) -> Bool {
 fn Readings.stay_within(self, outline: [Point], slack: F64) -> Bool {
   geometry.is_floor(outline)
     and @will_agree(outline)
-    and @tapes.all(tape => geometry.can_pull_tape(outline, tape.start, tape.end, slack))
+    and @lengths.all(reading => geometry.can_pull_tape(outline, reading.start, reading.end, slack))
 }
 
-// Whether the outline is a room with these juts, in which every tape could have been pulled.
+// Whether the outline is a room with these juts, in which every reading could have been taken.
 pub fn Readings.could_be_taken_in(self, outline: [Point]) -> Bool { @stay_within(outline, @blur()) }
 
-// Returns rules that push back the corners that jut a little way across a tape. Walking along a
-// tape, the corners that come between its ends belong on the right, and the others on the left.
+// Returns rules that push back the corners that jut a little way across a reading. Walking along a
+// reading, the corners that come between its ends belong on the right, and the others on the left.
 fn Readings.clearing_rules(self, outline: [Point]) -> List<Rule> {
   var rules = List<Rule>()
-  for tape in @tapes {
-    (start, end) = (min(tape.start, tape.end), max(tape.start, tape.end))
+  for reading in @lengths {
+    (start, end) = (min(reading.start, reading.end), max(reading.start, reading.end))
     if geometry.can_pull_tape(outline, start, end, geometry.hair) { continue }
     for corner, local in geometry.aligned(outline, start, end) {
-      is_near = 0.0 < local.x < tape.mm and local.y.abs() < tape.mm / 5.0
+      is_near = 0.0 < local.x < reading.mm and local.y.abs() < reading.mm / 5.0
       if corner == start or corner == end or not is_near { continue }
-      (low, high) = if start < corner < end { (-tape.mm, 0.0) } else { (0.0, tape.mm) }
+      (low, high) = if start < corner < end { (-reading.mm, 0.0) } else { (0.0, reading.mm) }
       rules.push(Rule { start, end: corner, axis: :across(start, end), low, high })
     }
   }
@@ -122,7 +123,7 @@ fn Readings.clearing_rules(self, outline: [Point]) -> List<Rule> {
 // ends with isn't a room.
 pub fn Readings.settle(self, rough: [Point]) -> List<Point>? { @settle_within(rough, @blur()) }
 
-// Like `settle`, where no tape may stray out of the room by more than `slack`, and the `extra`
+// Like `settle`, where no reading may stray out of the room by more than `slack`, and the `extra`
 // rules have to hold too.
 pub fn Readings.settle_within(
   self,
@@ -134,7 +135,7 @@ pub fn Readings.settle_within(
   var outline = try fit.satisfy(rough, rules)
   if fit.center(outline, rules) is some(best) and @stay_within(best, slack) { return best }
 
-  // Clearing one tape can put a corner across another.
+  // Clearing one reading can put a corner across another.
   for _ in 0..max_clearings {
     if @stay_within(outline, slack) { break }
     rules.append(@clearing_rules(outline))

@@ -8,8 +8,9 @@ import ./readings { Readings }
 fn outliers(readings: Readings, repeats: [Size]) -> List<List<Size>> {
   var ways = List<List<Size>>(), fewest = repeats.size
   for lowest in repeats {
-    low = readings.tapes[lowest].mm
-    aside = repeats.filter(i => not (low <= readings.tapes[i].mm <= low + 2.0 * readings.tolerance))
+    low = readings.lengths[lowest].mm
+    aside =
+      repeats.filter(i => not (low <= readings.lengths[i].mm <= low + 2.0 * readings.tolerance))
     fewest = min(fewest, aside.size)
     ways.push_unique(aside)
   }
@@ -24,8 +25,8 @@ const max_ways = 64
 // if there are too many to try. No conflict can be explained by fewer.
 pub fn least_to_set_aside(readings: Readings) -> List<List<Size>> {
   var repeats_by_ends = Map<(Corner, Corner), List<Size>>()
-  for i, tape in readings.tapes {
-    ends = (min(tape.start, tape.end), max(tape.start, tape.end))
+  for i, reading in readings.lengths {
+    ends = (min(reading.start, reading.end), max(reading.start, reading.end))
     repeats_by_ends.get_or_insert(ends, []).push(i)
   }
 

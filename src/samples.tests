@@ -2,7 +2,7 @@
 import math { tau }
 import random { Rng }
 import ./geometry { Point, distance, point }
-import ./readings { Readings, Tape }
+import ./readings { Readings, Reading }
 
 pub fn outline_of(corners: [(Int, Int)]) -> List<Point> {
   corners.map(((x, y)) => point(F64(x), F64(y)))
@@ -16,23 +16,23 @@ pub fn l_shape() -> List<Point> {
 
 // Measures between each pair of corners in a text such as "AB BC AC", to the nearest millimeter.
 pub fn measure(outline: [Point], pairs: Str) -> Readings {
-  tapes = pairs.words().map(pair => {
+  lengths = pairs.words().map(pair => {
     (start, end) = (Size(pair[0] - 'A'), Size(pair[1] - 'A'))
-    Tape { start, end, mm: distance(outline[start], outline[end]).round() }
+    Reading { start, end, mm: distance(outline[start], outline[end]).round() }
   })
 
-  Readings(outline.size, 5.0, tapes)
+  Readings(outline.size, 5.0, lengths)
 }
 
 // Reads lengths from a text such as "AB 4000, BC 3000".
-pub fn recorded(corners: Size, lengths: Str) -> Readings {
-  tapes = lengths.split(',').map(length => {
+pub fn recorded(corners: Size, text: Str) -> Readings {
+  lengths = text.split(',').map(length => {
     (pair, some(digits)) = length.trim().cut(' ') else panic("no length")
     mm = digits.to_float() else panic("not a number")
-    Tape { start: Size(pair[0] - 'A'), end: Size(pair[1] - 'A'), mm }
+    Reading { start: Size(pair[0] - 'A'), end: Size(pair[1] - 'A'), mm }
   })
 
-  Readings(corners, 5.0, tapes)
+  Readings(corners, 5.0, lengths)
 }
 
 // Returns how far apart two outlines' corners are at most, when their first walls are lined up.
@@ -70,7 +70,7 @@ pub fn random_outline(edit rng: Rng) -> List<Point> {
 
 // Measures most walls and some diagonals. Many readings are off by nearly the whole tolerance.
 pub fn random_readings(edit rng: Rng, outline: [Point]) -> Readings {
-  var tapes = List<Tape>()
+  var lengths = List<Reading>()
   diagonal_chance = rng.float()
   for end in 0..outline.size {
     for start in 0..end {
@@ -79,9 +79,9 @@ pub fn random_readings(edit rng: Rng, outline: [Point]) -> Readings {
       if not is_taken or not geometry.can_pull_tape(outline, start, end, 0.01) { continue }
       truth = distance(outline[start], outline[end])
       mm = [(truth - 5.0).ceil(), truth.round(), (truth + 5.0).floor()][rng.below(3)]
-      tapes.push(Tape { start, end, mm })
+      lengths.push(Reading { start, end, mm })
     }
   }
 
-  Readings(outline.size, 5.0, tapes)
+  Readings(outline.size, 5.0, lengths)
 }

@@ -6,7 +6,8 @@ import ./geometry { Point, distance, left_of, point }
 import ./readings { Readings }
 
 // Returns the rooms that come of pointing each short wall another way, by moving one of its ends.
-// That often puts a tape just through a wall, so these rooms aren't given the usual slack for it.
+// That often puts a reading just through a wall, so these rooms aren't given the usual slack for
+// it.
 pub fn rooms_near(readings: Readings, outline: [Point]) -> List<List<Point>> {
   var rooms = List<List<Point>>()
   for corner, place in outline {
@@ -24,12 +25,12 @@ pub fn rooms_near(readings: Readings, outline: [Point]) -> List<List<Point>> {
   rooms
 }
 
-// Counts what keeps an outline from being a room in which every tape could have been pulled.
+// Counts what keeps an outline from being a room in which every reading could have been taken.
 fn tangles(readings: Readings, outline: [Point]) -> Int {
   geometry.collisions(outline)
     + (if geometry.area(outline) > 0.0 { 0 } else { outline.size })
-    + readings.tapes.count(tape => {
-      not geometry.can_pull_tape(outline, tape.start, tape.end, readings.blur())
+    + readings.lengths.count(reading => {
+      not geometry.can_pull_tape(outline, reading.start, reading.end, readings.blur())
     })
 }
 

@@ -44,7 +44,8 @@ type Span = Int where 3000 <= it <= 60_000
 // With less, the two shapes may be within ten tolerances both along and across the room.
 type Jut = Int where 60 <= it <= 600
 
-// E is only measured along its own two walls, and no tape comes near it, whichever way it points.
+// E is only measured along its own two walls, and no reading comes near it, whichever way it
+// points.
 test "a corner that could point either way is a doubt in a room of any size" (
   width: Span,
   depth: Span,
@@ -130,10 +131,11 @@ test "doubting every room wouldn't pass" {
 // A plain model of a room whose diagonals all start at A. It lays out the triangles directly, with
 // each length at one end or the other of its slack. That gives the most extreme shapes.
 fn extreme_shapes(fan: Readings, slack: F64) -> List<List<Point>> {
-  List.filled_by(1 << fan.tapes.size, signs => {
+  List.filled_by(1 << fan.lengths.size, signs => {
     var mm = Map<(Size, Size), F64>()
-    for i, tape in fan.tapes {
-      mm[(tape.start, tape.end)] = tape.mm + if ((signs >> i) & 1) == 1 { slack } else { -slack }
+    for i, reading in fan.lengths {
+      mm[(reading.start, reading.end)] = reading.mm
+        + if ((signs >> i) & 1) == 1 { slack } else { -slack }
     }
 
     var outline: List<Point> = [geometry.point(0.0, 0.0), geometry.point(mm[(0, 1)], 0.0)]
@@ -187,6 +189,6 @@ test "the juts settle more folds than could be tried" {
   taken = measure(saw, "{pairs} AW BW")
   expect find(taken)?.doubt is not none
 
-  shape = find(Readings(taken.corners, 5.0, taken.tapes, juts)) else panic("no shape")
+  shape = find(Readings(taken.corners, 5.0, taken.lengths, juts)) else panic("no shape")
   expect shape.doubt is none and samples.gap(shape.outline, saw) < 10.0
 }

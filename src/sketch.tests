@@ -24,7 +24,7 @@ test "a chimney breast or a bay is sketched where its juts were noted" {
     feature = [(0, 0), (1500, 0), (1500, depth), (2900, depth), (2900, 0)]
     room = outline_of((copy feature[..]) + [(4200, 0), (4250, 3600), (-30, 3550)])
     walls = measure(room, "AB BC CD DE EF FG GH HA")
-    outline = guess(Readings(8, 5.0, walls.tapes, copy juts[..])) else panic("no sketch")
+    outline = guess(Readings(8, 5.0, walls.lengths, copy juts[..])) else panic("no sketch")
     expect gap(outline, room) < 200.0
   }
 }

@@ -1,7 +1,7 @@
 // Finds a shape for every room. If its readings conflict, it sets aside as few of them as it can.
 import ./fit
 import ./geometry { Point, distance }
-import ./readings { Readings, Tape }
+import ./readings { Readings, Reading }
 import ./repeats
 import ./shapes { Doubt, Outcome, Shape }
 
@@ -11,7 +11,7 @@ import ./shapes { Doubt, Outcome, Shape }
 pub data Survey {
   shape: Shape,
   trusted: Readings,
-  suspects: List<Tape>,
+  suspects: List<Reading>,
   alternatives: List<Readings> = [],
   has_juts_conflict: Bool = false,
 }
@@ -25,28 +25,28 @@ pub fn Survey.doubt_about(self, shown: [Point]) -> Doubt? {
   none
 }
 
-fn with_only(readings: Readings, tapes: [Tape]) -> Readings {
-  Readings(readings.corners, readings.tolerance, tapes, readings.juts)
+fn with_only(readings: Readings, lengths: [Reading]) -> Readings {
+  Readings(readings.corners, readings.tolerance, lengths, readings.juts)
 }
 
 // The ways to explain a room's readings. An explanation is undecided if it gave no shape, but
 // couldn't be ruled out, and then only its suspects are known.
-type Explanations { found: List<Survey> = [], undecided: List<List<Tape>> = [] }
+type Explanations { found: List<Survey> = [], undecided: List<List<Reading>> = [] }
 
-// Supposes that the tapes at these positions are wrong, and that the others are right.
+// Supposes that the readings at these positions are wrong, and that the others are right.
 fn Explanations.suppose(
   edit self,
   readings: Readings,
   wrong: [Size],
   search: fn(Readings) -> Outcome,
 ) {
-  var kept = List<Tape>()
-  for i, tape in readings.tapes {
-    if not wrong.has(i) { kept.push(tape) }
+  var kept = List<Reading>()
+  for i, reading in readings.lengths {
+    if not wrong.has(i) { kept.push(reading) }
   }
 
   trusted = with_only(readings, kept)
-  suspects = wrong.map(i => readings.tapes[i])
+  suspects = wrong.map(i => readings.lengths[i])
   match search(trusted) {
     :found(shape) => @found.push(Survey { shape, trusted, suspects })
     :undecided => @undecided.push(suspects)
@@ -56,8 +56,10 @@ fn Explanations.suppose(
 
 fn Survey.size_of_mistakes(self) -> F64 {
   var total = 0.0
-  for tape in @suspects {
-    total += (distance(@shape.outline[tape.start], @shape.outline[tape.end]) - tape.mm).abs()
+  for reading in @suspects {
+    total += (
+      distance(@shape.outline[reading.start], @shape.outline[reading.end]) - reading.mm
+    ).abs()
   }
 
   total
@@ -82,7 +84,7 @@ fn Explanations.choose(self) -> Survey? {
     and chosen.doubt_about(chosen.shape.outline) is none
   if not is_unanimous { chosen.shape.doubt = :conflict }
   for suspects in @found.map(each => each.suspects) + @undecided {
-    for tape in suspects { chosen.suspects.push_unique(tape) }
+    for reading in suspects { chosen.suspects.push_unique(reading) }
   }
 
   chosen
@@ -92,15 +94,15 @@ fn Explanations.choose(self) -> Survey? {
 // kept at the cost of several right ones, so all of them are suspects. It gives up once it has
 // set aside more than `most`.
 fn salvage(readings: Readings, most: Size) -> Survey? {
-  var trusted = with_only(readings, []), rejected = List<Tape>()
+  var trusted = with_only(readings, []), rejected = List<Reading>()
   var outline = (try shapes.find(trusted)).outline
-  for tape in readings.tapes {
-    more = trusted.and_also(tape)
+  for reading in readings.lengths {
+    more = trusted.and_also(reading)
     if (more.settle(outline) else shapes.find(more)?.outline) is some(found) {
       trusted = more
       outline = found
     } else {
-      rejected.push(tape)
+      rejected.push(reading)
       if rejected.size > most { return none }
     }
   }
@@ -110,12 +112,12 @@ fn salvage(readings: Readings, most: Size) -> Survey? {
     return Survey { shape: Shape { outline, doubt: :too_many_to_try }, trusted, suspects: [] }
   }
 
-  suspects = rejected + trusted.tapes
+  suspects = rejected + trusted.lengths
   Survey { shape: Shape { outline, doubt: :conflict }, trusted, suspects }
 }
 
 // Trying every pair of readings is too slow for a room that has more than this.
-const max_tapes_for_pairs = 40
+const max_readings_for_pairs = 40
 
 // Looks for the explanations that set aside the fewest readings, and stops looking past `most`.
 fn explain(readings: Readings, most: Size) -> Survey? {
@@ -127,11 +129,13 @@ fn explain(readings: Readings, most: Size) -> Survey? {
   }
 
   if explanations.found.is_empty() and most >= 1 {
-    for i in 0..readings.tapes.size { explanations.suppose(readings, [i], shapes.search) }
+    for i in 0..readings.lengths.size { explanations.suppose(readings, [i], shapes.search) }
   }
 
-  if explanations.found.is_empty() and most >= 2 and readings.tapes.size <= max_tapes_for_pairs {
-    for j in 0..readings.tapes.size {
+  if explanations.found.is_empty()
+      and most >= 2
+      and readings.lengths.size <= max_readings_for_pairs {
+    for j in 0..readings.lengths.size {
       for i in 0..j { explanations.suppose(readings, [i, j], shapes.search) }
     }
   }
@@ -147,14 +151,14 @@ fn Survey.mismatches(self, readings: Readings) -> Size {
 // Returns a survey that agrees with the juts, and is no harder on the lengths than `plain`, which
 // ignores them.
 fn heeding_juts(readings: Readings, plain: Survey) -> Survey? {
-  trusted = with_only(readings, plain.trusted.tapes)
+  trusted = with_only(readings, plain.trusted.lengths)
   does_agree = fit.all_hold(trusted.jut_rules(), plain.shape.outline)
     and trusted.could_be_taken_in(plain.shape.outline)
 
   // Juts only rule shapes out, so they can't unsettle a room that agrees with them.
   if does_agree and plain.is_resolved() { return Survey { ..plain, trusted } }
 
-  most = readings.tapes.size - plain.trusted.tapes.size
+  most = readings.lengths.size - plain.trusted.lengths.size
   if explain(readings, most) is some(found) and found.is_as_kind_as(plain, readings) {
     return found
   }
@@ -171,14 +175,14 @@ fn heeding_juts(readings: Readings, plain: Survey) -> Survey? {
 }
 
 fn Survey.is_as_kind_as(self, other: Survey, readings: Readings) -> Bool {
-  @trusted.tapes.size >= other.trusted.tapes.size
+  @trusted.lengths.size >= other.trusted.lengths.size
     and @mismatches(readings) <= other.mismatches(readings)
 }
 
 pub fn survey(readings: Readings) -> Survey {
-  lengths = Readings(readings.corners, readings.tolerance, readings.tapes)
-  plain = explain(lengths, most: lengths.tapes.size)
-    else salvage(lengths, most: lengths.tapes.size)
+  without_juts = Readings(readings.corners, readings.tolerance, readings.lengths)
+  plain = explain(without_juts, most: readings.lengths.size)
+    else salvage(without_juts, most: readings.lengths.size)
     else panic("a room with no readings has a sketch")
   if readings.juts is none { return plain }
   heeding_juts(readings, plain) else Survey { ..plain, has_juts_conflict: true }

@@ -8,9 +8,9 @@ fn oast() -> List<Point> {
 
 // Adds an error to some readings, which are given by their positions.
 fn misread(readings: Readings, errors: [(Int, F64)]) -> Readings {
-  var tapes = copy readings.tapes
-  for (i, error) in errors { tapes[i].mm += error }
-  with_only(readings, tapes)
+  var lengths = copy readings.lengths
+  for (i, error) in errors { lengths[i].mm += error }
+  with_only(readings, lengths)
 }
 
 test "good readings leave no suspects" {
@@ -20,14 +20,14 @@ test "good readings leave no suspects" {
 
 test "if any of six readings could be the wrong one, the shape is in doubt" {
   found = survey(misread(measure(kitchen(), "AB BC CD DA AC BD"), [(each(0..6), 200.0)]))
-  expect found.suspects.size == 6 and found.trusted.tapes.size == 5
+  expect found.suspects.size == 6 and found.trusted.lengths.size == 5
   expect found.shape.doubt is some(:conflict)
 }
 
 test "measuring the wrong one again settles it, even though the old reading is kept" {
   taken = misread(measure(kitchen(), "AB BC CD DA AC BD AB"), [(0, 200.0)])
   found = survey(taken)
-  expect found.suspects == [taken.tapes[0]] and found.shape.doubt is none
+  expect found.suspects == [taken.lengths[0]] and found.shape.doubt is none
   expect gap(found.shape.outline, kitchen()) < 2.0
 }
 
@@ -55,21 +55,22 @@ test "two mistakes are found if there are readings to spare" {
 test "more mistakes than that are found if each length was measured twice" {
   taken = measure(kitchen(), "AB BC CD DA AC BD AB BC CD DA AC BD")
   found = survey(misread(taken, [(6, 90.0), (7, 500.0), (8, -900.0)]))
-  expect found.trusted.tapes == taken.tapes[..6] + taken.tapes[9..] and found.shape.doubt is none
+  expect found.trusted.lengths == taken.lengths[..6] + taken.lengths[9..]
+    and found.shape.doubt is none
   expect gap(found.shape.outline, kitchen()) < 2.0
 }
 
 test "with three mistakes and no length measured twice, the shape is in doubt" {
   taken = measure(oast(), "AB BC CD DE EF FA AC AD AE BD BE BF CE CF DF")
   found = survey(misread(taken, [(12, 90.0), (13, 500.0), (14, -900.0)]))
-  expect found.trusted.tapes.size == 12 and found.shape.doubt is some(:conflict)
+  expect found.trusted.lengths.size == 12 and found.shape.doubt is some(:conflict)
 }
 
 test "three slips are settled by measuring each length again, with the old readings kept" {
   taken = measure(kitchen(), "AB BC CD DA AC BD AB BC CD DA AC BD AB BC CD DA AC BD")
   slipped = misread(taken, [(0, 90.0), (1, 500.0), (2, -900.0)])
   found = survey(slipped)
-  expect found.suspects == slipped.tapes[..3] and found.shape.doubt is none
+  expect found.suspects == slipped.lengths[..3] and found.shape.doubt is none
   expect gap(found.shape.outline, kitchen()) < 2.0
 }
 
@@ -82,14 +83,14 @@ fn check_one_mistake(seed: Int) {
   var rng = random.new(seed)
   truth = samples.random_outline(edit rng)
   honest = samples.random_readings(edit rng, truth)
-  if honest.tapes.is_empty() { return }
-  wrong = rng.below(honest.tapes.size)
+  if honest.lengths.is_empty() { return }
+  wrong = rng.below(honest.lengths.size)
   taken = misread(honest, [(wrong, F64(rng.between(20, 2000)))])
   found = survey(taken)
   if found.suspects.is_empty() { return }  // No other reading contradicts it.
 
-  expect found.suspects.has(taken.tapes[wrong])
-  expect found.trusted.tapes.size == taken.tapes.size - 1
+  expect found.suspects.has(taken.lengths[wrong])
+  expect found.trusted.lengths.size == taken.lengths.size - 1
   if found.shape.doubt is none { expect shapes.is_same(taken, found.shape.outline, truth) }
 }
 
@@ -101,15 +102,15 @@ test "any number of slips are outvoted by two good readings of each length" (see
   var rng = random.new(seed)
   truth = samples.random_outline(edit rng)
   honest = samples.random_readings(edit rng, truth)
-  var slips = List<Tape>()
-  for tape in honest.tapes {
+  var slips = List<Reading>()
+  for reading in honest.lengths {
     if rng.chance(0.3) {
-      slips.push(Tape { ..tape, mm: tape.mm + F64(rng.between(11, 2000)) })
+      slips.push(Reading { ..reading, mm: reading.mm + F64(rng.between(11, 2000)) })
     }
   }
 
-  twice = with_only(honest, (copy honest.tapes) + honest.tapes)
-  found = survey(with_only(honest, (copy slips) + twice.tapes))
+  twice = with_only(honest, (copy honest.lengths) + honest.lengths)
+  found = survey(with_only(honest, (copy slips) + twice.lengths))
   expect found.suspects == slips and found.shape == survey(twice).shape
 }
 
@@ -124,17 +125,17 @@ test "a conflict is a doubt if any explanation's slack leads away from the shape
 
 // A plain model of four corners whose six lengths have one set aside. The other five make two
 // triangles on one base, and the extreme shapes have each length at one end of its slack.
-fn extreme_shapes(taken: Readings, aside: Tape, slack: F64) -> List<List<Point>> {
+fn extreme_shapes(taken: Readings, aside: Reading, slack: F64) -> List<List<Point>> {
   [a, b] = List.filled_by(4, i => i).filter(i => i != aside.start and i != aside.end) else {
     panic("two corners are left")
   }
 
   List.filled_by(1 << 6, signs => {
     var mm = [[0.0; 4]; 4]
-    for i, tape in taken.tapes {
-      length = tape.mm + if ((signs >> i) & 1) == 1 { slack } else { -slack }
-      mm[tape.start][tape.end] = length
-      mm[tape.end][tape.start] = length
+    for i, reading in taken.lengths {
+      length = reading.mm + if ((signs >> i) & 1) == 1 { slack } else { -slack }
+      mm[reading.start][reading.end] = length
+      mm[reading.end][reading.start] = length
     }
 
     List.filled_by(4, corner => {
@@ -165,7 +166,7 @@ fn check_against_model(taken: Readings) -> Bool? {
   // Between these two, a length is over the tolerance but still rounds to within it, and a shift
   // rounds to ten tolerances.
   (slack, limit) = if found.shape.doubt is none { (5.0, 50.5) } else { (5.5, 49.5) }
-  has_one = taken.tapes.all(aside => {
+  has_one = taken.lengths.all(aside => {
     best_fit = extreme_shapes(taken, aside, 0.0)[0]
     shift(found.shape.outline, best_fit) < limit
       and extreme_shapes(taken, aside, slack)
@@ -200,10 +201,10 @@ test "a length is a suspect if the others can't be shown to conflict without it"
     """)
 
   found = survey(taken)
-  expect found.suspects.has(taken.tapes[11]) and found.shape.doubt is some(:conflict)
+  expect found.suspects.has(taken.lengths[11]) and found.shape.doubt is some(:conflict)
 
   // B-D is longer than B-E and D-E together, so every other length is cleared.
-  expect found.suspects.all(tape => taken.tapes.find(tape) is some(5 | 6 | 11))
+  expect found.suspects.all(reading => taken.lengths.find(reading) is some(5 | 6 | 11))
 }
 
 // Neither room has enough triangles, and few of the shapes that its lengths allow are rooms.
@@ -224,10 +225,10 @@ test "honest readings of a room with many loose corners leave no suspects" {
 }
 
 fn with_juts(taken: Readings, juts: List<Size>) -> Readings {
-  Readings(taken.corners, taken.tolerance, taken.tapes, juts)
+  Readings(taken.corners, taken.tolerance, taken.lengths, juts)
 }
 
-// A search that heeds the juts also comes upon a shape in which a tape is some way through a wall.
+// A search that heeds the juts also comes upon a shape in which a reading is partly through a wall.
 test "juts that agree leave a resolved room as it is" {
   taken = recorded(8, """
     AF 1358, DF 3623, CD 1149, CF 3492, AE 2303, FG 209, AH 959, BF 3744, DH 3744,
@@ -242,6 +243,6 @@ test "with too many mistakes to try, the juts are still judged" {
   honest = measure(oast(), "AB BC CD DE EF FA AC AD AE BD BE BF CE CF DF")
   taken = misread(honest, [(12, 90.0), (13, 500.0), (14, -900.0)])
   found = survey(with_juts(taken, []))
-  expect not found.has_juts_conflict and found.trusted.tapes.size == 12
+  expect not found.has_juts_conflict and found.trusted.lengths.size == 12
   expect survey(with_juts(taken, [1])).has_juts_conflict
 }

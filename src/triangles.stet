@@ -32,11 +32,11 @@ fn order_from(readings: Readings, first: Corner, second: Corner) -> Order {
 }
 
 pub fn best_order(readings: Readings) -> Order {
-  first = readings.tapes.first() else return order_from(readings, 0, 1)
+  first = readings.lengths.first() else return order_from(readings, 0, 1)
   var best = order_from(readings, first.start, first.end)
-  for tape in readings.tapes[1..] {
+  for reading in readings.lengths[1..] {
     if best.loose == 0 { break }
-    order = order_from(readings, tape.start, tape.end)
+    order = order_from(readings, reading.start, reading.end)
     if order.loose < best.loose { best = order }
   }
 
@@ -46,7 +46,7 @@ pub fn best_order(readings: Readings) -> Order {
 // A corner that's in place, and how far it is from the one that's being placed.
 data Anchor { corner: Corner, mm: F64 }
 
-// Returns the two anchors whose tapes meet most squarely, since they fix the corner best.
+// Returns the two anchors whose readings meet most squarely, since they fix the corner best.
 fn best_base(partial: [Point], anchors: [Anchor]) -> (Anchor, Anchor) {
   var base = (anchors[0], anchors[1]), least = F64.infinity()
   for j, b in anchors {
@@ -77,8 +77,8 @@ fn guesses(partial: [Point], placed: [Corner], corner: Corner, anchor: Anchor) -
   headings.map(heading => partial[anchor.corner] + heading.scale(anchor.mm))
 }
 
-// Returns the places where a corner might be. A triangle of three tapes lies inside the room, so it
-// turns the same way as the room does. Two tapes alone could meet on either side.
+// Returns the places where a corner might be. A triangle of three readings lies inside the room, so
+// it turns the same way as the room does. Two readings alone could meet on either side.
 fn places(readings: Readings, partial: [Point], corner: Corner, anchors: [Anchor]) -> List<Point> {
   (a, b) = best_base(partial, anchors)
   left = geometry.apex(partial[a.corner], partial[b.corner], a.mm, b.mm)
@@ -145,7 +145,7 @@ fn agreeing(
   found
 }
 
-// Ranks an unfinished outline. It's better if fewer tapes run into its walls, and then if it's
+// Ranks an unfinished outline. It's better if fewer readings run into its walls, and then if it's
 // larger.
 fn promise(readings: Readings, partial: [Point], placed: Set<Corner>, rules: [Rule]) -> (Int, F64) {
   var collisions = 0, so_far = List<Point>()
@@ -155,9 +155,9 @@ fn promise(readings: Readings, partial: [Point], placed: Set<Corner>, rules: [Ru
     end = (start + 1) % readings.corners
     if not placed.has(end) { continue }
     collisions += rules.count(rule => {
-      tape = geometry.Segment { a: partial[rule.start], b: partial[rule.end] }
+      line = geometry.Segment { a: partial[rule.start], b: partial[rule.end] }
       not [start, end].any(each => each == rule.start or each == rule.end)
-        and tape.touches(geometry.wall(partial, start))
+        and line.touches(geometry.wall(partial, start))
     })
   }
 
@@ -218,8 +218,8 @@ pub fn build(readings: Readings, order: Order) -> Built {
 
   // The lengths can be met, but no room came of them. A flat triangle early in the order can lead
   // the later corners astray, so before the readings are ruled out, this starts from other lengths.
-  for tape in readings.tapes.last_items(max_fresh_starts) {
-    other = order_from(readings, tape.start, tape.end)
+  for reading in readings.lengths.last_items(max_fresh_starts) {
+    other = order_from(readings, reading.start, reading.end)
     again = only_rooms(readings, other, place_all(readings, other.corners))
     if not again.outlines.is_empty() { return again }
   }
@@ -231,9 +231,9 @@ pub fn build(readings: Readings, order: Order) -> Built {
 // Whether some corners that triangles hold together can't be placed, wherever the others may be.
 pub fn has_impossible_part(readings: Readings) -> Bool {
   var parts = List<Set<Corner>>()
-  for tape in readings.tapes {
-    if parts.any(part => part.has(tape.start) and part.has(tape.end)) { continue }
-    order = order_from(readings, tape.start, tape.end)
+  for reading in readings.lengths {
+    if parts.any(part => part.has(reading.start) and part.has(reading.end)) { continue }
+    order = order_from(readings, reading.start, reading.end)
     placed = place_all(readings, order.corners[..order.held])
     if placed.is_complete and placed.outlines.is_empty() { return true }
     parts.push(Set.of(order.corners[..order.held]))

@@ -32,8 +32,9 @@ test "corners that no triangle holds are counted" {
 }
 
 test "lengths that can't make a triangle give no outline" {
-  tapes = [(0, 1, 1000.0), (1, 2, 1000.0), (2, 0, 2016.0)]
-  impossible = Readings(3, 5.0, tapes.map(((start, end, mm)) => readings.Tape { start, end, mm }))
+  lengths = [(0, 1, 1000.0), (1, 2, 1000.0), (2, 0, 2016.0)]
+  impossible =
+    Readings(3, 5.0, lengths.map(((start, end, mm)) => readings.Reading { start, end, mm }))
   expect outlines(impossible).is_empty()
 }
 
@@ -55,7 +56,7 @@ fn has_outline(seed: Int) -> Bool {
 
 test "honest readings of any room give an outline" (seed: u32) { expect has_outline(seed) }
 
-// In the first three, a tape grazes a corner. The last has no reading of its first wall.
+// In the first three, a reading grazes a corner. The last has no reading of its first wall.
 expect has_outline(each(4815, 12161, 15962, 24442))
 
 test "a part that triangles hold is impossible or not, whatever the loose corners do" {

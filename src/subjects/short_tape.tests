@@ -1,7 +1,7 @@
 // How --tape changes the advice, and nothing else.
 import random
 import server/scenarios { CommandResult, run_command }
-import ../advice { Reach }
+import ../advice { TapeLength }
 import ../main { with_tool }
 import ../notes { Notebook }
 import ../plan { Plan, RoomPlan }
@@ -13,8 +13,8 @@ const check = "optional; as yet, no length here is checked by another"
 const look_too_long =
   "the other diagonals look too long, but the shape is a guess; run without --tape to see them"
 
-fn room_with_tape(text: Str, reach: Reach?) -> RoomPlan {
-  Plan.of(Notebook.load(text), reach: reach).rooms[0]
+fn room_with_tape(text: Str, tape: TapeLength?) -> RoomPlan {
+  Plan.of(Notebook.load(text), tape: tape).rooms[0]
 }
 
 fn RoomPlan.asked(self) -> Text {
@@ -48,10 +48,10 @@ test "a diagonal that's exactly as long as the tape is within reach" with scenar
 
 // Both diagonals are 5000.2 in the first rectangle, and 5000.6 in the second.
 test "a diagonal is within reach if it rounds to the tape's length" {
-  for (width, depth, mm) in [(4001, 2999, Reach(5000)), (4000, 3001, 5001)] {
+  for (width, depth, mm) in [(4001, 2999, TapeLength(5000)), (4000, 3001, 5001)] {
     notes = hall.replace("4000", "{width}").replace("3000", "{depth}") + "diagonal A C 5000"
     expect room_with_tape(notes, mm).asked() == "BD"
-    expect room_with_tape(notes, Reach(mm - 1)).asked() == ""
+    expect room_with_tape(notes, TapeLength(mm - 1)).asked() == ""
   }
 }
 
@@ -191,8 +191,8 @@ test "the tape changes only the advice, whatever the notes" (seed: u32) {
   var text = wild_notes(edit rng)
   if rng.chance(0.5) { text = with_wild_lines(edit rng, text) }
   notes = Notebook.load(text)
-  reach = Reach.of(odd_lengths[rng.below(odd_lengths.size)])
-  expect Plan.of(notes, reach: reach).without_advice() == Plan.of(notes).without_advice()
+  tape = TapeLength.of(odd_lengths[rng.below(odd_lengths.size)])
+  expect Plan.of(notes, tape: tape).without_advice() == Plan.of(notes).without_advice()
 }
 
 test "if --tape is given twice, only the last is read" with scenarios {
