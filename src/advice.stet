@@ -3,6 +3,7 @@ import ./bracing { Bracing }
 import ./exact { Position }
 import ./geometry { Point, can_pull_tape, distance, hair }
 import ./notes { Corner, Room }
+import ./pairs { Pair, all_pairs }
 import ./readings { Readings, Reading }
 import ./shapes { Shape }
 import ./survey { Survey }
@@ -20,11 +21,10 @@ pub table Purpose | text: Str {
   further_check   | "optional; it would check a length that no other does"
 }
 
-// The start is the lesser corner.
-pub data Suggestion { start: Corner, end: Corner, purpose: Purpose }
+pub data Suggestion { pair: Pair, purpose: Purpose }
 
-// Diagonals that can't be taken, each with its lesser corner first.
-pub type Blocked = Set<(Corner, Corner)>
+// Diagonals that can't be taken.
+pub type Blocked = Set<Pair>
 
 // The length of the measuring tape, in millimeters.
 pub type TapeLength = Int where 1 <= it <= 1_000_000
@@ -57,69 +57,45 @@ pub spec fn has_no_diagonal_left(room: Room) -> Bool {
   }
 }
 
-fn has_reading(room: Room, a: Corner, b: Corner) -> Bool {
-  room.lengths.any(each => (each.start, each.end) == (a, b) or (each.end, each.start) == (a, b))
+fn has_reading(room: Room, pair: Pair) -> Bool {
+  room.lengths.any(each => Pair(each.start, each.end) == pair)
 }
 
 pub fn blocked_in(room: Room) -> Blocked {
-  claim every a: Corner, b: Corner { result.has((min(a, b), max(a, b))) == is_blocked(room, a, b) }
+  claim every a: Corner, b: Corner { result.has(Pair(a, b)) == is_blocked(room, a, b) }
 
-  unmeasured = room.blocked.filter(((a, b)) => not has_reading(room, a, b))
-  Set.of(unmeasured.map(((a, b)) => (min(a, b), max(a, b))))
-}
-
-// The start is the lesser corner.
-fn is_wall(corners: Size, start: Corner, end: Corner) -> Bool {
-  end - start == 1 or end - start == corners - 1
-}
-
-fn all_pairs(corners: Size) -> List<(Corner, Corner)> {
-  claim every a: Corner, b: Corner { result.has((a, b)) == (a < b < corners) }
-
-  var pairs = List<(Corner, Corner)>()
-  for start in 0..corners {
-    for end in start + 1..corners {
-      invariant every a: Corner, b: Corner {
-        pairs.has((a, b)) == ((a < start and a < b < corners) or (a == start and a < b < end))
-      }
-
-      pairs.push((start, end))
-    }
-  }
-
-  pairs
+  noted = room.blocked.map(((a, b)) => Pair(a, b))
+  Set.of(noted.filter(pair => not has_reading(room, pair)))
 }
 
 pub fn has_diagonal_left(room: Room) -> Bool {
   claim result == not has_no_diagonal_left(room)
 
   blocked = blocked_in(room)
-  all_pairs(room.corners.size).any(((start, end)) => {
-    not is_wall(room.corners.size, start, end)
-      and not has_reading(room, start, end)
-      and not blocked.has((start, end))
+  all_pairs(room.corners.size).any(pair => {
+    not pair.is_wall(room.corners.size) and not has_reading(room, pair) and not blocked.has(pair)
   })
 }
 
 // Returns the diagonals that have no reading, and are longer than the tape as they're `shown`.
 pub fn too_long_in(room: Room, shown: [Position], tape: TapeLength) -> Blocked {
   claim every a: Corner, b: Corner {
-    result.has((min(a, b), max(a, b))) == is_too_long(room, shown, tape, a, b)
+    result.has(Pair(a, b)) == is_too_long(room, shown, tape, a, b)
   }
 
-  Set.of(all_pairs(shown.size).filter(((start, end)) => {
-    not is_wall(shown.size, start, end)
-      and exact.distance_mm(shown[start], shown[end]) > tape
-      and not has_reading(room, start, end)
+  Set.of(all_pairs(shown.size).filter(pair => {
+    not pair.is_wall(shown.size)
+      and exact.distance_mm(shown[pair.start], shown[pair.end]) > tape
+      and not has_reading(room, pair)
   }))
 }
 
 // Returns the pairs of corners that aren't measured or blocked, and that can see each other.
-fn open_pairs(readings: Readings, blocked: Blocked, outline: [Point]) -> List<(Corner, Corner)> {
-  all_pairs(readings.corners).filter(((start, end)) => {
-    not readings.is_measured(start, end)
-      and not blocked.has((start, end))
-      and can_pull_tape(outline, start, end, hair)
+fn open_pairs(readings: Readings, blocked: Blocked, outline: [Point]) -> List<Pair> {
+  all_pairs(readings.corners).filter(pair => {
+    not readings.is_measured(pair.start, pair.end)
+      and not blocked.has(pair)
+      and can_pull_tape(outline, pair.start, pair.end, hair)
   })
 }
 
@@ -141,7 +117,7 @@ data Division { cost: F64, apex: Corner }
 
 // Returns the lengths that are missing from the best division of an outline into triangles, apart
 // from any that are blocked.
-fn missing_sides(readings: Readings, blocked: Blocked, outline: [Point]) -> List<(Corner, Corner)> {
+fn missing_sides(readings: Readings, blocked: Blocked, outline: [Point]) -> List<Pair> {
   count = readings.corners
   var best = List.filled(count, List.filled(count, Division { cost: F64.infinity(), apex: 0 }))
   for start in 0..count - 1 { best[start][start + 1].cost = 0.0 }
@@ -150,7 +126,7 @@ fn missing_sides(readings: Readings, blocked: Blocked, outline: [Point]) -> List
       end = start + span
       is_measured = readings.is_measured(start, end)
       if not is_measured and not can_pull_tape(outline, start, end, hair) { continue }
-      trouble = if blocked.has((start, end)) { cost_of_blocked } else { cost_of_measuring }
+      trouble = if blocked.has(Pair(start, end)) { cost_of_blocked } else { cost_of_measuring }
       for apex in start + 1..end {
         own = thinness(outline[start], outline[apex], outline[end]) else continue
         parts = best[start][apex].cost + best[apex][end].cost
@@ -160,80 +136,63 @@ fn missing_sides(readings: Readings, blocked: Blocked, outline: [Point]) -> List
     }
   }
 
-  var missing = List<(Corner, Corner)>(), waiting: List<(Corner, Corner)> = [(0, count - 1)]
-  while waiting.pop() is some((start, end)) {
-    if not readings.is_measured(start, end) { missing.push((start, end)) }
+  var missing = List<Pair>(), waiting: List<Pair> = [Pair(0, count - 1)]
+  while waiting.pop() is some(Pair { start, end }) {
+    if not readings.is_measured(start, end) { missing.push(Pair(start, end)) }
     Division { cost, apex } = best[start][end]
-    if end - start > 1 and cost.is_finite() { waiting.extend([(start, apex), (apex, end)]) }
+    if end - start > 1 and cost.is_finite() { waiting.extend([Pair(start, apex), Pair(apex, end)]) }
   }
 
   missing.filter(pair => not blocked.has(pair)).sorted()
 }
 
+// Adds a length to the readings, as if it had been measured in this outline.
+fn supposing(take readings: Readings, pair: Pair, outline: [Point]) -> Readings {
+  readings.and_also(Reading { start: pair.start, end: pair.end, mm: pair.mm_in(outline) })
+}
+
 // Returns a length that holds a loose corner, though it may cross other diagonals to do so.
-fn bracing_pair(readings: Readings, blocked: Blocked, outline: [Point]) -> (Corner, Corner)? {
+fn bracing_pair(readings: Readings, blocked: Blocked, outline: [Point]) -> Pair? {
   loose = triangles.best_order(readings).loose
-  open_pairs(readings, blocked, outline).first_where(((start, end)) => {
-    reading = Reading { start, end, mm: distance(outline[start], outline[end]) }
-    triangles.best_order((copy readings).and_also(reading)).loose < loose
+  open_pairs(readings, blocked, outline).first_where(pair => {
+    triangles.best_order(supposing(copy readings, pair, outline)).loose < loose
   })
 }
 
 // Returns the unmeasured length that differs most between two shapes, if a tape could tell. It
 // prefers one that can be measured whichever is the true shape.
-fn telling_pair(
-  readings: Readings,
-  blocked: Blocked,
-  outline: [Point],
-  rival: [Point],
-) -> (Corner, Corner)? {
-  var ranked = List<((Bool, F64), (Corner, Corner))>()
+fn telling_pair(readings: Readings, blocked: Blocked, outline: [Point], rival: [Point]) -> Pair? {
+  var ranked = List<((Bool, F64), Pair)>()
   in_rival = Set.of(open_pairs(readings, blocked, rival))
   in_outline = Set.of(open_pairs(readings, blocked, outline))
-  for (start, end) in in_outline.union(in_rival) {
-    change = (distance(outline[start], outline[end]) - distance(rival[start], rival[end])).abs()
-    is_in_both = in_outline.has((start, end)) and in_rival.has((start, end))
-    if change > readings.tolerance { ranked.push(((is_in_both, change), (start, end))) }
+  for pair in in_outline.union(in_rival) {
+    change = (pair.mm_in(outline) - pair.mm_in(rival)).abs()
+    is_in_both = in_outline.has(pair) and in_rival.has(pair)
+    if change > readings.tolerance { ranked.push(((is_in_both, change), pair)) }
   }
 
   (try ranked.max_by(((rank, _)) => rank)).1
 }
 
 // Supposes each new length to be as in the shape that's shown, until that shape has no rival.
-fn telling_pairs(
-  take readings: Readings,
-  blocked: Blocked,
-  take shape: Shape,
-) -> List<(Corner, Corner)> {
-  var pairs = List<(Corner, Corner)>(), supposed = readings, latest = shape
+fn telling_pairs(take readings: Readings, blocked: Blocked, take shape: Shape) -> List<Pair> {
+  var pairs = List<Pair>(), supposed = readings, latest = shape
   while latest.doubt is some(:folds(rival) | :wobbles(rival)) {
-    (start, end) = telling_pair(supposed, blocked, latest.outline, rival) else break
-    pairs.push((start, end))
-    mm = distance(latest.outline[start], latest.outline[end])
-    supposed = supposed.and_also(Reading { start, end, mm })
+    pair = telling_pair(supposed, blocked, latest.outline, rival) else break
+    pairs.push(pair)
+    supposed = supposing(supposed, pair, latest.outline)
     latest = shapes.find(supposed) else break
   }
 
   pairs
 }
 
-fn longest_pair(pairs: [(Corner, Corner)], outline: [Point]) -> (Corner, Corner)? {
-  pairs.max_by(((start, end)) => distance(outline[start], outline[end]))
-}
-
 // Returns the longest of some lengths. Only a diagonal takes the place of one that's too long.
-fn longest_in_reach(
-  pairs: [(Corner, Corner)],
-  too_long: Blocked,
-  outline: [Point],
-) -> (Corner, Corner)? {
-  longest = try longest_pair(pairs, outline)
+fn longest_in_reach(pairs: [Pair], too_long: Blocked, outline: [Point]) -> Pair? {
+  longest = try pairs.max_by(pair => pair.mm_in(outline))
   if not too_long.has(longest) { return longest }
-  within_reach = pairs.filter(((start, end)) => {
-    not too_long.has((start, end)) and not is_wall(outline.size, start, end)
-  })
-
-  longest_pair(within_reach, outline)
+  within_reach = pairs.filter(pair => not too_long.has(pair) and not pair.is_wall(outline.size))
+  within_reach.max_by(pair => pair.mm_in(outline))
 }
 
 // A slip in a reading that the room could flex without would go unnoticed.
@@ -246,16 +205,19 @@ fn optional_check(
   var bracing = Bracing.of(readings)
   if bracing.unchecked.is_empty() { return none }
   useful =
-    open_pairs(readings, blocked, outline).filter(((start, end)) => bracing.would_check(start, end))
+    open_pairs(readings, blocked, outline).filter(pair => bracing.would_check(pair.start, pair.end))
 
-  (start, end) = try longest_in_reach(useful, too_long, outline)
+  pair = try longest_in_reach(useful, too_long, outline)
   is_first = bracing.unchecked.size == readings.lengths.size
-  Suggestion { start, end, purpose: if is_first { :cross_check } else { :further_check } }
+  Suggestion { pair, purpose: if is_first { :cross_check } else { :further_check } }
 }
 
 // An unresolved room's walls are only a guess, so they can't show that a tape left the room.
-fn why_suspect(found: Survey, start: Corner, end: Corner) -> Purpose {
-  if can_pull_tape(found.shape.outline, start, end, found.trusted.blur()) { return :suspect }
+fn why_suspect(found: Survey, pair: Pair) -> Purpose {
+  if can_pull_tape(found.shape.outline, pair.start, pair.end, found.trusted.blur()) {
+    return :suspect
+  }
+
   if found.shape.doubt is none { :through_wall } else { :maybe_blocked }
 }
 
@@ -264,16 +226,13 @@ pub fn suggestions(
   blocked: Blocked = Set(),
   too_long: Blocked = Set(),
 ) -> List<Suggestion> {
-  claim every each in result {
-    not blocked.has((min(each.start, each.end), max(each.start, each.end)))
-      and not too_long.has((min(each.start, each.end), max(each.start, each.end)))
-  }
+  claim every each in result { not blocked.has(each.pair) and not too_long.has(each.pair) }
 
   avoided = blocked.union(too_long)
   var advice = List<Suggestion>()
   for reading in found.suspects {
-    (start, end) = (min(reading.start, reading.end), max(reading.start, reading.end))
-    advice.push_unique(Suggestion { start, end, purpose: why_suspect(found, start, end) })
+    pair = reading.pair()
+    advice.push_unique(Suggestion { pair, purpose: why_suspect(found, pair) })
   }
 
   var fresh = List<Suggestion>(), shape = copy found.shape
@@ -289,34 +248,27 @@ pub fn suggestions(
         if bracing_pair(found.trusted, avoided, shape.outline) is some(pair) { sides.push(pair) }
       }
 
-      for (start, end) in sides {
+      for pair in sides {
         fresh.push(Suggestion {
-          start,
-          end,
-          purpose: if is_wall(found.trusted.corners, start, end) {
-            :missing_wall
-          } else {
-            :triangle
-          },
+          pair,
+          purpose: if pair.is_wall(found.trusted.corners) { :missing_wall } else { :triangle },
         })
       }
     }
-    some(:folds(_) | :wobbles(_)) => for (start, end) in telling_pairs(
-      found.trusted, avoided, shape,
-    ) {
-      fresh.push(Suggestion { start, end, purpose: :tells_apart })
+    some(:folds(_) | :wobbles(_)) => for pair in telling_pairs(found.trusted, avoided, shape) {
+      fresh.push(Suggestion { pair, purpose: :tells_apart })
     }
   }
 
   // Even a length that hardly differs between two shapes may be read so that only one matches it.
   if shape.doubt is not none and advice.is_empty() and fresh.is_empty() {
     fresh = open_pairs(found.trusted, avoided, shape.outline)
-      .map(((start, end)) => { Suggestion { start, end, purpose: :long_shot } })
+      .map(pair => { Suggestion { pair, purpose: :long_shot } })
   }
 
-  fresh.retain(new => not advice.any(each => each.start == new.start and each.end == new.end))
+  fresh.retain(new => not advice.any(each => each.pair == new.pair))
   advice.append(fresh.sorted_by(each => Int(each.purpose)))
 
   // Each kind of advice has looked for another length, so this is only a last check.
-  advice.filter(each => not avoided.has((min(each.start, each.end), max(each.start, each.end))))
+  advice.filter(each => not avoided.has(each.pair))
 }

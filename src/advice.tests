@@ -2,13 +2,13 @@ import random
 import ./samples { kitchen, l_shape, measure, outline_of }
 
 fn pairs_in(text: Str) -> Blocked {
-  Set.of(text.words().map(pair => (Size(pair[0] - 'A'), Size(pair[1] - 'A'))))
+  Set.of(text.words().map(pair => Pair(Size(pair[0] - 'A'), Size(pair[1] - 'A'))))
 }
 
 fn advise(readings: Readings, blocked: Str = "", too_long: Str = "") -> Text {
   suggestions(survey.survey(readings), pairs_in(blocked), pairs_in(too_long))
     .map(each => {
-      "{Char(u8(each.start) + 'A')}{Char(u8(each.end) + 'A')} {each.purpose.name}"
+      "{Char(u8(each.pair.start) + 'A')}{Char(u8(each.pair.end) + 'A')} {each.purpose.name}"
     })
     .join(", ")
 }
@@ -27,7 +27,7 @@ test "a room of four corners needs its walls and a diagonal, and the other is a 
 test "the diagonals for an L-shaped room stay inside it" {
   advice = suggestions(survey.survey(measure(l_shape(), "AB BC CD DE EF FA")))
   expect advice.size == 3
-  expect advice.all(each => can_pull_tape(l_shape(), each.start, each.end, hair))
+  expect advice.all(each => can_pull_tape(l_shape(), each.pair.start, each.pair.end, hair))
 }
 
 test "a loose or folding corner gets the diagonal that moves most" {
@@ -83,18 +83,18 @@ test "if every division into triangles is blocked, the lengths that still help a
 test "blocked diagonals are never offered, and leave no other in sight unoffered" (seed: u32) {
   var rng = random.new(seed)
   taken = samples.random_readings(edit rng, samples.random_outline(edit rng))
-  unmeasured = all_pairs(taken.corners).filter(((start, end)) => not taken.is_measured(start, end))
+  unmeasured = all_pairs(taken.corners).filter(pair => not taken.is_measured(pair.start, pair.end))
   var blocked = Blocked()
-  for (start, end) in unmeasured {
-    if 1 < end - start < taken.corners - 1 and rng.chance(0.6) { blocked.add((start, end)) }
+  for pair in unmeasured {
+    if 1 < pair.end - pair.start < taken.corners - 1 and rng.chance(0.6) { blocked.add(pair) }
   }
 
   found = survey.survey(taken)
   advice = suggestions(found, blocked)
-  expect advice.all(each => not blocked.has((each.start, each.end)))
+  expect advice.all(each => not blocked.has(each.pair))
   if found.shape.doubt is not none and advice.is_empty() {
-    expect unmeasured.all(((start, end)) => {
-      blocked.has((start, end)) or not can_pull_tape(found.shape.outline, start, end, hair)
+    expect unmeasured.all(pair => {
+      blocked.has(pair) or not can_pull_tape(found.shape.outline, pair.start, pair.end, hair)
     })
   }
 }
@@ -136,15 +136,15 @@ fn follow_advice(seed: Int) -> Ending {
     found = survey.survey(taken)
     if found.shape.doubt is none { return :resolved }
     advice = suggestions(found)
-    expect advice.all(each => not taken.is_measured(each.start, each.end))
+    expect advice.all(each => not taken.is_measured(each.pair.start, each.pair.end))
     if advice.is_empty() {
       expect found.shape.doubt is some(:wobbles(_))
       return :nothing_helps
     }
 
-    possible = advice.filter(each => can_pull_tape(truth, each.start, each.end, hair))
+    possible = advice.filter(each => can_pull_tape(truth, each.pair.start, each.pair.end, hair))
     if possible.is_empty() { return :blocked }
-    for Suggestion { start, end, .. } in possible {
+    for Suggestion { pair: Pair { start, end }, .. } in possible {
       taken = taken.and_also(Reading { start, end, mm: distance(truth[start], truth[end]).round() })
     }
   }

@@ -425,8 +425,8 @@ fn room_plan(
     corners,
     doors,
     measure_next: suggestions.map(each => NextMeasurement {
-      start: room.corners[each.start],
-      end: room.corners[each.end],
+      start: room.corners[each.pair.start],
+      end: room.corners[each.pair.end],
       why: each.purpose.text,
     }),
     juts,

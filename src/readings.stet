@@ -2,11 +2,14 @@
 import ./fit { Rule }
 import ./geometry { Point, distance }
 import ./notes { Corner, Millimeters, Room }
+import ./pairs { Pair }
 
 const max_clearings = 3
 
 // A wall's or a diagonal's length, as the search for a shape uses it.
 pub data Reading { start: Corner, end: Corner, mm: F64 }
+
+pub fn Reading.pair(self) -> Pair { Pair(@start, @end) }
 
 pub type Readings {
   pub readonly corners: Size,
@@ -106,7 +109,7 @@ pub fn Readings.could_be_taken_in(self, outline: [Point]) -> Bool { @stay_within
 fn Readings.clearing_rules(self, outline: [Point]) -> List<Rule> {
   var rules = List<Rule>()
   for reading in @lengths {
-    (start, end) = (min(reading.start, reading.end), max(reading.start, reading.end))
+    Pair { start, end } = reading.pair()
     if geometry.can_pull_tape(outline, start, end, geometry.hair) { continue }
     for corner, local in geometry.aligned(outline, start, end) {
       is_near = 0.0 < local.x < reading.mm and local.y.abs() < reading.mm / 5.0

@@ -1,6 +1,6 @@
 // Compares the readings of lengths that were measured more than once. That needs no geometry, so it
 // can find any number of slips.
-import ./notes { Corner }
+import ./pairs { Pair }
 import ./readings { Readings }
 
 // Returns each way to set aside as few of one length's readings as leaves the others in agreement.
@@ -24,14 +24,11 @@ const max_ways = 64
 // Returns each way to set aside as few readings as leaves no two of one length at odds, or no way
 // if there are too many to try. No conflict can be explained by fewer.
 pub fn least_to_set_aside(readings: Readings) -> List<List<Size>> {
-  var repeats_by_ends = Map<(Corner, Corner), List<Size>>()
-  for i, reading in readings.lengths {
-    ends = (min(reading.start, reading.end), max(reading.start, reading.end))
-    repeats_by_ends.get_or_insert(ends, []).push(i)
-  }
+  var repeats_by_pair = Map<Pair, List<Size>>()
+  for i, reading in readings.lengths { repeats_by_pair.get_or_insert(reading.pair(), []).push(i) }
 
   var ways: List<List<Size>> = [[]]
-  for _, repeats in repeats_by_ends {
+  for _, repeats in repeats_by_pair {
     choices = outliers(readings, repeats)
     ways = ways.flat_map(way => choices.map(more => ((copy way) + more).sorted()))
     if ways.size > max_ways { return [] }

@@ -3,13 +3,15 @@ import math { tau }
 import ./fit
 import ./geometry { Point, left_of, point }
 import ./notes { Corner }
-import ./readings { Readings, Reading }
+import ./pairs { Pair }
+import ./readings { Readings }
 
 // Returns the mean reading of a wall and the one opposite, in a room of four corners.
 fn side_mm(readings: Readings, first_wall: Corner) -> F64? {
   var total = 0.0, count = 0.0
   for reading in readings.lengths {
-    is_this_side = [first_wall, first_wall + 2].any(wall => is_along(reading, wall, (wall + 1) % 4))
+    is_this_side =
+      [first_wall, first_wall + 2].any(wall => reading.pair() == Pair(wall, (wall + 1) % 4))
     if is_this_side {
       total += reading.mm
       count += 1.0
@@ -17,10 +19,6 @@ fn side_mm(readings: Readings, first_wall: Corner) -> F64? {
   }
 
   if count == 0.0 { none } else { (total / count).round() }
-}
-
-fn is_along(reading: Reading, a: Corner, b: Corner) -> Bool {
-  (reading.start, reading.end) == (a, b) or (reading.start, reading.end) == (b, a)
 }
 
 // Returns the old reader's rectangle, if it matches every reading.
