@@ -1,12 +1,13 @@
 import random
 import ./samples { kitchen, l_shape, measure, outline_of }
 
-fn pairs_in(text: Str) -> Blocked {
+fn pairs_in(text: Str) -> Set<Pair> {
   Set.of(text.words().map(pair => Pair(Size(pair[0] - 'A'), Size(pair[1] - 'A'))))
 }
 
 fn advise(readings: Readings, blocked: Str = "", too_long: Str = "") -> Text {
-  suggestions(survey.survey(readings), pairs_in(blocked), pairs_in(too_long))
+  off_limits = OffLimits { blocked: pairs_in(blocked), too_long: pairs_in(too_long) }
+  suggestions(survey.survey(readings), off_limits)
     .map(each => {
       "{Char(u8(each.pair.start) + 'A')}{Char(u8(each.pair.end) + 'A')} {each.purpose.name}"
     })
@@ -53,7 +54,7 @@ test "a length isn't said to pass through a wall of a shape that's only a guess"
     GH 868, DE 242, HA 5551, AB 2849, EF 1222
     """))
 
-  expect advice.contains("BD ") and not advice.contains("through_wall")
+  expect advice.contains("BD ") and not advice.contains(" through_wall")
 }
 
 test "advice doesn't run out while one more length would resolve the room" {
@@ -84,13 +85,13 @@ test "blocked diagonals are never offered, and leave no other in sight unoffered
   var rng = random.new(seed)
   taken = samples.random_readings(edit rng, samples.random_outline(edit rng))
   unmeasured = all_pairs(taken.corners).filter(pair => not taken.is_measured(pair.start, pair.end))
-  var blocked = Blocked()
+  var blocked = Set<Pair>()
   for pair in unmeasured {
     if 1 < pair.end - pair.start < taken.corners - 1 and rng.chance(0.6) { blocked.add(pair) }
   }
 
   found = survey.survey(taken)
-  advice = suggestions(found, blocked)
+  advice = suggestions(found, OffLimits { blocked })
   expect advice.all(each => not blocked.has(each.pair))
   if found.shape.doubt is not none and advice.is_empty() {
     expect unmeasured.all(pair => {

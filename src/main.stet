@@ -5,8 +5,8 @@
 import cli
 import io
 import system
-import ./advice { TapeLength }
 import ./notes { Notebook, Notes }
+import ./off_limits { TapeLength }
 import ./plan { Plan, leaves_nothing_open }
 import ./report
 

@@ -1,10 +1,13 @@
 // The answer: each room's corners and area, and every recorded length beside its calculated one.
 import json { Json }
-import ./advice { Blocked, TapeLength }
+import ./advice
 import ./exact { Checked, Position, is_truthful }
 import ./geometry
 import ./house { DoorPlace, PlacedRoom, Problem }
 import ./notes { Door, Juts, Length, Millimeters, Notes, Room }
+import ./off_limits {
+  OffLimits, TapeLength, has_diagonal_left, has_no_diagonal_left, is_blocked, is_too_long,
+}
 import ./openings { Opening }
 import ./overlaps { DoorOverlap, RoomOverlap }
 import ./readings { Readings }
@@ -180,7 +183,7 @@ spec fn asks_for_nothing_blocked(shown: RoomPlan, room: Room) -> Bool {
   every next in shown.measure_next {
     any a, start in room.corners {
       any b, end in room.corners {
-        next.start == start and next.end == end and not advice.is_blocked(room, a, b)
+        next.start == start and next.end == end and not is_blocked(room, a, b)
       }
     }
   }
@@ -192,9 +195,7 @@ spec fn asks_within_reach(shown: RoomPlan, room: Room, tape: TapeLength?) -> Boo
   every next in shown.measure_next {
     any a, start in room.corners {
       any b, end in room.corners {
-        next.start == start
-          and next.end == end
-          and not advice.is_too_long(room, positions, mm, a, b)
+        next.start == start and next.end == end and not is_too_long(room, positions, mm, a, b)
       }
     }
   }
@@ -202,7 +203,7 @@ spec fn asks_within_reach(shown: RoomPlan, room: Room, tape: TapeLength?) -> Boo
 
 // Whether the notes alone bear out a row that says that nothing is left to measure.
 spec fn gives_up_truly(shown: RoomPlan, room: Room) -> Bool {
-  if shown.dead_end == some(:blocked) { advice.has_no_diagonal_left(room) }
+  if shown.dead_end == some(:blocked) { has_no_diagonal_left(room) }
 }
 
 spec fn heeds_what_was_seen(shown: RoomPlan, room: Room, tolerance: Int) -> Bool {
@@ -341,13 +342,14 @@ fn room_beyond(notes: Notes, room: Room, door: Door) -> Text? {
 }
 
 // For a room that has no advice. The tape is only blamed if a longer one would bring some.
-fn dead_end(room: Room, found: Survey, blocked: Blocked, too_long: Blocked) -> DeadEnd {
-  if not too_long.is_empty() and not advice.suggestions(found, blocked).is_empty() {
+fn dead_end(room: Room, found: Survey, off_limits: OffLimits) -> DeadEnd {
+  if not off_limits.too_long.is_empty()
+      and not advice.suggestions(found, off_limits.with_any_tape()).is_empty() {
     return :short_tape
   }
 
-  if blocked.is_empty() { return :nothing_helps }
-  if advice.has_diagonal_left(room) { :out_of_sight } else { :blocked }
+  if off_limits.blocked.is_empty() { return :nothing_helps }
+  if has_diagonal_left(room) { :out_of_sight } else { :blocked }
 }
 
 fn room_plan(
@@ -406,10 +408,9 @@ fn room_plan(
     doubt.map(each => copy explain(each))
   }
 
-  blocked = advice.blocked_in(room)
   positions = corners.map(corner => corner.at)
-  too_long = tape.map(mm => advice.too_long_in(room, positions, mm)) else Blocked()
-  suggestions = advice.suggestions(found, blocked, too_long)
+  off_limits = OffLimits.of(room, positions, tape)
+  suggestions = advice.suggestions(found, off_limits)
   is_bent = doubt is some(:bent(_))
   is_stuck = doubt is not none and suggestions.is_empty() and not is_bent
   unrounded_mm2 = geometry.area(placed.outline).round().to_int() else fail exact.TooFar {}
@@ -430,7 +431,7 @@ fn room_plan(
       why: each.purpose.text,
     }),
     juts,
-    dead_end: if is_stuck { dead_end(room, found, blocked, too_long) } else { none },
+    dead_end: if is_stuck { dead_end(room, found, off_limits) } else { none },
     bending_doors: if is_bent { placed.bending_doors } else { none },
   }
 }

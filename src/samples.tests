@@ -2,7 +2,7 @@
 import math { tau }
 import random { Rng }
 import ./geometry { Point, distance, point }
-import ./readings { Readings, Reading }
+import ./readings { Reading, Readings }
 
 pub fn outline_of(corners: [(Int, Int)]) -> List<Point> {
   corners.map(((x, y)) => point(F64(x), F64(y)))

@@ -1,7 +1,7 @@
 // Finds a shape for every room. If its readings conflict, it sets aside as few of them as it can.
 import ./fit
 import ./geometry { Point, distance }
-import ./readings { Readings, Reading }
+import ./readings { Reading, Readings }
 import ./repeats
 import ./shapes { Doubt, Outcome, Shape }
 

@@ -1,9 +1,9 @@
 // How --tape changes the advice, and nothing else.
 import random
 import server/scenarios { CommandResult, run_command }
-import ../advice { TapeLength }
 import ../main { with_tool }
 import ../notes { Notebook }
+import ../off_limits { TapeLength }
 import ../plan { Plan, RoomPlan }
 import ../sample_notes { box, hall, parlor, unbraced }
 import ../wild_notes { odd_lengths, wild_notes, with_wild_lines }
