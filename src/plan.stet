@@ -292,7 +292,7 @@ fn describe(problem: Problem) -> Text {
   match problem {
     :past_end_of_wall => "it runs past the end of a wall"
     :sides_disagree => "its two sides differ in width or depth"
-    :out_of_line => "its rooms only fit together if its opening is bent out of shape"
+    :misplaced => "its rooms only fit together if its opening is bent out of shape"
     :open_loop(others) => "it doesn't line up with {others.join(", ")}, or with the rooms between"
   }
 }

@@ -65,7 +65,7 @@ test "a door whose rooms would be turned away from each other is a conflict" {
 
   rejected = Plan.of(notes).rooms.flat_map(room => room.doors.filter(door => door.conflicts() > 0))
   expect rejected.size == 2 and rejected[0].name == rejected[1].name
-  expect rejected.all(door => door.conflict == some(describe(:out_of_line)))
+  expect rejected.all(door => door.conflict == some(describe(:misplaced)))
 }
 
 test "a room that the search failed stays unresolved, but its juts are judged as it's shown" {
