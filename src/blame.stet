@@ -26,8 +26,7 @@ fn House.fits_with(self, notes: Notes, name: Str, others: [Text]) -> Bool {
   })
 
   var house = House(Notes { tolerance: notes.tolerance, rooms: fewer }, rooms.map(i => @surveys[i]))
-  (first, later) = house.doors_in_turn()
-  for each in first + later {
+  for each in house.doors_in_turn() {
     house.hang(copy house.sides_by_door[each]) catch _ {}
     if each == name { break }
   }

@@ -211,13 +211,13 @@ fn Group.absorb(edit self, other: Group) {
 }
 
 // Resolved rooms are joined first, so that a guess at another room can't put them out of place.
-fn House.doors_in_turn(self) -> (List<Text>, List<Text>) {
+fn House.doors_in_turn(self) -> List<Text> {
   var first = List<Text>(), later = List<Text>()
   for name, sides in @sides_by_door {
     if sides.all(side => @is_resolved(side.room)) { first.push(name) } else { later.push(name) }
   }
 
-  (first, later)
+  first + later
 }
 
 // A door that's already known to be misplaced is left out.
@@ -246,6 +246,21 @@ fn House.anchor(self, room: Size) -> Size {
   rooms.min_by(each => (not @is_resolved(each), each)) else panic("a room is in its own group")
 }
 
+// A position is only firm if resolved rooms alone join it to its group's anchor. A slip in a loop
+// that doesn't close could move any of the rooms that are joined so, and then none is firm.
+fn House.firm_rooms(self) -> Set<Size> {
+  in_open_loops = @rooms_in_open_loops()
+  var firm = Set<Size>()
+  for group in @groups {
+    anchor = @anchor(group.rooms.first() else continue)
+    if not @is_resolved(anchor) { continue }
+    joined = @joins.rooms_reached(anchor, room => @is_resolved(room))
+    if not joined.any(room => in_open_loops.has(room)) { firm.add_all(joined) }
+  }
+
+  firm
+}
+
 fn House.door_place(self, room: Size, name: Str, frame: Frame) -> DoorPlace {
   if @problems.get(name) is some(problem) { return :conflicting(problem) }
   door = @hung[name]
@@ -267,13 +282,10 @@ fn House.door_place(self, room: Size, name: Str, frame: Frame) -> DoorPlace {
 fn place_rooms(notes: Notes, surveys: [Survey], misplaced: Set<Text>) -> List<PlacedRoom> {
   var house = House(notes, surveys)
   for name in misplaced { house.problems[name] = :misplaced }
-  (first, later) = house.doors_in_turn()
-  for name in first { house.hang_or_reject(notes, name) }
-  firm_group = copy house.group_by_room
-  for name in later { house.hang_or_reject(notes, name) }
-  in_open_loops = house.rooms_in_open_loops()
+  for name in house.doors_in_turn() { house.hang_or_reject(notes, name) }
   house.relax()
 
+  firm = house.firm_rooms()
   var placed = List<PlacedRoom>(), number_by_anchor = Map<Size, Size>()
   for i, room in notes.rooms {
     anchor = house.anchor(i)
@@ -282,9 +294,7 @@ fn place_rooms(notes: Notes, surveys: [Survey], misplaced: Set<Text>) -> List<Pl
     next_number = number_by_anchor.size + 1
     placed.push(PlacedRoom {
       group: number_by_anchor.get_or_insert(anchor, next_number),
-      is_firm: house.is_resolved(i)
-        and firm_group[i] == firm_group[anchor]
-        and not in_open_loops.any(other => firm_group[other] == firm_group[i]),
+      is_firm: firm.has(i),
       was_bent: house.groups[house.group_by_room[i]].was_bent,
       outline: house.outline(house.points, i).map(corner => frame.to_local(corner)),
       doors: room.doors.map(door => house.door_place(i, door.name, frame)),

@@ -44,6 +44,18 @@ pub fn Joins.doors_around(self, rooms: [Size]) -> List<Text> {
   doors.keys()
 }
 
+// Returns a room, and all that can be reached from it by entering only rooms that are allowed.
+pub fn Joins.rooms_reached(self, from: Size, is_allowed: fn(Size) -> Bool) -> Set<Size> {
+  var reached = Set.of([from]), waiting: List<Size> = [from]
+  while waiting.pop() is some(room) {
+    for exit in @exits_by_room[room] {
+      if is_allowed(exit.to) and reached.add(exit.to) { waiting.push(exit.to) }
+    }
+  }
+
+  reached
+}
+
 // Returns the rooms on all the ways from one room to another that enter no room twice. A door
 // between those two is on a loop with just these rooms.
 pub fn Joins.rooms_between(self, from: Size, to: Size) -> List<Size> {
