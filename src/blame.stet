@@ -90,7 +90,6 @@ fn House.rooms_in_open_loops(self) -> Set<Size> {
 
 // Returns the doors that may be why a room had to be bent.
 fn House.bending_doors(self, notes: Notes, room: Size) -> List<Text> {
-  if @surveys[room].shape.doubt is not some(:bent(_)) { return [] }
   own = Set.of(notes.rooms[room].doors.map(door => door.name))
   @in_order(own.union(@joins.doors_on_loops(room)))
 }

@@ -25,7 +25,7 @@ pub data PlacedRoom {
   was_bent: Bool,
   outline: List<Point>,
   doors: List<DoorPlace>,
-  bending_doors: List<Text>,  // These are only listed if bending has left the room in doubt.
+  bending_doors: List<Text>?,  // It's none unless bending has left the room in doubt.
 }
 
 // The `rectangles` are the rooms that are still just as the old reader has them.
@@ -279,7 +279,13 @@ fn House.door_place(self, room: Size, name: Str, frame: Frame) -> DoorPlace {
   })
 }
 
+pub spec fn names_doors_if_bent(placed: PlacedRoom, found: Survey) -> Bool {
+  (placed.bending_doors is not none) == (found.shape.doubt is some(:bent(_)))
+}
+
 fn place_rooms(notes: Notes, surveys: [Survey], misplaced: Set<Text>) -> List<PlacedRoom> {
+  claim every i, room in result { i < surveys.size and names_doors_if_bent(room, surveys[i]) }
+
   var house = House(notes, surveys)
   for name in misplaced { house.problems[name] = :misplaced }
   for name in house.doors_in_turn() { house.hang_or_reject(notes, name) }
@@ -298,7 +304,7 @@ fn place_rooms(notes: Notes, surveys: [Survey], misplaced: Set<Text>) -> List<Pl
       was_bent: house.groups[house.group_by_room[i]].was_bent,
       outline: house.outline(house.points, i).map(corner => frame.to_local(corner)),
       doors: room.doors.map(door => house.door_place(i, door.name, frame)),
-      bending_doors: house.bending_doors(notes, i),
+      bending_doors: if surveys[i].is_bent() { house.bending_doors(notes, i) } else { none },
     })
   }
 
@@ -339,6 +345,8 @@ pub fn lay_out(
   claim every i, room in result {
     i < surveys.size and doubt_from_bending(surveys[i], room) is none
   }
+
+  claim every i, room in result { i < surveys.size and names_doors_if_bent(room, surveys[i]) }
 
   loop {
     placed = place_rooms(notes, surveys, misplaced)

@@ -360,6 +360,7 @@ fn room_plan(
   old_area_mm2: Int?,
   tape: TapeLength?,
 ) -> RoomPlan {
+  proved require house.names_doors_if_bent(placed, found)
   claim if succeeds { shows_room(result, room, notes.tolerance) }
   claim if succeeds { heeds_what_was_seen(result, room, notes.tolerance) }
   claim if succeeds { asks_within_reach(result, room, tape) }
@@ -432,7 +433,7 @@ fn room_plan(
     }),
     juts,
     dead_end: if is_stuck { dead_end(room, found, off_limits) } else { none },
-    bending_doors: if is_bent { placed.bending_doors } else { none },
+    bending_doors: placed.bending_doors,
   }
 }
 

@@ -18,6 +18,8 @@ pub data Survey {
 
 pub fn Survey.is_resolved(self) -> Bool { @shape.doubt is none and not @has_juts_conflict }
 
+pub fn Survey.is_bent(self) -> Bool { @shape.doubt is some(:bent(_)) }
+
 // Returns why the room may have a shape that differs from `shown`, whichever explanation is right.
 pub fn Survey.doubt_about(self, shown: [Point]) -> Doubt? {
   if shapes.doubt_about(@trusted, shown) is some(doubt) { return doubt }
