@@ -11,7 +11,7 @@ import ./off_limits {
 import ./openings { Opening }
 import ./overlaps { DoorOverlap, RoomOverlap }
 import ./readings { Readings }
-import ./shapes { Doubt }
+import ./reasons { Reason, why_unresolved }
 import ./survey { Survey }
 
 pub data CornerPlan { name: Text, at: Position }
@@ -52,7 +52,7 @@ pub type Status = resolved | unresolved
 pub data RoomPlan {
   name: Text,
   status: Status,
-  reason: Text?,
+  reason: Reason?,
   area_mm2: Int,
   old_area_mm2: Int?,  // The old reader's answer, if it was asked for and has one.
   group: Size,
@@ -174,7 +174,7 @@ spec fn shows_juts(shown: RoomPlan, room: Room, tolerance: Int) -> Bool {
   shows_line(line, juts, shown.corners, tolerance)
     and if line.disagreeing.size > 0 {
       shown.status == :unresolved
-        and shown.reason == some(juts_reason)
+        and shown.reason == some(:juts_conflict)
         and not shown.is_position_firm
     }
 }
@@ -216,7 +216,7 @@ spec fn heeds_what_was_seen(shown: RoomPlan, room: Room, tolerance: Int) -> Bool
 // bent always has them to measure.
 spec fn shows_way_on(shown: RoomPlan) -> Bool {
   has_advice = not shown.measure_next.is_empty() or shown.bending_doors is not none
-  (if shown.reason == some(bent_reason) { shown.bending_doors is not none })
+  (if shown.reason == some(:bent) { shown.bending_doors is not none })
     and if shown.status == :unresolved and not has_advice {
       shown.dead_end is not none or shown.has_juts_conflict()
     } else {
@@ -228,7 +228,7 @@ spec fn shows_way_on(shown: RoomPlan) -> Bool {
 // its juts conflict.
 spec fn shows_doubt(shown: RoomPlan, found: Survey) -> Bool {
   if found.is_resolved() {
-    shown.status == :resolved or shown.reason == some(bent_reason) or shown.has_juts_conflict()
+    shown.status == :resolved or shown.reason == some(:bent) or shown.has_juts_conflict()
   } else {
     shown.status == :unresolved
   }
@@ -275,18 +275,6 @@ fn juts_plan(juts: Juts, corners: [CornerPlan], tolerance: Millimeters) -> JutsP
 pub fn JutsPlan.is_conflicting(self) -> Bool { not @disagreeing.is_empty() }
 
 pub fn RoomPlan.has_juts_conflict(self) -> Bool { @juts is some(juts) and juts.is_conflicting() }
-
-const juts_reason = "its lengths disagree with its juts"
-const bent_reason = "its doors only fit if it's bent, and its lengths allow another shape"
-
-table explain(doubt: Doubt) -> Str {
-  :too_few_triangles => "too few lengths divide it into triangles"
-  :too_many_to_try   => "there are too many possible shapes to try"
-  :conflict          => "its shape depends on which lengths are wrong"
-  :folds(_)          => "its triangles fit together in more than one way"
-  :wobbles(_)        => "the tape's tolerance leaves a corner loose"
-  :bent(_)           => bent_reason
-}
 
 fn describe(problem: Problem) -> Text {
   match problem {
@@ -370,7 +358,7 @@ fn room_plan(
   }
 
   claim if succeeds and found.shape.doubt is some(:bent(_)) {
-    result.reason == some(bent_reason) or result.has_juts_conflict()
+    result.reason == some(:bent) or result.has_juts_conflict()
   }
 
   var corners = List<CornerPlan>(), doors = List<DoorPlan>()
@@ -398,22 +386,12 @@ fn room_plan(
   }
 
   juts = room.juts.map(each => juts_plan(each, corners, notes.tolerance))
-  is_conflicting = juts is some(shown) and shown.is_conflicting()
-
-  // If the doors bent the room into agreeing with its juts, the search had missed that shape.
-  is_missed = found.has_juts_conflict and not is_conflicting
-  doubt = (copy found.shape.doubt) else (if is_missed { some(Doubt.too_many_to_try) } else { none })
-  reason = if is_conflicting {
-    some(copy juts_reason)
-  } else {
-    doubt.map(each => copy explain(each))
-  }
-
+  reason = why_unresolved(found, juts is some(shown) and shown.is_conflicting())
   positions = corners.map(corner => corner.at)
   off_limits = OffLimits.of(room, positions, tape)
   suggestions = advice.suggestions(found, off_limits)
-  is_bent = doubt is some(:bent(_))
-  is_stuck = doubt is not none and suggestions.is_empty() and not is_bent
+  is_in_doubt = found.shape.doubt is not none or reason == some(:too_many_to_try)
+  is_stuck = is_in_doubt and suggestions.is_empty() and not found.is_bent()
   unrounded_mm2 = geometry.area(placed.outline).round().to_int() else fail exact.TooFar {}
   RoomPlan {
     name: room.name,

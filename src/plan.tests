@@ -4,6 +4,7 @@ import ./fit
 import ./notes { Notebook }
 import ./samples
 import ./wild_notes { wild_notes }
+import ./shapes
 
 fn check_wild_notes(seed: Int) {
   var rng = random.new(seed)
@@ -73,5 +74,5 @@ test "a room that the search failed stays unresolved, but its juts are judged as
   found = survey.survey(Readings.of(notes.rooms[0], notes.tolerance))
   room = room_plans(notes, [Survey { ..found, has_juts_conflict: true }], Set(), Map(), none)[0]
   expect not room.has_juts_conflict() and room.dead_end == some(:nothing_helps)
-  expect room.reason == some(copy explain(:too_many_to_try))
+  expect room.reason == some(:too_many_to_try)
 }
