@@ -1,13 +1,11 @@
 // The answer: each room's corners and area, and every recorded length beside its calculated one.
 import json { Json }
-import ./advice
 import ./exact { Checked, Position, is_truthful }
 import ./geometry
 import ./house { DoorPlace, PlacedRoom, Problem }
+import ./next_steps { NextMeasurement, NextSteps, Remark }
 import ./notes { Door, Juts, Length, Millimeters, Notes, Room }
-import ./off_limits {
-  OffLimits, TapeLength, has_diagonal_left, has_no_diagonal_left, is_blocked, is_too_long,
-}
+import ./off_limits { OffLimits, TapeLength, has_no_diagonal_left, is_blocked, is_too_long }
 import ./openings { Opening }
 import ./overlaps { DoorOverlap, RoomOverlap }
 import ./readings { Readings }
@@ -35,16 +33,6 @@ pub data DoorPlan {
 // The line conflicts if any corner disagrees with it as shown.
 pub data JutsPlan { line: Int, corners: List<Text>, disagreeing: List<Text> }
 
-pub data NextMeasurement { start: Text, end: Text, why: Text }
-
-// Why an unresolved room has no length to measure next.
-pub table DeadEnd | text: Str {
-  nothing_helps   | "no other length would help, unless the tolerance is smaller"
-  blocked         | "nothing is left to measure, unless a blocked diagonal can be cleared"
-  out_of_sight    | "the other diagonals look hidden, but the shape is a guess; note its juts, or try any that's clear"
-  short_tape      | "the other diagonals look too long, but the shape is a guess; run without --tape to see them"
-}
-
 pub type Status = resolved | unresolved
 
 // An unresolved room's corners and area are those of one shape that it might have. Corners
@@ -62,9 +50,7 @@ pub data RoomPlan {
   doors: List<DoorPlan>,
   measure_next: List<NextMeasurement>,
   juts: JutsPlan? = none,
-  // Only the text shows these two. The doors are those to measure again, if they've bent the room.
-  dead_end: DeadEnd? = none,
-  bending_doors: List<Text>? = none,
+  remark: Remark? = none,  // Only the text shows this.
 }
 
 pub data Plan {
@@ -189,6 +175,10 @@ spec fn asks_for_nothing_blocked(shown: RoomPlan, room: Room) -> Bool {
   }
 }
 
+spec fn heeds_what_was_seen(shown: RoomPlan, room: Room, tolerance: Int) -> Bool {
+  shows_juts(shown, room, tolerance) and asks_for_nothing_blocked(shown, room)
+}
+
 spec fn asks_within_reach(shown: RoomPlan, room: Room, tape: TapeLength?) -> Bool {
   mm = tape else return true
   positions = shown.corners.map(corner => corner.at)
@@ -203,24 +193,19 @@ spec fn asks_within_reach(shown: RoomPlan, room: Room, tape: TapeLength?) -> Boo
 
 // Whether the notes alone bear out a row that says that nothing is left to measure.
 spec fn gives_up_truly(shown: RoomPlan, room: Room) -> Bool {
-  if shown.dead_end == some(:blocked) { has_no_diagonal_left(room) }
-}
-
-spec fn heeds_what_was_seen(shown: RoomPlan, room: Room, tolerance: Int) -> Bool {
-  shows_juts(shown, room, tolerance)
-    and asks_for_nothing_blocked(shown, room)
-    and gives_up_truly(shown, room)
+  if shown.remark is some(:dead_end(:blocked)) { has_no_diagonal_left(room) }
 }
 
 // An unresolved room has something to measure, or else says why it hasn't. One that its doors have
 // bent always has them to measure.
 spec fn shows_way_on(shown: RoomPlan) -> Bool {
-  has_advice = not shown.measure_next.is_empty() or shown.bending_doors is not none
-  (if shown.reason == some(:bent) { shown.bending_doors is not none })
-    and if shown.status == :unresolved and not has_advice {
-      shown.dead_end is not none or shown.has_juts_conflict()
+  has_doors = shown.remark is some(:measure_doors(_))
+  gives_up = shown.remark is some(:dead_end(_))
+  (if shown.reason == some(:bent) { has_doors })
+    and if shown.status == :unresolved and shown.measure_next.is_empty() and not has_doors {
+      gives_up or shown.has_juts_conflict()
     } else {
-      shown.dead_end is none
+      not gives_up
     }
 }
 
@@ -329,17 +314,6 @@ fn room_beyond(notes: Notes, room: Room, door: Door) -> Text? {
   })?.name
 }
 
-// For a room that has no advice. The tape is only blamed if a longer one would bring some.
-fn dead_end(room: Room, found: Survey, off_limits: OffLimits) -> DeadEnd {
-  if not off_limits.too_long.is_empty()
-      and not advice.suggestions(found, off_limits.with_any_tape()).is_empty() {
-    return :short_tape
-  }
-
-  if off_limits.blocked.is_empty() { return :nothing_helps }
-  if has_diagonal_left(room) { :out_of_sight } else { :blocked }
-}
-
 fn room_plan(
   notes: Notes,
   room: Room,
@@ -352,6 +326,7 @@ fn room_plan(
   claim if succeeds { shows_room(result, room, notes.tolerance) }
   claim if succeeds { heeds_what_was_seen(result, room, notes.tolerance) }
   claim if succeeds { asks_within_reach(result, room, tape) }
+  claim if succeeds { gives_up_truly(result, room) }
   claim if succeeds { shows_area(result) and shows_way_on(result) }
   claim if succeeds {
     (result.status == :resolved) == (found.is_resolved() and not result.has_juts_conflict())
@@ -389,9 +364,7 @@ fn room_plan(
   reason = why_unresolved(found, juts is some(shown) and shown.is_conflicting())
   positions = corners.map(corner => corner.at)
   off_limits = OffLimits.of(room, positions, tape)
-  suggestions = advice.suggestions(found, off_limits)
-  is_in_doubt = found.shape.doubt is not none or reason == some(:too_many_to_try)
-  is_stuck = is_in_doubt and suggestions.is_empty() and not found.is_bent()
+  next = NextSteps.of(room, found, reason, placed.bending_doors, off_limits)
   unrounded_mm2 = geometry.area(placed.outline).round().to_int() else fail exact.TooFar {}
   RoomPlan {
     name: room.name,
@@ -404,14 +377,9 @@ fn room_plan(
     lengths,
     corners,
     doors,
-    measure_next: suggestions.map(each => NextMeasurement {
-      start: room.corners[each.pair.start],
-      end: room.corners[each.pair.end],
-      why: each.purpose.text,
-    }),
+    measure_next: next.lengths,
     juts,
-    dead_end: if is_stuck { dead_end(room, found, off_limits) } else { none },
-    bending_doors: placed.bending_doors,
+    remark: next.remark,
   }
 }
 
@@ -429,6 +397,7 @@ fn room_plans(
       shows_room(result[i], room, notes.tolerance)
         and heeds_what_was_seen(result[i], room, notes.tolerance)
         and asks_within_reach(result[i], room, tape)
+        and gives_up_truly(result[i], room)
         and shows_doubt(result[i], (old surveys)[i])
     }
   }
@@ -466,6 +435,10 @@ pub fn Plan.of(notes: Notes, old_areas: Map<Text, Int> = Map(), tape: TapeLength
 
   claim if succeeds {
     every i, room in notes.rooms { asks_within_reach(result.rooms[i], room, tape) }
+  }
+
+  claim if succeeds {
+    every i, room in notes.rooms { gives_up_truly(result.rooms[i], room) }
   }
 
   claim if succeeds { openings.are_true(notes, result.rooms) }

@@ -73,6 +73,6 @@ test "a room that the search failed stays unresolved, but its juts are judged as
   notes = Notebook.load("room attic A B C\nwall A B 3000\nwall B C 4000\nwall C A 5000\njuts")
   found = survey.survey(Readings.of(notes.rooms[0], notes.tolerance))
   room = room_plans(notes, [Survey { ..found, has_juts_conflict: true }], Set(), Map(), none)[0]
-  expect not room.has_juts_conflict() and room.dead_end == some(:nothing_helps)
+  expect not room.has_juts_conflict() and room.remark == some(:dead_end(:nothing_helps))
   expect room.reason == some(:too_many_to_try)
 }

@@ -35,8 +35,8 @@ spec fn shows_advice(text: [u8], room: RoomPlan) -> Bool {
   (every each in room.measure_next {
     has_row(text, room.name, "{each.start}-{each.end}", each.why)
   })
-    and (if room.dead_end is some(why) { has_row(text, room.name, "-", why.text) })
-    and (if room.bending_doors is some(doors) {
+    and (if room.remark is some(:dead_end(why)) { has_row(text, room.name, "-", why.text) })
+    and (if room.remark is some(:measure_doors(doors)) {
       has_row(text, room.name, "doors", measure_again(doors))
     })
     and if room.juts is some(juts) and juts.is_conflicting() {
@@ -166,8 +166,11 @@ fn next_rows(room: RoomPlan) -> List<Row> {
     result.size > 0 and result[0].has_cells(room.name, "juts", look_again(juts))
   }
 
-  claim if room.dead_end is some(why) { result.any(row => row.has_cells(room.name, "-", why.text)) }
-  claim if room.bending_doors is some(doors) {
+  claim if room.remark is some(:dead_end(why)) {
+    result.any(row => row.has_cells(room.name, "-", why.text))
+  }
+
+  claim if room.remark is some(:measure_doors(doors)) {
     result.size > 0 and result[result.size - 1].has_cells(room.name, "doors", measure_again(doors))
   }
 
@@ -180,7 +183,7 @@ fn next_rows(room: RoomPlan) -> List<Row> {
     Row { first: room.name, second: "{each.start}-{each.end}", third: each.why }
   }))
 
-  if room.dead_end is some(why) {
+  if room.remark is some(:dead_end(why)) {
     rows.push(Row { first: room.name, second: "-", third: why.text })
   }
 
@@ -193,7 +196,7 @@ fn next_rows(room: RoomPlan) -> List<Row> {
     })
   }
 
-  if room.bending_doors is some(doors) {
+  if room.remark is some(:measure_doors(doors)) {
     rows.push(Row { first: room.name, second: "doors", third: measure_again(doors) })
   }
 
@@ -208,7 +211,7 @@ fn next_text(plan: Plan) -> Text {
   text = if rows.is_empty() { "" } else { joined(["Measure next:\n", line_up(rows, :words), "\n"]) }
 
   prove every room in plan.rooms {
-    if room.dead_end is some(why) { has_row(text, room.name, "-", why.text) }
+    if room.remark is some(:dead_end(why)) { has_row(text, room.name, "-", why.text) }
   }
 
   text
@@ -265,14 +268,9 @@ pub fn as_text(plan: Plan) -> Text {
 }
 
 pub fn as_json(plan: Plan) -> Text {
-  claim json.try_decode<Plan>(result) == Plan {
-    ..plan,
-    rooms: plan.rooms.map(room => RoomPlan { ..room, dead_end: none, bending_doors: none }),
-  }
+  claim json.try_decode<Plan>(result)
+    == Plan { ..plan, rooms: plan.rooms.map(room => RoomPlan { ..room, remark: none }) }
 
   // A field that's none is left out.
-  json.encode(Plan {
-    ..plan,
-    rooms: plan.rooms.map(room => RoomPlan { ..room, dead_end: none, bending_doors: none }),
-  })
+  json.encode(Plan { ..plan, rooms: plan.rooms.map(room => RoomPlan { ..room, remark: none }) })
 }

@@ -22,7 +22,13 @@ fn RoomPlan.asked(self) -> Text {
 }
 
 fn Plan.without_advice(self) -> Plan {
-  Plan { ..self, rooms: @rooms.map(room => RoomPlan { ..room, measure_next: [], dead_end: none }) }
+  var plan = copy self
+  for edit room in plan.rooms {
+    room.measure_next = []
+    if room.remark is some(:dead_end(_)) { room.remark = none }
+  }
+
+  plan
 }
 
 test "a tape that isn't whole millimeters from 1 to 1,000,000 is refused" with scenarios {
@@ -169,9 +175,9 @@ test "a guessed shape isn't taken to show that only the tape or the tolerance is
 }
 
 test "a room with nothing to measure only blames the tape if a longer one would help" {
-  expect room_with_tape(hall, 4999).dead_end == some(:short_tape)
-  expect room_with_tape("{hall}blocked A C", 4999).dead_end == some(:short_tape)
-  expect room_with_tape("{hall}blocked A C\nblocked B D", 4999).dead_end == some(:blocked)
+  expect room_with_tape(hall, 4999).remark == some(:dead_end(:short_tape))
+  expect room_with_tape("{hall}blocked A C", 4999).remark == some(:dead_end(:short_tape))
+  expect room_with_tape("{hall}blocked A C\nblocked B D", 4999).remark == some(:dead_end(:blocked))
 
   // B-D is too long, but it's out of sight too.
   dart = """
@@ -183,7 +189,7 @@ test "a room with nothing to measure only blames the tape if a longer one would 
     diagonal A C 2001
     """
 
-  expect room_with_tape(dart, 1).dead_end == some(:nothing_helps)
+  expect room_with_tape(dart, 1).remark == some(:dead_end(:nothing_helps))
 }
 
 test "the tape changes only the advice, whatever the notes" (seed: u32) {
