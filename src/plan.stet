@@ -1,7 +1,7 @@
 // The answer: each room's corners and area, and every recorded length beside its calculated one.
 import json { Json }
 import ./exact { Checked, Position, is_truthful }
-import ./geometry
+import ./geometry { Point }
 import ./house { DoorPlace, PlacedRoom, Problem }
 import ./next_steps { NextMeasurement, NextSteps, Remark }
 import ./notes { Door, Juts, Length, Millimeters, Notes, Room }
@@ -219,6 +219,20 @@ spec fn shows_doubt(shown: RoomPlan, found: Survey) -> Bool {
   }
 }
 
+fn corner_plans(room: Room, outline: [Point]) -> List<CornerPlan> {
+  claim if succeeds {
+    result.size == room.corners.size
+      and every i, corner in result { corner.name == room.corners[i] }
+  }
+
+  var corners = List<CornerPlan>()
+  for i, name in room.corners {
+    corners.push(CornerPlan { name, at: Position.near(outline[i]) })
+  }
+
+  corners
+}
+
 fn length_plan(length: Length, corners: [CornerPlan], tolerance: Millimeters) -> LengthPlan {
   claim shows_length(result, length, corners, tolerance)
 
@@ -314,6 +328,26 @@ fn room_beyond(notes: Notes, room: Room, door: Door) -> Text? {
   })?.name
 }
 
+fn door_plans(
+  notes: Notes,
+  room: Room,
+  places: [DoorPlace],
+  corners: [CornerPlan],
+) -> List<DoorPlan> {
+  claim if succeeds {
+    result.size == room.doors.size
+      and every i, door in room.doors { shows_door(result[i], door, corners, notes.tolerance) }
+  }
+
+  var doors = List<DoorPlan>()
+  for i, door in room.doors {
+    leads_to = room_beyond(notes, room, door)
+    doors.push(door_plan(door, places[i], leads_to, corners, notes.tolerance))
+  }
+
+  doors
+}
+
 fn room_plan(
   notes: Notes,
   room: Room,
@@ -336,23 +370,8 @@ fn room_plan(
     result.reason == some(:bent) or result.has_juts_conflict()
   }
 
-  var corners = List<CornerPlan>(), doors = List<DoorPlan>()
-  for i, name in room.corners {
-    invariant corners.size == i and every j in 0..i { corners[j].name == room.corners[j] }
-
-    corners.push(CornerPlan { name, at: Position.near(placed.outline[i]) })
-  }
-
-  for i, door in room.doors {
-    // This and the step below keep the proof of `shows_room` short.
-    invariant doors.size == i and every j in 0..i {
-      shows_door(doors[j], room.doors[j], corners, notes.tolerance)
-    }
-
-    leads_to = room_beyond(notes, room, door)
-    doors.push(door_plan(door, placed.doors[i], leads_to, corners, notes.tolerance))
-  }
-
+  corners = corner_plans(room, placed.outline)
+  doors = door_plans(notes, room, placed.doors, corners)
   lengths = room.lengths.map(length => length_plan(length, corners, notes.tolerance))
 
   // Each length is judged by the corners that are shown.
