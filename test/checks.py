@@ -6,26 +6,20 @@ It shares no geometry with the program. README.md gives what this prints. To try
 a number to multiply them by.
 """
 
-import itertools
 import random
 import sys
 from collections import Counter
 
 sys.dont_write_bytecode = True
 
-from drawn_rooms import NAMES, can_measure, draw, enough_pairs, is_wall, plain, plans
+from drawn_rooms import draw, enough_pairs, plain
 from flexing import checking, could_flex, unchecked
-from juts import corners_of
-from tape import is_check, pairs_in, shown_mm
+from support.entries import blocked_line, length_line, room_line, true_mm
+from support.plane import all_pairs, can_measure, is_wall
+from support.program import corners_of, is_check, pairs_in, plans, shown_mm
 
 FIRST = "optional; as yet, no length here is checked by another"
 FURTHER = "optional; it would check a length that no other does"
-
-
-def entry(outline, pair, slip=0):
-    start, end = pair
-    mm = round(abs(outline[start] - outline[end])) + slip
-    return f"{'wall' if is_wall(outline, *pair) else 'diagonal'} {NAMES[start]} {NAMES[end]} {mm}\n"
 
 
 def honest_room(seed):
@@ -34,10 +28,10 @@ def honest_room(seed):
     outline = draw(rng, plain, 10)
     pairs = enough_pairs(rng, outline)
     pairs = [pair for pair in pairs if rng.random() < 0.93] + rng.sample(pairs, rng.choice([0, 0, 1, 2]))
-    diagonals = [pair for pair in itertools.combinations(range(len(outline)), 2) if not is_wall(outline, *pair)]
+    diagonals = [pair for pair in all_pairs(outline) if not is_wall(outline, *pair)]
     blocked = [pair for pair in diagonals if rng.random() < 0.15]
-    lines = [entry(outline, pair) for pair in pairs] + [f"blocked {NAMES[a]} {NAMES[b]}\n" for a, b in blocked]
-    return f"room {seed} {' '.join(NAMES[: len(outline)])}\n" + "".join(rng.sample(lines, len(lines))), blocked
+    lines = [length_line(outline, *pair) for pair in pairs] + [blocked_line(*pair) for pair in blocked]
+    return room_line(seed, outline) + "".join(rng.sample(lines, len(lines))), blocked
 
 
 def check_offer(notes, blocked, room, tape):
@@ -47,8 +41,7 @@ def check_offer(notes, blocked, room, tape):
         return "unresolved"
 
     shown, measured = corners_of(room), pairs_in(room["lengths"])
-    pairs = itertools.combinations(range(len(shown)), 2)
-    in_sight = [pair for pair in pairs if pair not in measured + blocked and can_measure(shown, *pair)]
+    in_sight = [pair for pair in all_pairs(shown) if pair not in measured + blocked and can_measure(shown, *pair)]
     doubtful, useful = unchecked(len(shown), measured), checking(len(shown), measured, in_sight)
     useful.sort(key=lambda pair: abs(shown[pair[0]] - shown[pair[1]]))
     if tape and useful and not is_wall(shown, *useful[-1]):
@@ -82,10 +75,11 @@ class Visit:
         rng, self.outline = random.Random(seed), []
         while len(self.outline) not in (6, 8):
             self.outline = draw(rng, plain, 8)
-        walls = [pair for pair in itertools.combinations(range(len(self.outline)), 2) if is_wall(self.outline, *pair)]
+        walls = [pair for pair in all_pairs(self.outline) if is_wall(self.outline, *pair)]
         self.misread, slip = rng.choice(walls), rng.randint(100, 400)
-        self.notes = f"room {seed} {' '.join(NAMES[: len(self.outline)])}\n"
-        self.notes += "".join(entry(self.outline, pair, slip * (pair == self.misread)) for pair in walls)
+        self.notes = room_line(seed, self.outline)
+        for pair in walls:
+            self.notes += length_line(self.outline, *pair, true_mm(self.outline, *pair) + slip * (pair == self.misread))
 
     def follow(self, room):
         """Takes one round of advice, or returns how the visit ends."""
@@ -94,15 +88,14 @@ class Visit:
             return "noticed"
         for start, end in asked:
             is_clear = can_measure(self.outline, start, end)
-            self.notes += entry(self.outline, (start, end)) if is_clear else f"blocked {NAMES[start]} {NAMES[end]}\n"
+            self.notes += length_line(self.outline, start, end) if is_clear else blocked_line(start, end)
         if asked:
             return None
         if room["status"] != "resolved":
             return "unresolved"
 
         shown = corners_of(room)
-        pairs = itertools.combinations(range(len(shown)), 2)
-        left = [pair for pair in pairs if can_measure(shown, *pair) and can_measure(self.outline, *pair)]
+        left = [pair for pair in all_pairs(shown) if can_measure(shown, *pair) and can_measure(self.outline, *pair)]
         if self.misread not in unchecked(len(shown), measured):
             return "passed, though it was checked"
         is_checkable = not could_flex(len(shown), set(measured + left) - {self.misread})

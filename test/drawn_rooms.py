@@ -6,49 +6,18 @@ does, give a number to multiply them by.
 """
 
 import cmath
-import itertools
-import json
 import math
-import os
 import random
-import subprocess
 import sys
 from collections import Counter
 from concurrent.futures import ThreadPoolExecutor
 from dataclasses import dataclass
 
-TOLERANCE = 5
-NAMES = "ABCDEFGHIJKLMN"
+sys.dont_write_bytecode = True
 
-
-def unit(vector):
-    return vector / abs(vector)
-
-
-def cross(a, b):
-    return (a.conjugate() * b).imag
-
-
-def is_wall(outline, start, end):
-    return end - start in (1, len(outline) - 1)
-
-
-def crosses_a_wall(outline, start, end):
-    a, b = outline[start], outline[end]
-    walls = [(outline[i - 1], corner) for i, corner in enumerate(outline)]
-    return any(
-        cross(b - a, c - a) * cross(b - a, d - a) < 0 and cross(d - c, a - c) * cross(d - c, b - c) < 0
-        for c, d in walls
-        if not {a, b} & {c, d}
-    )
-
-
-def can_measure(outline, start, end):
-    if is_wall(outline, start, end):
-        return True
-    middle = (outline[start] + outline[end]) / 2
-    winding = sum(cmath.phase((corner - middle) / (outline[i - 1] - middle)) for i, corner in enumerate(outline))
-    return winding > math.pi and not crosses_a_wall(outline, start, end)
+from support.entries import NAMES, TOLERANCE, door_line, length_line, room_line, true_mm
+from support.plane import all_pairs, can_measure, crosses_a_wall, is_wall, unit
+from support.program import conflicts, corners_of, plans
 
 
 def jagged(rng):
@@ -114,7 +83,7 @@ class Drawing:
 
 def some_pairs(rng, outline, diagonal_chance):
     """Most walls and some diagonals."""
-    for start, end in itertools.combinations(range(len(outline)), 2):
+    for start, end in all_pairs(outline):
         chance = 0.92 if is_wall(outline, start, end) else diagonal_chance
         if rng.random() < chance and can_measure(outline, start, end):
             yield start, end
@@ -123,7 +92,7 @@ def some_pairs(rng, outline, diagonal_chance):
 def enough_pairs(rng, outline):
     """Every wall, and enough diagonals to tie each corner to two before it, and a few more."""
     corners = range(len(outline))
-    clear = {pair for pair in itertools.combinations(corners, 2) if can_measure(outline, *pair)}
+    clear = {pair for pair in all_pairs(outline) if can_measure(outline, *pair)}
     taken = {pair for pair in clear if is_wall(outline, *pair)}
     tied, waiting = [0, 1], rng.sample(corners[2:], len(outline) - 2)
     for corner in waiting * len(waiting):
@@ -164,17 +133,13 @@ def measure(seed, slips, kind):
     for pair in misread:
         lengths[pair] = max(1, lengths[pair] + rng.choice([-1, 1]) * round(math.exp(rng.uniform(2.5, 7.7))))
 
-    notes = f"room {seed} {' '.join(NAMES[: len(outline)])}\n"
-    for start, end in pairs:
-        kind = "wall" if is_wall(outline, start, end) else "diagonal"
-        notes += f"{kind} {NAMES[start]} {NAMES[end]} {lengths[start, end]}\n"
+    notes = room_line(seed, outline) + "".join(length_line(outline, *pair, lengths[pair]) for pair in pairs)
     return Drawing(outline, notes, {(NAMES[start], NAMES[end]) for start, end in misread})
 
 
 def is_same_shape(shown, true):
     """The comparison that NOTES.md gives, with half a millimeter for the rounding of the corners shown."""
-    pairs = itertools.combinations(range(len(shown)), 2)
-    start, end = max(pairs, key=lambda pair: abs(shown[pair[0]] - shown[pair[1]]))
+    start, end = max(all_pairs(shown), key=lambda pair: abs(shown[pair[0]] - shown[pair[1]]))
     limit = max(10 * TOLERANCE, abs(shown[end] - shown[start]) / 100) + 0.5
     laid = ([(corner - each[start]) / unit(each[end] - each[start]) for corner in each] for each in (shown, true))
     return all(max(abs((a - b).real), abs((a - b).imag)) < limit for a, b in zip(*laid))
@@ -183,26 +148,17 @@ def is_same_shape(shown, true):
 def check(drawing, room):
     """Returns what became of the room, or None if a slip passed for a good length, as it may."""
     listed = {(each["start"], each["end"]) for each in room["measure_next"]}
-    conflicts = sum(each["length"]["verdict"] == "conflicting" for each in room["lengths"])
-    if conflicts < len(drawing.misread):
+    if conflicts(room) < len(drawing.misread):
         return None
 
     assert drawing.misread <= listed, f"{drawing.misread} isn't listed for\n{drawing.notes}"
     for each in room["measure_next"]:
         assert "would pass through" not in each["why"], f"every tape was pulled inside\n{drawing.notes}"
     if room["status"] == "resolved":
-        shown = [complex(corner["at"]["x"], corner["at"]["y"]) for corner in room["corners"]]
-        assert is_same_shape(shown, drawing.outline), f"the wrong shape is resolved for\n{drawing.notes}"
+        assert is_same_shape(corners_of(room), drawing.outline), f"the wrong shape is resolved for\n{drawing.notes}"
     has_false_suspects = not drawing.misread and listed & {(each["start"], each["end"]) for each in room["lengths"]}
-    return "blamed a good length" if conflicts > len(drawing.misread) or has_false_suspects else room["status"]
-
-
-def plans(rooms, tape=None):
-    notes = f"tolerance {TOLERANCE}\n" + "".join(rooms)
-    options = ["--json", "--tape", str(tape)] if tape else ["--json"]
-    ran = subprocess.run([os.environ["PROGRAM"], *options], input=notes, capture_output=True, text=True)
-    assert ran.returncode in (0, 1), ran.stderr
-    return json.loads(ran.stdout)["rooms"]
+    is_good_blamed = conflicts(room) > len(drawing.misread) or has_false_suspects
+    return "blamed a good length" if is_good_blamed else room["status"]
 
 
 def check_rooms(seeds, slips, kind):
@@ -216,9 +172,9 @@ def with_doors(seed):
     notes, count = drawing.notes, len(drawing.outline)
     for start in range(count):
         end = (start + 1) % count
-        offset = round(abs(drawing.outline[end] - drawing.outline[start])) - 800
+        offset = true_mm(drawing.outline, start, end) - 800
         if offset >= 0:
-            notes += f"door {seed}.{start} {NAMES[start]} {NAMES[end]} {offset} 800 100\n"
+            notes += door_line(f"{seed}.{start}", start, end, offset, 800, 100)
     return notes
 
 

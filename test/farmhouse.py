@@ -7,9 +7,7 @@ The checks only use the printed plan and the true house, and none of the program
 import itertools
 import json
 import math
-import os
 import random
-import subprocess
 import sys
 from pathlib import Path
 
@@ -18,18 +16,11 @@ sys.path.insert(0, str(Path(__file__).resolve().parent.parent / "legacy"))
 
 from notebook import Door, Length, Notebook, Room, save
 from overlaps import check_overlaps
+from support.entries import NAMES, TOLERANCE, reading
+from support.plane import all_pairs, cross, unit
+from support.program import point, run
 
-TOLERANCE = 5
 WALL_DEPTH = 240
-NAMES = "ABCD"
-
-
-def unit(vector):
-    return vector / abs(vector)
-
-
-def cross(a, b):
-    return (a.conjugate() * b).imag
 
 
 def inset(cell):
@@ -39,10 +30,6 @@ def inset(cell):
         before, after = unit(corner - cell[i - 1]), unit(cell[(i + 1) % 4] - corner)
         corners.append(corner + (after - before) * WALL_DEPTH / 2 / cross(before, after))
     return corners
-
-
-def reading(rng, mm):
-    return rng.randint(math.ceil(mm - TOLERANCE), math.floor(mm + TOLERANCE))
 
 
 def farmhouse(rng, columns, rows):
@@ -56,8 +43,8 @@ def farmhouse(rng, columns, rows):
     for x, y in itertools.product(range(columns), range(rows)):
         nodes = [(x, y), (x + 1, y), (x + 1, y + 1), (x, y + 1)]
         corners = inset([grid[node] for node in nodes])
-        room = Room(f"room{x}.{y}", list(NAMES))
-        for i, j in itertools.combinations(range(4), 2):
+        room = Room(f"room{x}.{y}", list(NAMES[:4]))
+        for i, j in all_pairs(corners):
             room.lengths.append(Length(NAMES[i], NAMES[j], reading(rng, abs(corners[i] - corners[j]))))
         for i in range(4):
             start, end = rng.sample([i, (i + 1) % 4], 2)
@@ -71,11 +58,10 @@ def farmhouse(rng, columns, rows):
     return Notebook(rooms, TOLERANCE), truth
 
 
-def run(notebook):
+def check_saved(notebook):
     save(notebook, "notes")
     before = Path("notes").read_bytes()
-    ran = subprocess.run([os.environ["PROGRAM"], "--json", "notes"], capture_output=True, text=True)
-    assert ran.returncode in (0, 1) and not ran.stderr, ran
+    ran = run("", "--json", "notes")
     assert Path("notes").read_bytes() == before
     plan = json.loads(ran.stdout)
     conflicts = check(notebook, plan)
@@ -83,10 +69,6 @@ def run(notebook):
     is_settled = conflicts == 0 and not overlaps and all(room["status"] == "resolved" for room in plan["rooms"])
     assert ran.returncode == (0 if is_settled else 1)
     return plan, is_settled
-
-
-def point(position):
-    return complex(position["x"], position["y"])
 
 
 def check(notebook, plan):
@@ -126,7 +108,7 @@ def check(notebook, plan):
 
 def check_honest_house(seed, columns, rows):
     notebook, truth = farmhouse(random.Random(seed), columns, rows)
-    plan, is_settled = run(notebook)
+    plan, is_settled = check_saved(notebook)
     assert is_settled, f"seed {seed}"
     origin, toward = truth["room0.0"][:2]
     for room in plan["rooms"]:
@@ -147,7 +129,7 @@ def check_careless_house(seed):
         for door in room.doors:
             door.offset += rng.choice([0] * 15 + [90, 3000])
             door.width += rng.choice([0] * 30 + [20])
-    run(notebook)
+    check_saved(notebook)
 
 
 if __name__ == "__main__":

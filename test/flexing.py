@@ -2,7 +2,7 @@
 
 import random
 
-from drawn_rooms import NAMES
+from support.entries import NAMES
 
 # Corners in no special position. The arithmetic on them is exact, modulo a prime.
 PRIME = 2**61 - 1

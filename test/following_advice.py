@@ -4,7 +4,6 @@
 README.md gives what this prints. To try more rooms than the gate does, give a number to multiply them by.
 """
 
-import itertools
 import math
 import random
 import sys
@@ -12,8 +11,11 @@ from collections import Counter
 
 sys.dont_write_bytecode = True
 
-from drawn_rooms import NAMES, TOLERANCE, can_measure, draw, is_same_shape, is_wall, plans, unit
-from juts import check_line, corners_of, inward, juts_line
+from drawn_rooms import draw, is_same_shape
+from juts import check_line
+from support.entries import NAMES, blocked_line, juts_line, length_line, reading, room_line
+from support.plane import all_pairs, can_measure, inward, is_wall, unit
+from support.program import corners_of, pairs_in, plans
 
 
 def chimney_breast(rng, width):
@@ -55,7 +57,7 @@ class Visit:
         self.outline = draw(self.rng, parlor, 12)
         corners = range(len(self.outline))
         self.juts = {i for i in corners if inward(self.outline, i) > 0}
-        self.notes = f"room {seed} {' '.join(NAMES[: len(corners)])}\n" + juts_line(self.juts)
+        self.notes = room_line(seed, self.outline) + juts_line(self.juts)
         self.tried, self.was_blocked, self.rounds = set(), False, 0
         for i in corners:
             self.take(*sorted([i, (i + 1) % len(corners)]))
@@ -63,14 +65,12 @@ class Visit:
     def take(self, start, end):
         assert (start, end) not in self.tried, f"{NAMES[start]}-{NAMES[end]} is asked for again in\n{self.notes}"
         self.tried.add((start, end))
-        kind = "wall" if is_wall(self.outline, start, end) else "diagonal"
         mm = abs(self.outline[start] - self.outline[end])
         is_possible = can_measure(self.outline, start, end) and mm <= self.tape
-        if kind == "wall" or is_possible and self.rng.random() >= self.clutter:
-            reading = self.rng.randint(math.ceil(mm - TOLERANCE), math.floor(mm + TOLERANCE))
-            self.notes += f"{kind} {NAMES[start]} {NAMES[end]} {reading}\n"
+        if is_wall(self.outline, start, end) or is_possible and self.rng.random() >= self.clutter:
+            self.notes += length_line(self.outline, start, end, reading(self.rng, mm))
         else:
-            self.notes += f"blocked {NAMES[start]} {NAMES[end]}\n"
+            self.notes += blocked_line(start, end)
             self.was_blocked = True
 
     def follow(self, room):
@@ -82,8 +82,8 @@ class Visit:
         if not room["measure_next"]:
             return "stalled"
         self.rounds += 1
-        for each in room["measure_next"]:
-            self.take(NAMES.index(each["start"]), NAMES.index(each["end"]))
+        for pair in pairs_in(room["measure_next"]):
+            self.take(*pair)
 
 
 def share_resolved(count, clutter, tape=None):
@@ -105,7 +105,7 @@ def share_within_reach(count, tape):
     """Many rooms are too large for a tape, so this takes every diagonal that it can, to see how many are not."""
     visits = [Visit(seed, 0, tape) for seed in range(count)]
     for visit in visits:
-        for pair in itertools.combinations(range(len(visit.outline)), 2):
+        for pair in all_pairs(visit.outline):
             if pair not in visit.tried:
                 visit.take(*pair)
 

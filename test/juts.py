@@ -11,14 +11,10 @@ from collections import Counter
 
 sys.dont_write_bytecode = True
 
-from drawn_rooms import NAMES, TOLERANCE, check, cross, measure, plans, unit, with_doors
-from drawn_rooms import barely_measured_room, fussy_room, plain_room
-
-
-def inward(outline, i):
-    """How far a corner is inside the line through its neighbors."""
-    before, after = outline[i - 1], outline[(i + 1) % len(outline)]
-    return cross(unit(after - before), outline[i] - before)
+from drawn_rooms import barely_measured_room, check, fussy_room, measure, plain_room, with_doors
+from support.entries import NAMES, TOLERANCE, juts_line
+from support.plane import inward
+from support.program import conflicts, corners_of, plans
 
 
 def true_juts(rng, outline):
@@ -31,18 +27,6 @@ def true_juts(rng, outline):
 def wrong_juts(rng, outline):
     juts = true_juts(rng, outline) ^ set(rng.sample(range(len(outline)), rng.randint(1, 2)))
     return set(sorted(juts)[: len(outline) - 3])
-
-
-def juts_line(juts):
-    return " ".join(["juts", *(NAMES[i] for i in sorted(juts))]) + "\n"
-
-
-def corners_of(room):
-    return [complex(corner["at"]["x"], corner["at"]["y"]) for corner in room["corners"]]
-
-
-def conflicts(room):
-    return sum(each["length"]["verdict"] == "conflicting" for each in room["lengths"])
 
 
 def check_line(notes, juts, room):

@@ -5,7 +5,6 @@ It shares no geometry with the program. To try more houses than the gate does, g
 """
 
 import itertools
-import json
 import random
 import re
 import sys
@@ -14,9 +13,9 @@ from dataclasses import dataclass
 
 sys.dont_write_bytecode = True
 
-from drawn_rooms import NAMES, can_measure, is_wall, unit
-from juts import corners_of, inward, juts_line
-from overlaps import run
+from support.entries import door_line, juts_line, length_line, room_line
+from support.plane import all_pairs, can_measure, inward, is_wall, unit
+from support.program import corners_of, plan_of, run
 
 DEPTH, WIDTH, LEAST_SIDE = 200, 800, 1200
 
@@ -62,10 +61,10 @@ def lengths(rng, outline, care):
     is_careful = rng.random() < care
     diagonal_chance, wall_chance = (rng.choice([1, 0.8]), 1) if is_careful else rng.choice([(0, 1), (0.3, 0.8)])
     lines = [juts_line({i for i in range(len(outline)) if inward(outline, i) > 0})] * (len(outline) > 4)
-    for start, end in itertools.combinations(range(len(outline)), 2):
-        kind, chance = ("wall", wall_chance) if is_wall(outline, start, end) else ("diagonal", diagonal_chance)
+    for start, end in all_pairs(outline):
+        chance = wall_chance if is_wall(outline, start, end) else diagonal_chance
         if rng.random() < chance and can_measure(outline, start, end):
-            lines.append(f"{kind} {NAMES[start]} {NAMES[end]} {round(abs(outline[start] - outline[end]))}\n")
+            lines.append(length_line(outline, start, end))
     return lines
 
 
@@ -95,21 +94,21 @@ def draw_house(seed):
     slip = rng.choice([-1, 1]) * rng.choice([rng.randint(30, 100), rng.randint(30, 100), rng.randint(100, 600)])
     notes, rooms_by_door = "", {}
     for room, outline in outlines.items():
-        notes += f"room {room} {' '.join(NAMES[: len(outline)])}\n" + "".join(lengths(rng, outline, care))
+        notes += room_line(room, outline) + "".join(lengths(rng, outline, care))
         for side in sides:
             door, own_room, wall, middle = side
             if own_room == room:
                 start, end = rng.sample(wall, 2)
                 offset = round(((middle - outline[start]) / unit(outline[end] - outline[start])).real - WIDTH / 2)
                 offset = abs(offset + slip) if side is misread else offset
-                notes += f"door {door} {NAMES[start]} {NAMES[end]} {offset} {WIDTH} {DEPTH}\n"
+                notes += door_line(door, start, end, offset, WIDTH, DEPTH)
                 rooms_by_door.setdefault(door, []).append(room)
     return House(outlines, rooms_by_door, misread[0], notes)
 
 
 def planned(notes):
     """Returns each room's plan by its name."""
-    return {room["name"]: room for room in json.loads(run(notes, "--json").stdout)["rooms"]}
+    return {room["name"]: room for room in plan_of(notes)["rooms"]}
 
 
 def blamed_doors(rooms):

@@ -6,18 +6,18 @@ does, give a number to multiply them by.
 """
 
 import itertools
-import json
 import math
-import os
 import random
-import subprocess
 import sys
 from decimal import ROUND_HALF_UP, Decimal
 from fractions import Fraction
 
 sys.dont_write_bytecode = True
 
-from drawn_rooms import NAMES, can_measure, draw, is_wall, plain
+from drawn_rooms import draw, plain
+from support.entries import door_line, length_line, room_line, true_mm
+from support.plane import all_pairs, can_measure, is_wall
+from support.program import plan_of, run
 
 HINT = "Check which corner each door was measured from, and that corners run counterclockwise."
 
@@ -124,11 +124,10 @@ def jumbled_house(rng, house):
     outlines = [draw(rng, sketch, 10) for _ in range(rng.randint(2, 6))]
     rooms = []
     for number, outline in enumerate(outlines):
-        notes, has_diagonals = f"room {house}.{number} {' '.join(NAMES[: len(outline)])}\n", rng.random() < 0.93
-        for start, end in itertools.combinations(range(len(outline)), 2):
-            kind = "wall" if is_wall(outline, start, end) else "diagonal"
-            if kind == "wall" or has_diagonals and can_measure(outline, start, end):
-                notes += f"{kind} {NAMES[start]} {NAMES[end]} {round(abs(outline[start] - outline[end]))}\n"
+        notes, has_diagonals = room_line(f"{house}.{number}", outline), rng.random() < 0.93
+        for start, end in all_pairs(outline):
+            if is_wall(outline, start, end) or has_diagonals and can_measure(outline, start, end):
+                notes += length_line(outline, start, end)
         rooms.append(notes)
 
     joined = [(number, rng.randrange(number)) for number in range(1, len(rooms))]
@@ -142,16 +141,10 @@ def jumbled_house(rng, house):
             walls = [(i - 1) % len(outline) for i, corner in enumerate(outline) if abs(corner - outline[i - 1]) > 900]
             start = rng.choice(walls)
             start, end = rng.sample([start, (start + 1) % len(outline)], 2)
-            offset = rng.randrange(0, round(abs(outline[start] - outline[end])) - 800, 100)
+            offset = rng.randrange(0, true_mm(outline, start, end) - 800, 100)
             offset += rng.randrange(200) if len(sides) == 1 else 0
-            rooms[number] += f"door {house}-{door} {NAMES[start]} {NAMES[end]} {offset} 800 {depth}\n"
+            rooms[number] += door_line(f"{house}-{door}", start, end, offset, 800, depth)
     return rooms
-
-
-def run(notes, *options):
-    ran = subprocess.run([os.environ["PROGRAM"], *options], input=notes, capture_output=True, text=True)
-    assert ran.returncode in (0, 1), ran.stderr
-    return ran
 
 
 def check_houses(seed):
@@ -159,7 +152,7 @@ def check_houses(seed):
     rng = random.Random(seed)
     rooms = [room for house in range(20) for room in jumbled_house(rng, house)]
     notes = f"tolerance {rng.choice([2, 5, 10])}\n" + "".join(rng.sample(rooms, len(rooms)))
-    lines = check_overlaps(json.loads(run(notes, "--json").stdout))
+    lines = check_overlaps(plan_of(notes))
 
     text = run(notes)
     part = "Overlaps:\n" + "".join(f"  {line}\n" for line in [*lines, HINT])

@@ -4,8 +4,6 @@
 It shares no geometry with the program. To try more rooms than the gate does, give a number to multiply them by.
 """
 
-import itertools
-import math
 import random
 import sys
 from collections import Counter
@@ -13,27 +11,13 @@ from pathlib import Path
 
 sys.dont_write_bytecode = True
 
-from drawn_rooms import NAMES, can_measure, is_wall, measure, plans, with_doors
-from drawn_rooms import barely_measured_room, fussy_room, plain_room
+from drawn_rooms import barely_measured_room, fussy_room, measure, plain_room, with_doors
 from farmhouse import farmhouse, save
 from flexing import checking
-from juts import corners_of
+from support.plane import all_pairs, can_measure, is_wall
+from support.program import corners_of, is_check, pairs_in, plans, shown_mm
 
 TAPES = [1, 2000, 3500, 5000, 1_000_000]
-
-
-def pairs_in(entries):
-    return [tuple(sorted(NAMES.index(each[key]) for key in ("start", "end"))) for each in entries]
-
-
-def shown_mm(room, pair):
-    """To the nearest millimeter, from the printed tenths."""
-    a, b = (room["corners"][i]["at"] for i in pair)
-    return (math.isqrt(sum(round(10 * (a[axis] - b[axis])) ** 2 for axis in "xy")) + 5) // 10
-
-
-def is_check(room):
-    return any(each["why"].startswith("optional") for each in room["measure_next"])
 
 
 def check_room(plain, room, tape):
@@ -42,7 +26,7 @@ def check_room(plain, room, tape):
     assert {**room, "measure_next": None} == {**plain, "measure_next": None}, f"more than the advice changed {context}"
 
     shown, measured = corners_of(room), pairs_in(room["lengths"])
-    unmeasured = [pair for pair in itertools.combinations(range(len(shown)), 2) if pair not in measured]
+    unmeasured = [pair for pair in all_pairs(shown) if pair not in measured]
     diagonals = [pair for pair in unmeasured if not is_wall(shown, *pair)]
     too_long = {pair for pair in diagonals if shown_mm(room, pair) > tape}
     asked = pairs_in(room["measure_next"])
