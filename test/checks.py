@@ -12,11 +12,11 @@ from collections import Counter
 
 sys.dont_write_bytecode = True
 
-from drawn_rooms import draw, enough_pairs, plain
-from flexing import checking, could_flex, unchecked
 from support.entries import blocked_line, length_line, room_line, true_mm
+from support.flexing import checking, could_flex, unchecked
 from support.plane import all_pairs, can_measure, is_wall
 from support.program import corners_of, is_check, pairs_in, plans, shown_mm
+from support.rooms import draw, enough_pairs, plain
 
 FIRST = "optional; as yet, no length here is checked by another"
 FURTHER = "optional; it would check a length that no other does"

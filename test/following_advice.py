@@ -11,11 +11,11 @@ from collections import Counter
 
 sys.dont_write_bytecode = True
 
-from drawn_rooms import draw, is_same_shape
-from juts import check_line
 from support.entries import NAMES, blocked_line, juts_line, length_line, reading, room_line
+from support.judging import check_juts_line, is_same_shape
 from support.plane import all_pairs, can_measure, inward, is_wall, unit
 from support.program import corners_of, pairs_in, plans
+from support.rooms import draw
 
 
 def chimney_breast(rng, width):
@@ -75,7 +75,7 @@ class Visit:
 
     def follow(self, room):
         """Takes one round of advice, or returns how the visit ends."""
-        assert not check_line(self.notes, self.juts, room), f"a good line is blamed in\n{self.notes}"
+        assert not check_juts_line(self.notes, self.juts, room), f"a good line is blamed in\n{self.notes}"
         if room["status"] == "resolved":
             assert is_same_shape(corners_of(room), self.outline), f"the wrong shape is resolved for\n{self.notes}"
             return "resolved"

@@ -11,10 +11,11 @@ from collections import Counter
 
 sys.dont_write_bytecode = True
 
-from drawn_rooms import barely_measured_room, check, fussy_room, measure, plain_room, with_doors
-from support.entries import NAMES, TOLERANCE, juts_line
+from support.entries import TOLERANCE, juts_line
+from support.judging import check_drawing, check_juts_line
 from support.plane import inward
-from support.program import conflicts, corners_of, plans
+from support.program import conflicts, plans
+from support.rooms import barely_measured_room, fussy_room, measure, plain_room, with_doors
 
 
 def true_juts(rng, outline):
@@ -29,19 +30,6 @@ def wrong_juts(rng, outline):
     return set(sorted(juts)[: len(outline) - 3])
 
 
-def check_line(notes, juts, room):
-    """Checks what has to hold for any line, and returns whether it conflicts."""
-    shown = corners_of(room)
-    depths = [inward(shown, i) for i in range(len(shown))]
-    limit = 10 * TOLERANCE + 0.5
-    disagreeing = [NAMES[i] for i, mm in enumerate(depths) if (mm > 0) != (i in juts) and abs(mm) >= limit]
-    assert room["juts"]["corners"] == [NAMES[i] for i in sorted(juts)], notes
-    assert room["juts"]["disagreeing"] == disagreeing, notes
-    assert (room.get("reason") == "its lengths disagree with its juts") == bool(disagreeing), notes
-    assert not disagreeing or (room["status"], room["is_position_firm"]) == ("unresolved", False), notes
-    return bool(disagreeing)
-
-
 def check_rooms(seeds, slips, kind, note):
     drawings = [measure(seed, slips, kind) for seed in seeds]
     lines = [note(random.Random(seed), drawing.outline) for seed, drawing in zip(seeds, drawings)]
@@ -52,7 +40,7 @@ def check_rooms(seeds, slips, kind, note):
     endings, rooms = Counter(), plans(each.notes for each in drawings)
     for drawing, juts, plain, room in zip(drawings, lines, plain_rooms, rooms, strict=True):
         assert conflicts(room) <= conflicts(plain), f"more lengths conflict for\n{drawing.notes}"
-        if check_line(drawing.notes, juts, room):
+        if check_juts_line(drawing.notes, juts, room):
             # A slip that passes for a good length can bend a room away from its true juts.
             is_excused = note is wrong_juts or conflicts(plain) < len(drawing.misread)
             assert is_excused, f"a good line is blamed in\n{drawing.notes}"
@@ -60,7 +48,7 @@ def check_rooms(seeds, slips, kind, note):
                 assert room[key] == plain[key], f"the line changed {key} for\n{drawing.notes}"
             endings["conflicting"] += 1
         elif note is true_juts:
-            endings[check(drawing, room)] += 1
+            endings[check_drawing(drawing, room)] += 1
             endings["settled by the line"] += (plain["status"], room["status"]) == ("unresolved", "resolved")
     return endings
 
@@ -69,7 +57,7 @@ def check_doors(seeds):
     lines = [true_juts(random.Random(seed), measure(seed, 0, plain_room).outline) for seed in seeds]
     rooms = [with_doors(seed) + juts_line(juts) for seed, juts in zip(seeds, lines)]
     for notes, juts, room in zip(rooms, lines, plans(rooms), strict=True):
-        assert not check_line(notes, juts, room), f"a good line is blamed in\n{notes}"
+        assert not check_juts_line(notes, juts, room), f"a good line is blamed in\n{notes}"
         assert not any("conflict" in door for door in room["doors"]), f"a good door is blamed in\n{notes}"
 
 

@@ -14,10 +14,10 @@ from fractions import Fraction
 
 sys.dont_write_bytecode = True
 
-from drawn_rooms import draw, plain
 from support.entries import door_line, length_line, room_line, true_mm
 from support.plane import all_pairs, can_measure, is_wall
 from support.program import plan_of, run
+from support.rooms import draw, plain
 
 HINT = "Check which corner each door was measured from, and that corners run counterclockwise."
 

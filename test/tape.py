@@ -11,11 +11,11 @@ from pathlib import Path
 
 sys.dont_write_bytecode = True
 
-from drawn_rooms import barely_measured_room, fussy_room, measure, plain_room, with_doors
 from farmhouse import farmhouse, save
-from flexing import checking
+from support.flexing import checking
 from support.plane import all_pairs, can_measure, is_wall
 from support.program import corners_of, is_check, pairs_in, plans, shown_mm
+from support.rooms import barely_measured_room, fussy_room, measure, plain_room, with_doors
 
 TAPES = [1, 2000, 3500, 5000, 1_000_000]
 
