@@ -9,60 +9,22 @@ import json
 import math
 import random
 import sys
-from pathlib import Path
 
 sys.dont_write_bytecode = True
-sys.path.insert(0, str(Path(__file__).resolve().parent.parent / "legacy"))
 
-from notebook import Door, Length, Notebook, Room, save
-from overlaps import check_overlaps
-from support.entries import NAMES, TOLERANCE, reading
-from support.plane import all_pairs, cross, unit
+from support.entries import TOLERANCE
+from support.houses import farmhouse, saved
+from support.overlapping import check_overlaps
+from support.plane import cross, unit
 from support.program import point, run
 
-WALL_DEPTH = 240
-
-
-def inset(cell):
-    """Moves each side of a cell inward by half a wall. Points are complex numbers."""
-    corners = []
-    for i, corner in enumerate(cell):
-        before, after = unit(corner - cell[i - 1]), unit(cell[(i + 1) % 4] - corner)
-        corners.append(corner + (after - before) * WALL_DEPTH / 2 / cross(before, after))
-    return corners
-
-
-def farmhouse(rng, columns, rows):
-    """Returns the notes and the true corners of a crooked grid of rooms, with a door in every inner wall."""
-    grid = {
-        (x, y): complex(4000 * x + rng.uniform(-400, 400), 3500 * y + rng.uniform(-400, 400))
-        for x in range(columns + 1)
-        for y in range(rows + 1)
-    }
-    rooms, truth = [], {}
-    for x, y in itertools.product(range(columns), range(rows)):
-        nodes = [(x, y), (x + 1, y), (x + 1, y + 1), (x, y + 1)]
-        corners = inset([grid[node] for node in nodes])
-        room = Room(f"room{x}.{y}", list(NAMES[:4]))
-        for i, j in all_pairs(corners):
-            room.lengths.append(Length(NAMES[i], NAMES[j], reading(rng, abs(corners[i] - corners[j]))))
-        for i in range(4):
-            start, end = rng.sample([i, (i + 1) % 4], 2)
-            middle = (grid[nodes[start]] + grid[nodes[end]]) / 2
-            offset = ((middle - corners[start]) / unit(corners[end] - corners[start])).real - 400
-            name = "door{0[0]}.{0[1]}-{1[0]}.{1[1]}".format(*sorted([nodes[start], nodes[end]]))
-            sizes = [reading(rng, mm) for mm in (offset, 800, WALL_DEPTH)]
-            room.doors.append(Door(name, NAMES[start], NAMES[end], *sizes))
-        rooms.append(room)
-        truth[room.name] = corners
-    return Notebook(rooms, TOLERANCE), truth
 
 
 def check_saved(notebook):
-    save(notebook, "notes")
-    before = Path("notes").read_bytes()
-    ran = run("", "--json", "notes")
-    assert Path("notes").read_bytes() == before
+    path = saved(notebook)
+    before = path.read_bytes()
+    ran = run("", "--json", path)
+    assert path.read_bytes() == before
     plan = json.loads(ran.stdout)
     conflicts = check(notebook, plan)
     overlaps = check_overlaps(plan)

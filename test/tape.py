@@ -7,12 +7,11 @@ It shares no geometry with the program. To try more rooms than the gate does, gi
 import random
 import sys
 from collections import Counter
-from pathlib import Path
 
 sys.dont_write_bytecode = True
 
-from farmhouse import farmhouse, save
 from support.flexing import checking
+from support.houses import farmhouse, saved
 from support.plane import all_pairs, can_measure, is_wall
 from support.program import corners_of, is_check, pairs_in, plans, shown_mm
 from support.rooms import barely_measured_room, fussy_room, measure, plain_room, with_doors
@@ -62,8 +61,7 @@ def half_measured_house(seed, side):
     notebook, _ = farmhouse(rng, side, side)
     for room in notebook.rooms:
         room.lengths = [length for length in room.lengths if rng.random() < 0.8]
-    save(notebook, "notes")
-    return Path("notes").read_text().split("\n", 1)[1]  # `plans` gives the tolerance.
+    return saved(notebook).read_text().split("\n", 1)[1]  # `plans` gives the tolerance.
 
 
 if __name__ == "__main__":
