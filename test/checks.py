@@ -17,6 +17,7 @@ from support.flexing import checking, could_flex, unchecked
 from support.plane import all_pairs, can_measure, is_wall
 from support.program import corners_of, is_check, pairs_in, plans, shown_mm
 from support.rooms import draw, enough_pairs, plain
+from support.visits import follow_advice
 
 FIRST = "optional; as yet, no length here is checked by another"
 FURTHER = "optional; it would check a length that no other does"
@@ -104,12 +105,7 @@ class Visit:
 
 
 def check_slips(count):
-    endings, waiting = Counter(), [Visit(seed) for seed in range(count)]
-    while waiting:
-        rooms = plans(each.notes for each in waiting)
-        ends = [visit.follow(room) for visit, room in zip(waiting, rooms, strict=True)]
-        endings.update(filter(None, ends))
-        waiting = [visit for visit, end in zip(waiting, ends) if not end]
+    endings = follow_advice([Visit(seed) for seed in range(count)])
     print(f"{count} rooms with a misread wall: {dict(endings)}")
     assert endings["noticed"] >= 0.8 * count
 

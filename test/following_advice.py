@@ -16,6 +16,7 @@ from support.judging import check_juts_line, is_same_shape
 from support.plane import all_pairs, can_measure, inward, is_wall, unit
 from support.program import corners_of, pairs_in, plans
 from support.rooms import draw
+from support.visits import follow_advice
 
 
 def chimney_breast(rng, width):
@@ -87,14 +88,8 @@ class Visit:
 
 
 def share_resolved(count, clutter, tape=None):
-    visits = waiting = [Visit(seed, clutter, tape) for seed in range(count)]
-    endings = Counter()
-    while waiting:
-        rooms = plans((each.notes for each in waiting), tape)
-        ends = [visit.follow(room) for visit, room in zip(waiting, rooms, strict=True)]
-        endings.update(filter(None, ends))
-        waiting = [visit for visit, end in zip(waiting, ends) if not end]
-
+    visits = [Visit(seed, clutter, tape) for seed in range(count)]
+    endings = follow_advice(visits, tape)
     print(f"{count} rooms, with clutter {clutter} and tape {tape}: {dict(endings)}")
     print(f"  {sum(each.was_blocked for each in visits)} had a diagonal that proved blocked")
     print(f"  rooms by rounds of advice: {dict(sorted(Counter(each.rounds for each in visits).items()))}")
