@@ -384,6 +384,16 @@ fn room_plan(
   positions = corners.map(corner => corner.at)
   off_limits = OffLimits.of(room, positions, tape)
   next = NextSteps.of(room, found, reason, placed.bending_doors, off_limits)
+
+  // No length is asked for between two corners whose diagonal is blocked.
+  prove every each in next.lengths {
+    any a, start in room.corners {
+      any b, end in room.corners {
+        each.start == start and each.end == end and not is_blocked(room, a, b)
+      }
+    }
+  }
+
   unrounded_mm2 = geometry.area(placed.outline).round().to_int() else fail exact.TooFar {}
   RoomPlan {
     name: room.name,
